@@ -1,0 +1,14 @@
+# Notes
+
+## Open questions
+- **What is one write to a counter or a flag set?** SPEC.md doesn't say. If every update could go to any value, they would need as many cells as a register, and there would be no point in them. So a counter that rises by n has made n writes, and so has a flag set in which n flags change. The first update after an erase is one write, whatever its value. For a register, every update is one write.
+- **May a counter go down?** SPEC.md doesn't say. It counts like an odometer, from its largest value round to 0. So a lower value is a rise most of the way round, which usually makes an erase due.
+- **Must an update survive a power cut?** SPEC.md doesn't ask for that, and it doesn't. If only some of an update's bits get set, the cells may read as a third value.
+
+## Rules that must always hold
+1. An update never clears a bit.
+2. After an update, the cells read as exactly the new value.
+3. Writing the value that's already there uses nothing, even when the cells are worn out.
+4. An erase is never demanded before the guaranteed number of writes has been made.
+5. A layout guarantees at least as many writes as were asked for.
+6. Erased cells read as 0 and take any value, so one erase is always enough.
