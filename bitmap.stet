@@ -4,6 +4,10 @@
 // The number of bits in a value.
 pub type Width = Int where 1 <= it <= 64
 
+// A number of writes to size a layout for. The limit keeps every layout small enough to be a list
+// of bytes, and the largest layout within it takes terabytes.
+pub type Writes = Int where 1 <= it <= 1 << 44
+
 // Returns the largest value of a width, which has all of its bits set.
 pub fn largest(width: Width) -> u64 { u64.max_value() >> (64 - width) }
 
@@ -75,4 +79,11 @@ pub fn write_number(edit cells: [u8], from: Int, width: Width, number: u64) {
   for bit in 0..width {
     if (number >> bit) & 1 == 1 { set_cell(edit cells, from + bit) }
   }
+}
+
+// Returns a mask of the cells that are set in `after` but weren't in `before`.
+pub fn newly_set(before: [u8], after: [u8]) -> List<u8> {
+  require before.size == after.size
+
+  List.filled_by(before.size, at => after[at] & ~before[at])
 }

@@ -1,0 +1,38 @@
+// Helpers that hold a layout to the rules in NOTES.md, using only what its users can call.
+
+import writeonce { Layout, set_bits }
+
+// Updates the cells, and returns false if an erase is due. Along the way it checks every rule that
+// is about one update. `cost` is how many writes the update counts as.
+pub fn write(layout: Layout, edit cells: List<u8>, value: u64, cost: Int = 1) -> Bool {
+  left = layout.writes_left(cells)
+  match layout.update(cells, value) {
+    :unchanged => {}
+    :set(mask) => {
+      expect layout.read(cells) != value
+      expect mask.size == cells.size
+      for at, bits in mask { expect bits & cells[at] == 0 }
+      expect Int(mask[mask.size - 1]) < 1 << (layout.cells() - 8 * (mask.size - 1))
+      set_bits(edit cells, mask)
+    }
+    :erase_due => {
+      expect layout.read(cells) != value and left < cost
+      return false
+    }
+  }
+
+  expect layout.read(cells) == value
+  expect layout.update(cells, value) == :unchanged
+  expect layout.writes_left(cells) >= left - cost
+  true
+}
+
+// Keeps as many of a number's low bits as the layout holds.
+pub fn fitted(layout: Layout, number: u64) -> u64 {
+  number & (u64.max_value() >> (64 - layout.bits()))
+}
+
+// Returns cells that repeat some bytes, whether or not any updates could have left them so.
+pub fn scribbled(layout: Layout, noise: [u8]) -> List<u8> {
+  List.filled_by(layout.bytes(), at => if noise.is_empty() { 0 } else { noise[at % noise.size] })
+}
