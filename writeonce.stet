@@ -8,6 +8,8 @@ pub module
 
 import ./bitmap { largest, newly_set }
 import ./counter { Counter, steps_between }
+import ./flag_set { FlagSet }
+import ./register { Register }
 
 // The number of bits in a value, from 1 to 64.
 pub type Width = bitmap.Width
@@ -38,9 +40,14 @@ TooLarge is Shown {
   }
 }
 
-type Code = counter(Counter)
+type Code = register(Register) | counter(Counter) | flag_set(FlagSet)
 
 pub type Layout { code: Code }
+
+// Sizes a register, in which any change of value is one write.
+pub fn Layout.register(bits: Width, writes: Writes) -> Layout {
+  Layout { code: :register(Register(bits, writes)) }
+}
 
 // Sizes a counter. The first update after an erase can go to any value and is one write. After
 // that, a rise of n is n writes. The count goes from its largest value round to 0.
@@ -48,24 +55,36 @@ pub fn Layout.counter(bits: Width, writes: Writes) -> Layout {
   Layout { code: :counter(Counter(bits, writes)) }
 }
 
+// Sizes a set of flags, which are the bits of its value. The first update after an erase can go to
+// any value and is one write. After that, each flag that changes is one write.
+pub fn Layout.flag_set(flags: Width, writes: Writes) -> Layout {
+  Layout { code: :flag_set(FlagSet(flags, writes)) }
+}
+
 // The width of the value.
 pub fn Layout.bits(self) -> Width {
   match @code {
+    :register(code) => code.bits
     :counter(code) => code.bits
+    :flag_set(code) => code.bits
   }
 }
 
 // How many writes are guaranteed after an erase. It may be more than was asked for.
 pub fn Layout.writes(self) -> Size {
   match @code {
+    :register(code) => code.writes
     :counter(code) => code.writes
+    :flag_set(code) => code.writes()
   }
 }
 
 // How many cells the layout uses. Any other bits of its last byte are never read or set.
 pub fn Layout.cells(self) -> Size {
   match @code {
+    :register(code) => code.size
     :counter(code) => code.size()
+    :flag_set(code) => code.size()
   }
 }
 
@@ -79,7 +98,9 @@ pub fn Layout.erased(self) -> List<u8> { List.filled(@bytes(), u8(0)) }
 pub fn Layout.read(self, cells: [u8]) -> u64 fails WrongSize {
   @check_size(cells)
   match @code {
+    :register(code) => code.read(cells)
     :counter(code) => code.read(cells)
+    :flag_set(code) => code.read(cells)
   }
 }
 
@@ -87,7 +108,9 @@ pub fn Layout.read(self, cells: [u8]) -> u64 fails WrongSize {
 pub fn Layout.writes_left(self, cells: [u8]) -> Size fails WrongSize {
   @check_size(cells)
   match @code {
+    :register(code) => code.writes_left(cells)
     :counter(code) => code.writes_left(cells)
+    :flag_set(code) => code.writes_left(cells)
   }
 }
 
@@ -99,7 +122,9 @@ pub fn Layout.update(self, cells: [u8], value: u64) -> Update fails WrongSize | 
 
   var next = copy cells
   fits = match @code {
+    :register(code) => code.apply(edit next, current ^ value)
     :counter(code) => code.raise(edit next, steps_between(current, value, code.bits))
+    :flag_set(code) => code.apply(edit next, current ^ value)
   }
 
   if fits { :set(newly_set(cells, next)) } else { :erase_due }

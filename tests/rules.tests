@@ -36,3 +36,27 @@ pub fn fitted(layout: Layout, number: u64) -> u64 {
 pub fn scribbled(layout: Layout, noise: [u8]) -> List<u8> {
   List.filled_by(layout.bytes(), at => if noise.is_empty() { 0 } else { noise[at % noise.size] })
 }
+
+// Tries every series of updates from erased cells, and returns how many writes come before the
+// earliest erase. After the first update, `next_values` lists the values that are one write away.
+pub fn fewest_writes(layout: Layout, next_values: fn(u64) -> List<u64>) -> Int {
+  var reached = Set.of([layout.erased()]), writes = 0
+  loop {
+    var next = Set<List<u8>>()
+    for before in reached {
+      current = layout.read(before)
+      for value in if writes == 0 { other_values(layout, 0) } else { next_values(current) } {
+        var cells = copy before
+        if not write(layout, edit cells, value) { return writes }
+        next.add(cells)
+      }
+    }
+
+    reached = next
+    writes += 1
+  }
+}
+
+pub fn other_values(layout: Layout, current: u64) -> List<u64> {
+  List.filled_by(1 << layout.bits(), n => u64(n)).filter(value => value != current)
+}
