@@ -1,6 +1,8 @@
 // Reads and sets single cells, and runs of cells, in a row of bytes. Cell n is bit n % 8 of byte
 // n / 8, counting from the lowest bit. Nothing here can clear a cell.
 
+part proofs/bitmap
+
 // The number of bits in a value.
 pub type Width = Int where 1 <= it <= 64
 
@@ -13,22 +15,30 @@ pub fn largest(width: Width) -> u64 { u64.max_value() >> (64 - width) }
 
 pub fn is_set(cells: [u8], at: Int) -> Bool {
   require 0 <= at < cells.size * 8
+  claim result == cell(cells, at)
 
   (cells[at / 8] >> (at % 8)) & 1 == 1
 }
 
 pub fn set_cell(edit cells: [u8], at: Int) {
   require 0 <= at < cells.size * 8
+  claim cell(cells, at) and only_sets(old cells, cells, at, at + 1)
 
+  proof setting_one_bit(cells[at / 8], at % 8)
   cells[at / 8] |= u8(1) << (at % 8)
 }
 
 pub fn count_clear(cells: [u8], from: Int, to: Int) -> Size {
   require 0 <= from <= to <= cells.size * 8
+  claim result == clear_cells(cells, from, to)
+  claim result <= to - from
 
   var count = 0, at = from
   while at < to {
+    invariant from <= at <= to and count == clear_cells(cells, from, at)
+
     if at % 8 == 0 and at + 8 <= to {
+      proof byte_is_counted(cells, from, at)
       count += 8 - cells[at / 8].count_ones()
       at += 8
     } else {
@@ -40,19 +50,31 @@ pub fn count_clear(cells: [u8], from: Int, to: Int) -> Size {
   count
 }
 
-// Sets the first few clear cells in from..to. There have to be that many.
+// Sets the first few clear cells in from..to.
 pub fn set_first_clear(edit cells: [u8], from: Int, to: Int, count: Size) {
   require 0 <= from <= to <= cells.size * 8
+  proved require count <= clear_cells(cells, from, to)
+  claim only_sets(old cells, cells, from, to)
+  claim clear_cells(cells, from, to) == clear_cells(old cells, from, to) - count
 
   var left = count, at = from
   while left > 0 {
+    invariant from <= at <= to and left >= 0 and clear_cells(cells, from, at) == 0
+    invariant only_sets(old cells, cells, from, to)
+    invariant clear_cells(cells, from, to) == clear_cells(old cells, from, to) - (count - left)
+    decreases to - at
+
     if at % 8 == 0 and at + 8 <= to and cells[at / 8] == 0xff {
+      proof byte_is_counted(cells, from, at)
       at += 8
       continue
     }
 
     if not is_set(cells, at) {
+      spec before = cells
       set_cell(edit cells, at)
+      proof one_fewer_is_clear(before, cells, from, to, at)
+      proof same_clear_cells(before, cells, from, at)
       left -= 1
     }
 
@@ -63,9 +85,12 @@ pub fn set_first_clear(edit cells: [u8], from: Int, to: Int, count: Size) {
 // Reads a run of cells as a binary number, lowest bit first.
 pub fn read_number(cells: [u8], from: Int, width: Width) -> u64 {
   require 0 <= from, from + width <= cells.size * 8
+  claim result == number_at(cells, from, width)
 
   var number = u64(0)
   for bit in 0..width {
+    invariant number == number_at(cells, from, bit)
+
     if is_set(cells, from + bit) { number |= u64(1) << bit }
   }
 
@@ -75,15 +100,67 @@ pub fn read_number(cells: [u8], from: Int, width: Width) -> u64 {
 // Writes a binary number in a run of clear cells.
 pub fn write_number(edit cells: [u8], from: Int, width: Width, number: u64) {
   require 0 <= from, from + width <= cells.size * 8, number <= largest(width)
+  proved require number_at(cells, from, width) == 0
+  claim only_sets(old cells, cells, from, from + width)
+  claim number_at(cells, from, width) == number
 
+  proof number_has_its_cells(cells, from, width)
+  proof zero_has_no_bits()
   for bit in 0..width {
+    invariant only_sets(old cells, cells, from, from + bit)
+    invariant every k in 0..bit { cell(cells, from + k) == has_bit(number, k) }
+
     if (number >> bit) & 1 == 1 { set_cell(edit cells, from + bit) }
   }
+
+  proof cells_spell_number(cells, from, width, number)
 }
 
 // Returns a mask of the cells that are set in `after` but weren't in `before`.
 pub fn newly_set(before: [u8], after: [u8]) -> List<u8> {
   require before.size == after.size
+  claim result.size == before.size
+  claim every at in 0..before.size * 8 {
+    cell(result, at) == (cell(after, at) and not cell(before, at))
+  }
 
   List.filled_by(before.size, at => after[at] & ~before[at])
+}
+
+// The claims are written in terms of these definitions, which are never compiled.
+
+pub spec fn cell(cells: [u8], at: Int) -> Bool {
+  0 <= at < cells.size * 8 and (cells[at / 8] >> (at % 8)) & 1 == 1
+}
+
+// No cell has been cleared, and any that have been set are in from..to.
+pub spec fn only_sets(before: [u8], after: [u8], from: Int, to: Int) -> Bool {
+  after.size == before.size and every at in 0..before.size * 8 {
+    cell(after, at) == cell(before, at) or (from <= at < to and cell(after, at))
+  }
+}
+
+pub spec fn same_cells(a: [u8], b: [u8], from: Int, to: Int) -> Bool {
+  every at in from..to { cell(a, at) == cell(b, at) }
+}
+
+pub spec fn is_erased(cells: [u8]) -> Bool {
+  every byte in cells { byte == 0 }
+}
+
+pub spec fn clear_cells(cells: [u8], from: Int, to: Int) -> Int {
+  decreases to - from
+  claim 0 <= result <= max(to - from, 0)
+
+  if to <= from {
+    0
+  } else {
+    clear_cells(cells, from, to - 1) + Int(not cell(cells, to - 1))
+  }
+}
+
+pub spec fn number_at(cells: [u8], from: Int, width: Int) -> u64 {
+  if width <= 0 or width > 64 { return 0 }
+  low = number_at(cells, from, width - 1)
+  if cell(cells, from + width - 1) { low | (u64(1) << (width - 1)) } else { low }
 }

@@ -1,0 +1,81 @@
+part of bitmap
+
+proof fn setting_one_bit(byte: u8, bit: Int) {
+  require 0 <= bit < 8
+  claim every k in 0..8 {
+    (((byte | (u8(1) << bit)) >> k) & 1 == 1) == (k == bit or (byte >> k) & 1 == 1)
+  }
+}
+
+proof fn byte_is_counted(cells: [u8], from: Int, at: Int) {
+  require 0 <= from <= at, at % 8 == 0, at + 8 <= cells.size * 8
+  claim clear_cells(cells, from, at + 8)
+      == clear_cells(cells, from, at) + 8 - cells[at / 8].count_ones() by {
+    unfold clear_cells(cells, from, at + 8) 8
+  }
+}
+
+pub proof fn same_clear_cells(a: [u8], b: [u8], from: Int, to: Int) {
+  require same_cells(a, b, from, to)
+  claim clear_cells(a, from, to) == clear_cells(b, from, to)
+}
+
+pub proof fn one_fewer_is_clear(before: [u8], after: [u8], from: Int, to: Int, at: Int) {
+  require from <= at < to, only_sets(before, after, at, at + 1)
+  require cell(after, at) and not cell(before, at)
+  claim clear_cells(after, from, to) == clear_cells(before, from, to) - 1
+  decreases to - from
+
+  if at == to - 1 {
+    same_clear_cells(before, after, from, at)
+  } else {
+    one_fewer_is_clear(before, after, from, to - 1, at)
+  }
+}
+
+pub proof fn same_number(a: [u8], b: [u8], from: Int, width: Int) {
+  require same_cells(a, b, from, from + width)
+  claim number_at(a, from, width) == number_at(b, from, width)
+}
+
+proof fn number_has_its_cells(cells: [u8], from: Int, width: Int) {
+  require 0 <= width <= 64
+  claim every k in 0..64 {
+    has_bit(number_at(cells, from, width), k) == (k < width and cell(cells, from + k))
+  }
+
+  zero_has_no_bits()
+  if width > 0 {
+    number_has_its_cells(cells, from, width - 1)
+    set_bit_if(number_at(cells, from, width - 1), width - 1, cell(cells, from + width - 1))
+  }
+}
+
+proof fn cells_spell_number(cells: [u8], from: Int, width: Width, number: u64) {
+  require number <= largest(width)
+  require every k in 0..width { cell(cells, from + k) == has_bit(number, k) }
+  claim number_at(cells, from, width) == number
+
+  number_has_its_cells(cells, from, width)
+  prove every k in 0..64 { k < width or not has_bit(number, k) } by bits
+  same_bits(number_at(cells, from, width), number)
+}
+
+proof fn same_bits(a: u64, b: u64) {
+  claim if every k in 0..64 { has_bit(a, k) == has_bit(b, k) } { a == b } by bits
+}
+
+pub proof fn number_fits(cells: [u8], from: Int, width: Width) {
+  claim number_at(cells, from, width) <= largest(width)
+
+  if width > 1 { number_fits(cells, from, width - 1) }
+}
+
+pub proof fn erased_run(cells: [u8], from: Int, to: Int) {
+  require is_erased(cells), from <= to
+  claim clear_cells(cells, from, to) == to - from
+  claim number_at(cells, from, to - from) == 0
+  decreases to - from
+
+  if from < to { erased_run(cells, from, to - 1) }
+}
