@@ -3,6 +3,7 @@
 // one cell of the tally, which is the least that any write can use.
 
 import ./bitmap { Width, Writes, count_clear, largest, read_number, set_first_clear, write_number }
+import ./bitmap { clear_cells, is_erased, number_at, only_sets }
 
 pub type Counter { pub readonly bits: Width, pub readonly writes: Writes }
 
@@ -12,6 +13,7 @@ pub fn Counter.size(self) -> Size { @bits + @writes - 1 }
 
 pub fn Counter.read(self, cells: [u8]) -> u64 {
   require @size() <= cells.size * 8
+  claim result == @value(cells)
 
   steps = @writes - 1 - count_clear(cells, @bits, @size())
   (read_number(cells, 0, @bits) +% u64(steps)) & largest(@bits)
@@ -19,6 +21,7 @@ pub fn Counter.read(self, cells: [u8]) -> u64 {
 
 pub fn Counter.writes_left(self, cells: [u8]) -> Size {
   require @size() <= cells.size * 8
+  claim result == @reserve(cells)
 
   Int(read_number(cells, 0, @bits) == 0) + count_clear(cells, @bits, @size())
 }
@@ -26,17 +29,58 @@ pub fn Counter.writes_left(self, cells: [u8]) -> Size {
 // Raises the count, and returns false if there's no room to.
 pub fn Counter.raise(self, edit cells: [u8], steps: u64) -> Bool {
   require @size() <= cells.size * 8, 0 < steps <= largest(@bits)
+  claim only_sets(old cells, cells, 0, @size())
+  claim if result {
+    @value(cells) == (@value(old cells) +% steps) & largest(@bits)
+  }
+
+  spec cost = if is_erased(old cells) { 1 } else { Int(steps) }
+  claim if result {
+    @reserve(cells) >= @reserve(old cells) - cost
+  } else {
+    @reserve(old cells) < cost
+  }
+
+  prove if is_erased(cells) { number_at(cells, 0, @bits) == 0 } by {
+    bitmap.erased_run(cells, 0, @bits)
+  }
 
   if read_number(cells, 0, @bits) == 0 {
     write_number(edit cells, 0, @bits, steps)
+    proof bitmap.same_clear_cells(old cells, cells, @bits, @size())
     return true
   }
 
   if steps > u64(count_clear(cells, @bits, @size())) { return false }
   set_first_clear(edit cells, @bits, @size(), Int(steps))
+  proof bitmap.same_number(old cells, cells, 0, @bits)
   true
 }
 
 // How far a counter has to rise to get from one value to another. Like an odometer, it goes from
 // its largest value round to 0.
-pub fn steps_between(from: u64, to: u64, bits: Width) -> u64 { (to -% from) & largest(bits) }
+pub fn steps_between(from: u64, to: u64, bits: Width) -> u64 {
+  claim if from <= largest(bits) and to <= largest(bits) { (from +% result) & largest(bits) == to }
+
+  (to -% from) & largest(bits)
+}
+
+// The claims are written in terms of these definitions, which are never compiled.
+
+pub spec fn Counter.value(self, cells: [u8]) -> u64 {
+  steps = @writes - 1 - clear_cells(cells, @bits, @size())
+  (number_at(cells, 0, @bits) +% u64(steps)) & largest(@bits)
+}
+
+// The writes that the cells are sure to take.
+pub spec fn Counter.reserve(self, cells: [u8]) -> Int {
+  Int(number_at(cells, 0, @bits) == 0) + clear_cells(cells, @bits, @size())
+}
+
+pub proof fn erased_counter(counter: Counter, cells: [u8]) {
+  require is_erased(cells)
+  claim counter.value(cells) == 0 and counter.reserve(cells) == counter.writes
+
+  bitmap.erased_run(cells, 0, counter.bits)
+  bitmap.erased_run(cells, counter.bits, counter.size())
+}

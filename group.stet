@@ -7,7 +7,10 @@
 // to it. The labels from 0 up fall into 2^(k-1) such pairs, and each used cell spoils just one. So
 // any change fits until 2^(k-1) cells are used.
 
+part proofs/group
+
 import ./bitmap { count_clear, is_set, set_cell }
+import ./bitmap { cell, clear_cells, is_erased, only_sets, same_cells }
 
 // A group of the greatest width takes more writes than any layout can be asked for.
 pub const max_width = 46
@@ -28,10 +31,13 @@ pub fn Group.end(self) -> Int { @start + group_size(@width) }
 
 pub fn Group.read(self, cells: [u8]) -> u64 {
   require @end() <= cells.size * 8
+  claim result == @value(cells)
 
   var value = u64(0)
-  for label in 1..=group_size(@width) {
-    value ^= if is_set(cells, @cell(label)) { u64(label) } else { 0 }
+  for label in 1..group_size(@width) + 1 {
+    invariant value == xor_of_labels(cells, @start, label - 1)
+
+    value ^= if is_set(cells, @position(label)) { u64(label) } else { 0 }
   }
 
   value
@@ -39,6 +45,7 @@ pub fn Group.read(self, cells: [u8]) -> u64 {
 
 pub fn Group.writes_left(self, cells: [u8]) -> Size {
   require @end() <= cells.size * 8
+  claim result == @reserve(cells)
 
   used = group_size(@width) - count_clear(cells, @start, @end())
   if used == 0 { group_writes(@width) } else { max(pair_count(@width) - used + 1, 0) / 2 }
@@ -47,25 +54,76 @@ pub fn Group.writes_left(self, cells: [u8]) -> Size {
 // XORs a change into the value. If it can't, it returns false and sets nothing.
 pub fn Group.apply(self, edit cells: [u8], change: u64) -> Bool {
   require @end() <= cells.size * 8, 1 <= change <= group_size(@width)
+  claim only_sets(old cells, cells, @start, @end())
+  claim if result {
+    @value(cells) == @value(old cells) ^ change and @reserve(cells) >= @reserve(old cells) - 1
+  } else {
+    cells == old cells and @reserve(cells) == 0
+  }
 
-  if not is_set(cells, @cell(Int(change))) {
-    set_cell(edit cells, @cell(Int(change)))
+  if not is_set(cells, @position(Int(change))) {
+    @set_label(edit cells, Int(change))
     return true
   }
 
-  for label in 1..=group_size(@width) {
-    if is_set(cells, @cell(label)) { continue }
+  proof some_cell_is_used(cells, @start, @end(), @position(Int(change)))
+  for label in 1..group_size(@width) + 1 {
+    invariant cells == old cells
+    invariant every tried in 1..label { is_spoiled(cells, @start, change, tried) }
+
+    if is_set(cells, @position(label)) { continue }
 
     // The change's own cell is set, so this label isn't the change, and its partner isn't 0.
+    proof partner_is_a_label(@width, change, label)
     partner = Int(u64(label) ^ change)
-    if not is_set(cells, @cell(partner)) {
-      set_cell(edit cells, @cell(label))
-      set_cell(edit cells, @cell(partner))
+    if not is_set(cells, @position(partner)) {
+      @set_label(edit cells, label)
+      @set_label(edit cells, partner)
       return true
     }
   }
 
+  proof half_is_used(self, cells, change)
   false
 }
 
-fn Group.cell(self, label: Int) -> Int { @start + label - 1 }
+fn Group.set_label(self, edit cells: [u8], label: Int) {
+  require @end() <= cells.size * 8, 1 <= label <= group_size(@width)
+  proved require not cell(cells, @position(label))
+  claim only_sets(old cells, cells, @position(label), @position(label) + 1)
+  claim @value(cells) == @value(old cells) ^ u64(label)
+  claim @used(cells) == @used(old cells) + 1
+
+  set_cell(edit cells, @position(label))
+  proof one_more_label(old cells, cells, @start, group_size(@width), label)
+  proof bitmap.one_fewer_is_clear(old cells, cells, @start, @end(), @position(label))
+}
+
+fn Group.position(self, label: Int) -> Int { @start + label - 1 }
+
+// The claims are written in terms of these definitions, which are never compiled.
+
+pub spec fn Group.value(self, cells: [u8]) -> u64 {
+  xor_of_labels(cells, @start, group_size(@width))
+}
+
+// The changes that the cells are sure to take.
+pub spec fn Group.reserve(self, cells: [u8]) -> Int {
+  claim 0 <= result <= group_writes(@width)
+
+  if @used(cells) == 0 {
+    group_writes(@width)
+  } else {
+    max(pair_count(@width) - @used(cells) + 1, 0) / 2
+  }
+}
+
+spec fn Group.used(self, cells: [u8]) -> Int {
+  group_size(@width) - clear_cells(cells, @start, @end())
+}
+
+spec fn xor_of_labels(cells: [u8], start: Int, count: Int) -> u64 {
+  if count <= 0 or count >= 1 << max_width { return 0 }
+  xor_of_labels(cells, start, count - 1)
+    ^ (if cell(cells, start + count - 1) { u64(count) } else { 0 })
+}

@@ -79,3 +79,5 @@ pub proof fn erased_run(cells: [u8], from: Int, to: Int) {
 
   if from < to { erased_run(cells, from, to - 1) }
 }
+
+pub proof fn xor_in_any_order(a: u64, b: u64, c: u64) { claim (a ^ b) ^ c == (a ^ c) ^ b by bits }
