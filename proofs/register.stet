@@ -1,0 +1,155 @@
+part of register
+
+// The digit has taken its part of a change, and that cost it at most one write.
+spec fn Digit.has_taken(self, before: [u8], after: [u8], change: u64) -> Bool {
+  @value(after, @groups) == @value(before, @groups) ^ @part_of(change)
+    and @reserve(after, @groups) >= @reserve(before, @groups) - 1
+}
+
+proof fn groups_are_apart(digit: Digit, first: Int, second: Int) {
+  require 0 <= first < second < digit.groups
+  claim digit.group(first).end() <= digit.group(second).start
+}
+
+proof fn same_groups(digit: Digit, a: [u8], b: [u8], count: Int) {
+  require 0 <= count <= digit.groups
+  require same_cells(a, b, digit.start, digit.start + count * group_size(digit.width))
+  claim digit.value(a, count) == digit.value(b, count)
+  claim digit.reserve(a, count) == digit.reserve(b, count)
+
+  if count > 0 {
+    same_groups(digit, a, b, count - 1)
+    group.same_group(digit.group(count - 1), a, b)
+  }
+}
+
+proof fn same_digit(digit: Digit, a: [u8], b: [u8]) {
+  require same_cells(a, b, digit.start, digit.end())
+  claim digit.value(a, digit.groups) == digit.value(b, digit.groups)
+  claim digit.reserve(a, digit.groups) == digit.reserve(b, digit.groups)
+
+  same_groups(digit, a, b, digit.groups)
+}
+
+proof fn one_group_changed(
+  digit: Digit,
+  before: [u8],
+  after: [u8],
+  count: Int,
+  index: Int,
+  change: u64,
+) {
+  require 0 <= index < count <= digit.groups
+  require only_sets(before, after, digit.group(index).start, digit.group(index).end())
+  require digit.group(index).value(after) == digit.group(index).value(before) ^ change
+  require digit.group(index).reserve(after) >= digit.group(index).reserve(before) - 1
+  claim digit.value(after, count) == digit.value(before, count) ^ change
+  claim digit.reserve(after, count) >= digit.reserve(before, count) - 1
+
+  last = digit.group(count - 1)
+  if index == count - 1 {
+    same_groups(digit, before, after, index)
+  } else {
+    one_group_changed(digit, before, after, count - 1, index, change)
+    groups_are_apart(digit, index, count - 1)
+    group.same_group(last, before, after)
+    bitmap.xor_in_any_order(digit.value(before, count - 1), change, last.value(before))
+  }
+}
+
+// If each digit takes its part of a change, the value takes the whole of it.
+proof fn parts_add_up(digits: [Digit], bits: Int, before: [u8], after: [u8], change: u64) {
+  require bits == bits_in(digits),
+    every at, digit in digits { digit.shift == bits_in(digits[..at]) }
+  require every digit in digits { digit.has_taken(before, after, change) }
+  claim joined(digits, after) == joined(digits, before) ^ low_bits(change, bits)
+
+  if digits.last() is some(last) {
+    rest = digits[..digits.size - 1]
+    parts_add_up(rest, last.shift, before, after, change)
+    one_more_part(
+      joined(rest, before),
+      last.value(before, last.groups),
+      change,
+      last.shift,
+      last.width,
+    )
+  }
+}
+
+spec fn low_bits(value: u64, count: Int) -> u64 {
+  if 1 <= count <= 64 { value & largest(count) } else { 0 }
+}
+
+proof fn one_more_part(low: u64, digit: u64, change: u64, shift: Int, width: GroupWidth) {
+  require 0 <= shift, shift + width <= 64
+  claim (low ^ low_bits(change, shift)) ^ ((digit ^ ((change >> shift) & largest(width))) <<% shift)
+    == (low ^ (digit <<% shift)) ^ low_bits(change, shift + width)
+}
+
+proof fn digit_fits(digit: Digit, cells: [u8], count: Int) {
+  claim digit.value(cells, count) <= largest(digit.width)
+
+  if 0 < count <= digit.groups {
+    digit_fits(digit, cells, count - 1)
+    group.value_fits(digit.group(count - 1), cells)
+  }
+}
+
+proof fn digits_fit(digits: [Digit], cells: [u8]) {
+  require every at, digit in digits { digit.shift == bits_in(digits[..at]) }
+  claim joined(digits, cells) <= low_bits(u64.max_value(), bits_in(digits))
+
+  if digits.last() is some(last) {
+    digits_fit(digits[..digits.size - 1], cells)
+    digit_fits(last, cells, last.groups)
+    part_fits(
+      joined(digits[..digits.size - 1], cells),
+      last.value(cells, last.groups),
+      last.shift,
+      last.width,
+    )
+  }
+}
+
+proof fn part_fits(low: u64, digit: u64, shift: Int, width: GroupWidth) {
+  require 0 <= shift, shift + width <= 64
+  claim if low <= low_bits(u64.max_value(), shift) and digit <= largest(width) {
+    low ^ (digit <<% shift) <= low_bits(u64.max_value(), shift + width)
+  }
+}
+
+pub proof fn value_fits(register: Register, cells: [u8]) {
+  claim register.value(cells) <= largest(register.bits)
+
+  digits_fit(register.digits, cells)
+}
+
+proof fn erased_digit(digit: Digit, cells: [u8], count: Int) {
+  require is_erased(cells), 0 <= count <= digit.groups
+  claim digit.value(cells, count) == 0
+  claim digit.reserve(cells, count) == count * group_writes(digit.width)
+
+  if count > 0 {
+    erased_digit(digit, cells, count - 1)
+    group.erased_group(digit.group(count - 1), cells)
+  }
+}
+
+proof fn erased_digits(digits: [Digit], cells: [u8]) {
+  require is_erased(cells)
+  claim joined(digits, cells) == 0
+  claim every digit in digits { digit.reserve(cells, digit.groups) == digit.writes() }
+
+  if digits.last() is some(last) {
+    erased_digits(digits[..digits.size - 1], cells)
+    erased_digit(last, cells, last.groups)
+  }
+}
+
+pub proof fn erased_register(register: Register, cells: [u8]) {
+  require is_erased(cells)
+  claim register.value(cells) == 0 and register.reserve(cells) == register.writes
+
+  erased_digits(register.digits, cells)
+}
