@@ -5,9 +5,13 @@
 // in the header, which counts as a flip, and then sets one cell of the tally for each flip until
 // that's full. The flags share the pool, so the busy ones get the cells that the quiet ones leave.
 
+part proofs/flag_set
+
 import ./bitmap { Width, Writes, count_clear, largest, read_number, set_first_clear, write_number }
+import ./bitmap { clear_cells, is_erased, number_at, only_sets, same_cells }
 
 pub type FlagSet { pub readonly bits: Width, blocks: Size, tally_size: Size }
+  where tally_size <= 1 << 44, blocks * (7 + tally_size) <= 1 << 52
 
 // What one block's cells say. An owner that isn't a flag's number plus one is ignored.
 data Block { owner: u64, room: Size }
@@ -15,6 +19,8 @@ data Block { owner: u64, room: Size }
 // Long tallies need fewer headers, but leave more cells unused in the blocks of quiet flags. This
 // finds the length that takes the fewest cells.
 pub fn FlagSet.new(bits: Width, wanted: Writes) -> FlagSet {
+  claim result.bits == bits and result.writes() >= wanted
+
   var best = FlagSet { bits, blocks: wanted - 1, tally_size: 0 }
 
   // At worst, every flag but one claims a block and never flips again.
@@ -23,6 +29,8 @@ pub fn FlagSet.new(bits: Width, wanted: Writes) -> FlagSet {
 
   // The busy flag needs blocks * flips in each >= busy_flips, so one factor is at most the root.
   for factor in 1..=busy_flips.isqrt() + 1 {
+    invariant best.bits == bits and best.writes() >= wanted
+
     other = busy_flips.ceil_div(factor)
     short = FlagSet { bits, blocks: bits - 1 + other, tally_size: factor - 1 }
     long = FlagSet { bits, blocks: bits - 1 + factor, tally_size: other - 1 }
@@ -39,79 +47,215 @@ pub fn FlagSet.writes(self) -> Size { 1 + @blocks + @tally_size * max(@blocks - 
 
 pub fn FlagSet.read(self, cells: [u8]) -> u64 {
   require @size() <= cells.size * 8
+  claim result == @value(cells)
 
-  var value = read_number(cells, 0, @bits)
+  var flipped = u64(0)
   for index in 0..@blocks {
-    block = @block(cells, index)
-    flips = 1 + @tally_size - block.room
-    if 1 <= block.owner <= @bits and flips % 2 == 1 { value ^= u64(1) << (block.owner - 1) }
+    invariant flipped == @flipped(cells, index)
+
+    flipped ^= @flipped_by(@block(cells, index))
   }
 
-  value
+  read_number(cells, 0, @bits) ^ flipped
 }
 
 // Each free block is sure to take one flip, in its header. Tallies only count once every flag but
 // one has a whole tally's room, since any of the others could claim a block and leave it unused.
 pub fn FlagSet.writes_left(self, cells: [u8]) -> Size {
   require @size() <= cells.size * 8
+  claim result == @reserve(cells)
 
   var free = 0, room = [0; 64]
   for index in 0..@blocks {
+    invariant free == @free_blocks(cells, index)
+    invariant every flag in 0..@bits { room[flag] == @room(cells, index, flag) }
+
     block = @block(cells, index)
     if @is_free(block) { free += 1 }
     if 1 <= block.owner <= @bits { room[block.owner - 1] += block.room }
   }
 
   var shortfall = 0
-  for flag in 0..@bits { shortfall += max(@tally_size - room[flag], 0) }
+  for flag in 0..@bits {
+    invariant shortfall == @shortfall(cells, flag)
+
+    shortfall += max(@tally_size - room[flag], 0)
+  }
+
   Int(read_number(cells, 0, @bits) == 0) + free + max(@tally_size * (free + 1) - shortfall, 0)
 }
 
 // Flips the flags in a mask. If it returns false, it may have flipped some of them.
 pub fn FlagSet.apply(self, edit cells: [u8], change: u64) -> Bool {
   require @size() <= cells.size * 8, change <= largest(@bits)
+  claim only_sets(old cells, cells, 0, @size())
+  claim if result { @value(cells) == @value(old cells) ^ change }
+
+  spec cost = if is_erased(old cells) { 1 } else { change.count_ones() }
+  claim if result {
+    @reserve(cells) >= @reserve(old cells) - cost
+  } else {
+    @reserve(old cells) < cost
+  }
+
+  prove if is_erased(cells) { number_at(cells, 0, @bits) == 0 } by {
+    bitmap.erased_run(cells, 0, @bits)
+  }
 
   if read_number(cells, 0, @bits) == 0 {
     write_number(edit cells, 0, @bits, change)
+    proof same_pool(self, old cells, cells)
     return true
   }
 
-  for flag in 0..@bits {
-    if (change >> flag) & 1 == 1 and not @flip(edit cells, flag) { return false }
+  var pending = change
+  while pending != 0 {
+    invariant pending <= largest(@bits) and only_sets(old cells, cells, @bits, @size())
+    invariant @flipped(cells, @blocks) ^ pending == @flipped(old cells, @blocks) ^ change
+    invariant @pool_reserve(cells) - pending.count_ones()
+      >= @pool_reserve(old cells) - change.count_ones()
+    decreases pending
+
+    proof lowest_flag(pending, @bits, @flipped(cells, @blocks))
+    if not @flip(edit cells, pending.trailing_zeros()) { return false }
+    pending &= pending - 1
   }
 
+  proof bitmap.same_number(old cells, cells, 0, @bits)
   true
 }
 
 fn FlagSet.flip(self, edit cells: [u8], flag: Int) -> Bool {
+  require @size() <= cells.size * 8, 0 <= flag < @bits
+  claim only_sets(old cells, cells, @bits, @size())
+  claim if result {
+    @flipped(cells, @blocks) == @flipped(old cells, @blocks) ^ (u64(1) << flag)
+      and @pool_reserve(cells) >= @pool_reserve(old cells) - 1
+  } else {
+    @pool_reserve(old cells) == 0
+  }
+
   owner = u64(flag + 1)
   var first_free: Int? = none
   for index in 0..@blocks {
+    invariant cells == old cells and @room(cells, index, flag) == 0
+    invariant if first_free is some(free) {
+      0 <= free < index and @is_free(@block_at(cells, free))
+    } else {
+      @free_blocks(cells, index) == 0
+    }
+
     block = @block(cells, index)
     if block.owner == owner and block.room > 0 {
       set_first_clear(edit cells, @tally_start(index), @block_start(index + 1), 1)
+      proof bitmap.same_number(old cells, cells, @block_start(index), @header_size())
+      proof one_flip(self, old cells, cells, index, flag)
       return true
     }
 
     if first_free is none and @is_free(block) { first_free = index }
   }
 
+  proof shortfall_includes(self, cells, @bits, flag)
   index = first_free else return false
+  proof block_is_inside(self, index)
   write_number(edit cells, @block_start(index), @header_size(), owner)
+  proof bitmap.same_clear_cells(old cells, cells, @tally_start(index), @block_start(index + 1))
+  proof one_flip(self, old cells, cells, index, flag)
   true
 }
 
 fn FlagSet.block(self, cells: [u8], index: Int) -> Block {
+  require @size() <= cells.size * 8, 0 <= index < @blocks
+  claim result == @block_at(cells, index)
+
+  proof block_is_inside(self, index)
   Block {
     owner: read_number(cells, @block_start(index), @header_size()),
     room: count_clear(cells, @tally_start(index), @block_start(index + 1)),
   }
 }
 
+// Returns the owner's bit if the block has counted an odd number of flips, and otherwise 0.
+fn FlagSet.flipped_by(self, block: Block) -> u64 {
+  flips = 1 + @tally_size - block.room
+  if 1 <= block.owner <= @bits and flips % 2 == 1 { u64(1) << (block.owner - 1) } else { 0 }
+}
+
 fn FlagSet.is_free(self, block: Block) -> Bool { block.owner == 0 and block.room == @tally_size }
 
-fn FlagSet.header_size(self) -> Width { @bits.bit_width() }
+fn FlagSet.header_size(self) -> Width {
+  claim result <= 7 and @bits <= largest(result)
 
-fn FlagSet.block_start(self, index: Int) -> Int { @bits + index * (@header_size() + @tally_size) }
+  @bits.bit_width()
+}
 
-fn FlagSet.tally_start(self, index: Int) -> Int { @block_start(index) + @header_size() }
+fn FlagSet.block_start(self, index: Int) -> Size {
+  require 0 <= index <= @blocks
+
+  @bits + index * (@header_size() + @tally_size)
+}
+
+fn FlagSet.tally_start(self, index: Int) -> Size {
+  require 0 <= index < @blocks
+
+  @block_start(index) + @header_size()
+}
+
+// The claims are written in terms of these definitions, which are never compiled. Those with a
+// `count` are about that many of the first blocks, or flags.
+
+pub spec fn FlagSet.value(self, cells: [u8]) -> u64 {
+  number_at(cells, 0, @bits) ^ @flipped(cells, @blocks)
+}
+
+// The writes that the cells are sure to take.
+pub spec fn FlagSet.reserve(self, cells: [u8]) -> Int {
+  Int(number_at(cells, 0, @bits) == 0) + @pool_reserve(cells)
+}
+
+spec fn FlagSet.pool_reserve(self, cells: [u8]) -> Int {
+  free = @free_blocks(cells, @blocks)
+  free + max(@tally_size * (free + 1) - @shortfall(cells, @bits), 0)
+}
+
+spec fn FlagSet.block_at(self, cells: [u8], index: Int) -> Block {
+  require 0 <= index < @blocks
+  claim result.room <= @tally_size
+
+  Block {
+    owner: number_at(cells, @block_start(index), @header_size()),
+    room: clear_cells(cells, @tally_start(index), @block_start(index + 1)),
+  }
+}
+
+spec fn FlagSet.flipped(self, cells: [u8], count: Int) -> u64 {
+  if count <= 0 or count > @blocks { return 0 }
+  @flipped(cells, count - 1) ^ @flipped_by(@block_at(cells, count - 1))
+}
+
+spec fn FlagSet.free_blocks(self, cells: [u8], count: Int) -> Int {
+  claim 0 <= result <= max(count, 0)
+
+  if count <= 0 or count > @blocks { return 0 }
+  @free_blocks(cells, count - 1) + Int(@is_free(@block_at(cells, count - 1)))
+}
+
+spec fn FlagSet.room(self, cells: [u8], count: Int, flag: Int) -> Int {
+  claim 0 <= result <= max(count, 0) * @tally_size
+
+  if count <= 0 or count > @blocks { return 0 }
+  @room(cells, count - 1, flag) + room_for(@block_at(cells, count - 1), flag)
+}
+
+spec fn room_for(block: Block, flag: Int) -> Int {
+  if block.owner == flag + 1 { block.room } else { 0 }
+}
+
+// How far the flags are from having a whole tally's room each.
+spec fn FlagSet.shortfall(self, cells: [u8], count: Int) -> Int {
+  claim 0 <= result <= max(count, 0) * @tally_size
+
+  if count <= 0 { return 0 }
+  @shortfall(cells, count - 1) + max(@tally_size - @room(cells, @blocks, count - 1), 0)
+}

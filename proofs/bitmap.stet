@@ -81,3 +81,9 @@ pub proof fn erased_run(cells: [u8], from: Int, to: Int) {
 }
 
 pub proof fn xor_in_any_order(a: u64, b: u64, c: u64) { claim (a ^ b) ^ c == (a ^ c) ^ b by bits }
+
+pub proof fn xor_fits(a: u64, b: u64, width: Width) {
+  claim if a <= largest(width) and b <= largest(width) { a ^ b <= largest(width) }
+}
+
+pub proof fn xor_regroups(a: u64, b: u64, c: u64) { claim a ^ (b ^ c) == (a ^ b) ^ c by bits }

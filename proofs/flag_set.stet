@@ -1,0 +1,200 @@
+part of flag_set
+
+proof fn lowest_flag(pending: u64, bits: Width, flipped: u64) {
+  require 0 < pending <= largest(bits)
+  claim pending.trailing_zeros() < bits
+  claim (pending & (pending - 1)).count_ones() == pending.count_ones() - 1
+  claim (flipped ^ (u64(1) << pending.trailing_zeros())) ^ (pending & (pending - 1))
+    == flipped ^ pending
+}
+
+proof fn blocks_are_in_order(set: FlagSet, first: Int, second: Int) {
+  require 0 <= first <= second <= set.blocks
+  claim set.block_start(first) <= set.block_start(second)
+}
+
+proof fn block_is_inside(set: FlagSet, index: Int) {
+  require 0 <= index < set.blocks
+  claim set.bits <= set.block_start(index) and set.block_start(index + 1) <= set.size()
+  claim set.block_start(index + 1) == set.tally_start(index) + set.tally_size
+}
+
+proof fn same_block(set: FlagSet, a: [u8], b: [u8], index: Int) {
+  require 0 <= index < set.blocks
+  require same_cells(a, b, set.block_start(index), set.block_start(index + 1))
+  claim set.block_at(a, index) == set.block_at(b, index)
+
+  block_is_inside(set, index)
+  bitmap.same_number(a, b, set.block_start(index), set.header_size())
+  bitmap.same_clear_cells(a, b, set.tally_start(index), set.block_start(index + 1))
+}
+
+proof fn same_blocks(set: FlagSet, a: [u8], b: [u8], count: Int) {
+  require 0 <= count <= set.blocks
+  require every index in 0..count { set.block_at(a, index) == set.block_at(b, index) }
+  claim set.flipped(a, count) == set.flipped(b, count)
+  claim set.free_blocks(a, count) == set.free_blocks(b, count)
+  claim every flag in 0..set.bits { set.room(a, count, flag) == set.room(b, count, flag) }
+
+  if count > 0 { same_blocks(set, a, b, count - 1) }
+}
+
+proof fn same_pool(set: FlagSet, a: [u8], b: [u8]) {
+  require same_cells(a, b, set.bits, set.size())
+  claim set.flipped(a, set.blocks) == set.flipped(b, set.blocks)
+  claim set.pool_reserve(a) == set.pool_reserve(b)
+
+  prove every index in 0..set.blocks { set.block_at(a, index) == set.block_at(b, index) } by {
+    block_is_inside(set, index)
+    same_block(set, a, b, index)
+  }
+
+  same_blocks(set, a, b, set.blocks)
+  one_shortfall_changed(set, a, b, set.bits, 0)
+}
+
+proof fn one_block_changed(
+  set: FlagSet,
+  before: [u8],
+  after: [u8],
+  count: Int,
+  index: Int,
+  change: u64,
+) {
+  require 0 <= index < count <= set.blocks
+  require every other in 0..count {
+    other == index or set.block_at(before, other) == set.block_at(after, other)
+  }
+
+  spec was = set.block_at(before, index)
+  spec now = set.block_at(after, index)
+
+  require set.flipped_by(now) == set.flipped_by(was) ^ change
+
+  claim set.flipped(after, count) == set.flipped(before, count) ^ change
+  claim set.free_blocks(after, count) - Int(set.is_free(now))
+    == set.free_blocks(before, count) - Int(set.is_free(was))
+  claim every flag in 0..set.bits {
+    set.room(after, count, flag) - room_for(now, flag)
+        == set.room(before, count, flag) - room_for(was, flag)
+      and set.room(before, count, flag) >= room_for(was, flag)
+  }
+
+  if index == count - 1 {
+    same_blocks(set, before, after, index)
+    prove set.flipped(after, count)
+        == (set.flipped(before, index) ^ set.flipped_by(was)) ^ change by {
+      bitmap.xor_regroups(set.flipped(before, index), set.flipped_by(was), change)
+    }
+  } else {
+    one_block_changed(set, before, after, count - 1, index, change)
+    bitmap.xor_in_any_order(
+      set.flipped(before, count - 1),
+      change,
+      set.flipped_by(set.block_at(before, count - 1)),
+    )
+  }
+}
+
+proof fn one_shortfall_changed(set: FlagSet, before: [u8], after: [u8], count: Int, flag: Int) {
+  require 0 <= flag, count <= set.bits
+  require every other in 0..count {
+    other == flag or set.room(before, set.blocks, other) == set.room(after, set.blocks, other)
+  }
+
+  spec was = max(set.tally_size - set.room(before, set.blocks, flag), 0)
+  spec now = max(set.tally_size - set.room(after, set.blocks, flag), 0)
+  claim set.shortfall(after, count)
+    == set.shortfall(before, count) + if flag < count { now - was } else { 0 }
+
+  if count > 0 { one_shortfall_changed(set, before, after, count - 1, flag) }
+}
+
+proof fn shortfall_includes(set: FlagSet, cells: [u8], count: Int, flag: Int) {
+  require 0 <= flag < count
+  claim set.shortfall(cells, count) >= set.tally_size - set.room(cells, set.blocks, flag)
+}
+
+// Claiming a free block, or setting a cell of a tally, flips the owner and costs at most one write.
+proof fn one_flip(set: FlagSet, before: [u8], after: [u8], index: Int, flag: Int) {
+  require 0 <= index < set.blocks, 0 <= flag < set.bits
+  require only_sets(before, after, set.block_start(index), set.block_start(index + 1))
+
+  spec was = set.block_at(before, index)
+  spec now = set.block_at(after, index)
+
+  require now.owner == flag + 1
+  require if set.is_free(was) {
+    now.room == was.room and set.room(before, set.blocks, flag) == 0
+  } else {
+    was.owner == now.owner and now.room == was.room - 1
+  }
+
+  claim set.flipped(after, set.blocks) == set.flipped(before, set.blocks) ^ (u64(1) << flag)
+  claim set.pool_reserve(after) >= set.pool_reserve(before) - 1
+  claim only_sets(before, after, set.bits, set.size())
+
+  block_is_inside(set, index)
+  prove every other in 0..set.blocks {
+    if other != index { set.block_at(before, other) == set.block_at(after, other) }
+  } by {
+    if other < index {
+      blocks_are_in_order(set, other + 1, index)
+    } else {
+      blocks_are_in_order(set, index + 1, other)
+    }
+
+    same_block(set, before, after, other)
+  }
+
+  one_block_changed(set, before, after, set.blocks, index, u64(1) << flag)
+  one_shortfall_changed(set, before, after, set.bits, flag)
+}
+
+proof fn flipped_fits(set: FlagSet, cells: [u8], count: Int) {
+  claim set.flipped(cells, count) <= largest(set.bits)
+
+  if 0 < count <= set.blocks {
+    flipped_fits(set, cells, count - 1)
+    bitmap.xor_fits(
+      set.flipped(cells, count - 1),
+      set.flipped_by(set.block_at(cells, count - 1)),
+      set.bits,
+    )
+  }
+}
+
+pub proof fn value_fits(set: FlagSet, cells: [u8]) {
+  claim set.value(cells) <= largest(set.bits)
+
+  bitmap.number_fits(cells, 0, set.bits)
+  flipped_fits(set, cells, set.blocks)
+  bitmap.xor_fits(number_at(cells, 0, set.bits), set.flipped(cells, set.blocks), set.bits)
+}
+
+proof fn erased_blocks(set: FlagSet, cells: [u8], count: Int) {
+  require is_erased(cells), 0 <= count <= set.blocks
+  claim set.flipped(cells, count) == 0 and set.free_blocks(cells, count) == count
+  claim every flag in 0..set.bits { set.room(cells, count, flag) == 0 }
+
+  if count > 0 {
+    erased_blocks(set, cells, count - 1)
+    block_is_inside(set, count - 1)
+    bitmap.erased_run(cells, set.block_start(count - 1), set.tally_start(count - 1))
+    bitmap.erased_run(cells, set.tally_start(count - 1), set.block_start(count))
+  }
+}
+
+proof fn whole_shortfall(set: FlagSet, cells: [u8], count: Int) {
+  require count >= 0, every flag in 0..count { set.room(cells, set.blocks, flag) == 0 }
+  claim set.shortfall(cells, count) == count * set.tally_size
+}
+
+pub proof fn erased_flag_set(set: FlagSet, cells: [u8]) {
+  require is_erased(cells)
+  claim set.value(cells) == 0 and set.reserve(cells) == set.writes()
+
+  bitmap.erased_run(cells, 0, set.bits)
+  erased_blocks(set, cells, set.blocks)
+  whole_shortfall(set, cells, set.bits)
+}
