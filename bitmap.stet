@@ -124,6 +124,10 @@ pub fn newly_set(before: [u8], after: [u8]) -> List<u8> {
     cell(result, at) == (cell(after, at) and not cell(before, at))
   }
 
+  claim if only_sets(before, after, 0, before.size * 8) { with_bits(before, result) == after } by {
+    no_byte_loses_a_bit(before, after)
+  }
+
   List.filled_by(before.size, at => after[at] & ~before[at])
 }
 
@@ -138,6 +142,14 @@ pub spec fn only_sets(before: [u8], after: [u8], from: Int, to: Int) -> Bool {
   after.size == before.size and every at in 0..before.size * 8 {
     cell(after, at) == cell(before, at) or (from <= at < to and cell(after, at))
   }
+}
+
+// The cells once a mask's bits have been set.
+pub spec fn with_bits(cells: [u8], mask: [u8]) -> [u8] {
+  claim result.size == cells.size
+  claim every at in 0..min(cells.size, mask.size) { result[at] == cells[at] | mask[at] }
+
+  range_list(0, cells.size).map(at => if at < mask.size { cells[at] | mask[at] } else { cells[at] })
 }
 
 pub spec fn same_cells(a: [u8], b: [u8], from: Int, to: Int) -> Bool {

@@ -60,7 +60,10 @@ pub fn Counter.raise(self, edit cells: [u8], steps: u64) -> Bool {
 // How far a counter has to rise to get from one value to another. Like an odometer, it goes from
 // its largest value round to 0.
 pub fn steps_between(from: u64, to: u64, bits: Width) -> u64 {
-  claim if from <= largest(bits) and to <= largest(bits) { (from +% result) & largest(bits) == to }
+  claim if from <= largest(bits) and to <= largest(bits) {
+    (from +% result) & largest(bits) == to
+      and result == if to >= from { to - from } else { to + (1 << bits) - from }
+  }
 
   (to -% from) & largest(bits)
 }

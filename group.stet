@@ -99,7 +99,7 @@ fn Group.set_label(self, edit cells: [u8], label: Int) {
   proof bitmap.one_fewer_is_clear(old cells, cells, @start, @end(), @position(label))
 }
 
-fn Group.position(self, label: Int) -> Int { @start + label - 1 }
+fn Group.position(self, label: Size) -> Int { @start + label - 1 }
 
 // The claims are written in terms of these definitions, which are never compiled.
 

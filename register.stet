@@ -19,7 +19,7 @@ pub type Register {
   digits: List<Digit>,
 }
   claim tiles(@digits, @bits, @size)
-  claim every digit in @digits { @writes <= digit.writes() }
+  claim @writes >= 1 and every digit in @digits { @writes <= digit.writes() }
 
 pub fn Register.new(bits: Width, wanted: Writes) -> Register {
   claim result.bits == bits and result.writes >= wanted
@@ -49,8 +49,13 @@ fn best_widths(bits: Width, wanted: Writes) -> List<GroupWidth> {
 
   var widths = List<GroupWidth>(), fewest_cells: List<Int> = [0]
   for count in 1..=bits {
+    invariant fewest_cells.size == count
+      and every at, cells in fewest_cells { 0 <= cells <= at * (1 << 47) }
+
     var best: GroupWidth = 1, best_cells = Int.max_value()
-    for width in 1..=min(count, max_width) {
+    for width in 1..min(count, max_width) + 1 {
+      invariant width == 1 or 0 <= best_cells <= count * (1 << 47)
+
       cells = groups_needed(width, wanted) * group_size(width) + fewest_cells[count - width]
       if cells < best_cells { (best, best_cells) = (width, cells) }
     }
@@ -144,6 +149,7 @@ fn Digit.group(self, index: Int) -> Group {
 fn Digit.read(self, cells: [u8]) -> u64 {
   require @end() <= cells.size * 8
   claim result == @value(cells, @groups)
+  claim result <= largest(@width) by { digit_fits(self, cells, @groups) }
 
   var value = u64(0)
   for index in 0..@groups {
@@ -161,7 +167,7 @@ fn Digit.writes_left(self, cells: [u8]) -> Size {
 
   var left = 0
   for index in 0..@groups {
-    invariant left == @reserve(cells, index)
+    invariant left == @reserve(cells, index) and left <= index * group_size(@width)
 
     left += @group(index).writes_left(cells)
   }

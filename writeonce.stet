@@ -6,7 +6,13 @@
 
 pub module
 
+part proofs/writeonce
+
+// Cells come from a device, and may hold anything.
+must not panic
+
 import ./bitmap { largest, newly_set }
+import ./bitmap { cell, is_erased, with_bits }
 import ./counter { Counter, steps_between }
 import ./flag_set { FlagSet }
 import ./register { Register }
@@ -40,25 +46,41 @@ TooLarge is Shown {
   }
 }
 
+pub type Kind = register | counter | flag_set
+
 type Code = register(Register) | counter(Counter) | flag_set(FlagSet)
 
 pub type Layout { code: Code }
 
 // Sizes a register, in which any change of value is one write.
 pub fn Layout.register(bits: Width, writes: Writes) -> Layout {
+  claim result.kind() == :register and result.bits() == bits and result.writes() >= writes
+
   Layout { code: :register(Register(bits, writes)) }
 }
 
 // Sizes a counter. The first update after an erase can go to any value and is one write. After
 // that, a rise of n is n writes. The count goes from its largest value round to 0.
 pub fn Layout.counter(bits: Width, writes: Writes) -> Layout {
+  claim result.kind() == :counter and result.bits() == bits and result.writes() >= writes
+
   Layout { code: :counter(Counter(bits, writes)) }
 }
 
 // Sizes a set of flags, which are the bits of its value. The first update after an erase can go to
 // any value and is one write. After that, each flag that changes is one write.
 pub fn Layout.flag_set(flags: Width, writes: Writes) -> Layout {
+  claim result.kind() == :flag_set and result.bits() == flags and result.writes() >= writes
+
   Layout { code: :flag_set(FlagSet(flags, writes)) }
+}
+
+pub fn Layout.kind(self) -> Kind {
+  match @code {
+    :register(_) => :register
+    :counter(_) => :counter
+    :flag_set(_) => :flag_set
+  }
 }
 
 // The width of the value.
@@ -92,10 +114,19 @@ pub fn Layout.cells(self) -> Size {
 pub fn Layout.bytes(self) -> Size { @cells().ceil_div(8) }
 
 // Returns the cells as they are after an erase.
-pub fn Layout.erased(self) -> List<u8> { List.filled(@bytes(), u8(0)) }
+pub fn Layout.erased(self) -> List<u8> {
+  claim result.size == @bytes() and is_erased(result)
+  claim @value(result) == 0 and @reserve(result) == @writes() by { erased_layout(self, result) }
+
+  List.filled(@bytes(), u8(0))
+}
 
 // Returns the value that the cells hold. Every pattern of bits stands for some value.
 pub fn Layout.read(self, cells: [u8]) -> u64 fails WrongSize {
+  claim fails == (cells.size != @bytes())
+  claim if succeeds { result == @value(cells) and result < 1 << @bits() }
+
+  proof value_fits(self, cells)
   @check_size(cells)
   match @code {
     :register(code) => code.read(cells)
@@ -106,6 +137,9 @@ pub fn Layout.read(self, cells: [u8]) -> u64 fails WrongSize {
 
 // Returns how many more writes the cells are guaranteed to take. They may take more.
 pub fn Layout.writes_left(self, cells: [u8]) -> Size fails WrongSize {
+  claim fails == (cells.size != @bytes())
+  claim if succeeds { result == @reserve(cells) }
+
   @check_size(cells)
   match @code {
     :register(code) => code.writes_left(cells)
@@ -116,10 +150,35 @@ pub fn Layout.writes_left(self, cells: [u8]) -> Size fails WrongSize {
 
 // Works out which bits to set so that the cells read as the value.
 pub fn Layout.update(self, cells: [u8], value: u64) -> Update fails WrongSize | TooLarge {
+  claim terminates
+  claim fails == (cells.size != @bytes() or value >= 1 << @bits())
+
+  // Writing the same value again uses nothing.
+  claim if succeeds { (result is :unchanged) == (value == @value(cells)) }
+
+  // Only clear cells of the layout are set, and the cells then read as the value.
+  claim if succeeds and result is :set(mask) {
+    mask.size == cells.size
+      and (every at in 0..mask.size * 8 {
+        if cell(mask, at) { at < @cells() and not cell(cells, at) }
+      })
+      and @value(with_bits(cells, mask)) == value
+  }
+
+  // An update takes no more than its cost from the reserve, and only needs an erase if that's
+  // short.
+  spec cost = if is_erased(cells) { 1 } else { @cost(@value(cells), value) }
+  claim if succeeds and result is :set(mask) {
+    @reserve(with_bits(cells, mask)) >= @reserve(cells) - cost
+  }
+
+  claim if succeeds and result is :erase_due { @reserve(cells) < cost }
+
   current = @read(cells)
   if value > largest(@bits()) { fail TooLarge { value, largest: largest(@bits()) } }
   if value == current { return :unchanged }
 
+  proof value_fits(self, cells)
   var next = copy cells
   fits = match @code {
     :register(code) => code.apply(edit next, current ^ value)
@@ -127,16 +186,57 @@ pub fn Layout.update(self, cells: [u8], value: u64) -> Update fails WrongSize | 
     :flag_set(code) => code.apply(edit next, current ^ value)
   }
 
+  prove current ^ (current ^ value) == value by bits
+  prove if fits { @value(next) == value }
+  prove with_bits(cells, newly_set(cells, next)) == next
   if fits { :set(newly_set(cells, next)) } else { :erase_due }
 }
 
 // Sets a mask's bits in cells that are in memory, as a device would.
 pub fn set_bits(edit cells: [u8], mask: [u8]) {
   require mask.size == cells.size
+  claim cells == with_bits(old cells, mask)
 
   for at, bits in mask { cells[at] |= bits }
 }
 
 fn Layout.check_size(self, cells: [u8]) fails WrongSize {
   if cells.size != @bytes() { fail WrongSize { expected: @bytes(), given: cells.size } }
+}
+
+// The claims are written in terms of these definitions, which are never compiled.
+
+// How many writes a change of value counts as, unless it's the first since an erase.
+pub spec fn Layout.cost(self, from: u64, to: u64) -> Int {
+  claim if from == to { result == 0 } else { result >= 1 or from >= 1 << @bits() } by {
+    prove ((from ^ to).count_ones() == 0) == (from == to) by bits
+  }
+
+  match @kind() {
+    :register => Int(from != to)
+    :counter => if to >= from { to - from } else { to + (1 << @bits()) - from }
+    :flag_set => (from ^ to).count_ones()
+  }
+}
+
+// What `read` returns.
+pub spec fn Layout.value(self, cells: [u8]) -> u64 {
+  opaque
+
+  match @code {
+    :register(code) => code.value(cells)
+    :counter(code) => code.value(cells)
+    :flag_set(code) => code.value(cells)
+  }
+}
+
+// What `writes_left` returns.
+pub spec fn Layout.reserve(self, cells: [u8]) -> Int {
+  opaque
+
+  match @code {
+    :register(code) => code.reserve(cells)
+    :counter(code) => code.reserve(cells)
+    :flag_set(code) => code.reserve(cells)
+  }
 }

@@ -87,3 +87,22 @@ pub proof fn xor_fits(a: u64, b: u64, width: Width) {
 }
 
 pub proof fn xor_regroups(a: u64, b: u64, c: u64) { claim a ^ (b ^ c) == (a ^ b) ^ c by bits }
+
+pub proof fn no_byte_loses_a_bit(before: [u8], after: [u8]) {
+  require only_sets(before, after, 0, before.size * 8)
+  claim every at in 0..before.size { before[at] & ~after[at] == 0 } by {
+    prove every bit in 0..8 {
+      if cell(before, at * 8 + bit) { cell(after, at * 8 + bit) }
+    }
+
+    byte_keeps_its_bits(before[at], after[at])
+  }
+}
+
+proof fn byte_keeps_its_bits(before: u8, after: u8) {
+  require every bit in 0..8 {
+    if (before >> bit) & 1 == 1 { (after >> bit) & 1 == 1 }
+  }
+
+  claim before & ~after == 0 by bits
+}
