@@ -51,6 +51,15 @@ test "a register takes its writes" (bits: Width, writes: FewWrites, seed: u64, t
   }
 }
 
+test "a register with one wide digit takes its writes, even if each needs two cells" {
+  layout = Layout.register(bits: 11, writes: 513)
+  expect layout.cells() == 2047 and layout.writes() == 513
+  var cells = layout.erased()
+  for done in 0..513 {
+    expect write(layout, edit cells, if done % 2 == 0 { 1234 } else { 0 })
+  }
+}
+
 test "a register carries on from any pattern of bits" (
   bits: Width,
   writes: FewWrites,
