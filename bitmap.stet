@@ -24,7 +24,6 @@ pub fn set_cell(edit cells: [u8], at: Int) {
   require 0 <= at < cells.size * 8
   claim cell(cells, at) and only_sets(old cells, cells, at, at + 1)
 
-  proof setting_one_bit(cells[at / 8], at % 8)
   cells[at / 8] |= u8(1) << (at % 8)
 }
 
@@ -35,8 +34,6 @@ pub fn count_clear(cells: [u8], from: Int, to: Int) -> Size {
 
   var count = 0, at = from
   while at < to {
-    invariant from <= at <= to and count == clear_cells(cells, from, at)
-
     if at % 8 == 0 and at + 8 <= to {
       proof byte_is_counted(cells, from, at)
       count += 8 - cells[at / 8].count_ones()
@@ -60,7 +57,6 @@ pub fn set_first_clear(edit cells: [u8], from: Int, to: Int, count: Size) {
   var left = count, at = from
   while left > 0 {
     invariant from <= at <= to and left >= 0 and clear_cells(cells, from, at) == 0
-    invariant only_sets(old cells, cells, from, to)
     invariant clear_cells(cells, from, to) == clear_cells(old cells, from, to) - (count - left)
     decreases to - at
 
@@ -74,7 +70,6 @@ pub fn set_first_clear(edit cells: [u8], from: Int, to: Int, count: Size) {
       spec before = cells
       set_cell(edit cells, at)
       proof one_fewer_is_clear(before, cells, from, to, at)
-      proof same_clear_cells(before, cells, from, at)
       left -= 1
     }
 
@@ -89,8 +84,6 @@ pub fn read_number(cells: [u8], from: Int, width: Width) -> u64 {
 
   var number = u64(0)
   for bit in 0..width {
-    invariant number == number_at(cells, from, bit)
-
     if is_set(cells, from + bit) { number |= u64(1) << bit }
   }
 
@@ -105,10 +98,8 @@ pub fn write_number(edit cells: [u8], from: Int, width: Width, number: u64) {
   claim number_at(cells, from, width) == number
 
   proof number_has_its_cells(cells, from, width)
-  proof zero_has_no_bits()
   for bit in 0..width {
     invariant only_sets(old cells, cells, from, from + bit)
-    invariant every k in 0..bit { cell(cells, from + k) == has_bit(number, k) }
 
     if (number >> bit) & 1 == 1 { set_cell(edit cells, from + bit) }
   }

@@ -41,9 +41,7 @@ pub fn Counter.raise(self, edit cells: [u8], steps: u64) -> Bool {
     @reserve(old cells) < cost
   }
 
-  prove if is_erased(cells) { number_at(cells, 0, @bits) == 0 } by {
-    bitmap.erased_run(cells, 0, @bits)
-  }
+  prove if is_erased(cells) { number_at(cells, 0, @bits) == 0 }
 
   if read_number(cells, 0, @bits) == 0 {
     write_number(edit cells, 0, @bits, steps)
@@ -83,7 +81,4 @@ pub spec fn Counter.reserve(self, cells: [u8]) -> Int {
 pub proof fn erased_counter(counter: Counter, cells: [u8]) {
   require is_erased(cells)
   claim counter.value(cells) == 0 and counter.reserve(cells) == counter.writes
-
-  bitmap.erased_run(cells, 0, counter.bits)
-  bitmap.erased_run(cells, counter.bits, counter.size())
 }

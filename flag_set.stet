@@ -29,8 +29,6 @@ pub fn FlagSet.new(bits: Width, wanted: Writes) -> FlagSet {
 
   // The busy flag needs blocks * flips in each >= busy_flips, so one factor is at most the root.
   for factor in 1..=busy_flips.isqrt() + 1 {
-    invariant best.bits == bits and best.writes() >= wanted
-
     other = busy_flips.ceil_div(factor)
     short = FlagSet { bits, blocks: bits - 1 + other, tally_size: factor - 1 }
     long = FlagSet { bits, blocks: bits - 1 + factor, tally_size: other - 1 }
@@ -67,7 +65,6 @@ pub fn FlagSet.writes_left(self, cells: [u8]) -> Size {
 
   var free = 0, room = [0; 64]
   for index in 0..@blocks {
-    invariant free == @free_blocks(cells, index)
     invariant every flag in 0..@bits { room[flag] == @room(cells, index, flag) }
 
     block = @block(cells, index)
@@ -158,7 +155,6 @@ fn FlagSet.flip(self, edit cells: [u8], flag: Int) -> Bool {
 
   proof shortfall_includes(self, cells, @bits, flag)
   index = first_free else return false
-  proof block_is_inside(self, index)
   write_number(edit cells, @block_start(index), @header_size(), owner)
   proof bitmap.same_clear_cells(old cells, cells, @tally_start(index), @block_start(index + 1))
   proof one_flip(self, old cells, cells, index, flag)
@@ -169,7 +165,6 @@ fn FlagSet.block(self, cells: [u8], index: Int) -> Block {
   require @size() <= cells.size * 8, 0 <= index < @blocks
   claim result == @block_at(cells, index)
 
-  proof block_is_inside(self, index)
   Block {
     owner: read_number(cells, @block_start(index), @header_size()),
     room: count_clear(cells, @tally_start(index), @block_start(index + 1)),

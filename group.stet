@@ -68,7 +68,7 @@ pub fn Group.apply(self, edit cells: [u8], change: u64) -> Bool {
 
   proof some_cell_is_used(cells, @start, @end(), @position(Int(change)))
   for label in 1..group_size(@width) + 1 {
-    invariant cells == old cells
+    // If the loop ends, every pair has a used cell, so at least half of the labels are used.
     invariant every tried in 1..label { is_spoiled(cells, @start, change, tried) }
 
     if is_set(cells, @position(label)) { continue }

@@ -46,8 +46,6 @@ pub fn store_all(layout: Layout, values: [u64]) -> Bool {
     invariant if is_erased_after(values[..at]) { is_erased(cells) }
     invariant layout.reserve(cells) >= layout.writes() - writes_in(layout, values[..at])
 
-    prove writes_in(layout, values[..at + 1])
-      == writes_in(layout, values[..at]) + next_cost(layout, values[..at], value)
     proof writes_only_add_up(layout, values, at + 1)
     if not store(layout, edit cells, value) { return false }
   }

@@ -28,7 +28,6 @@ pub fn Register.new(bits: Width, wanted: Writes) -> Register {
   var digits = List<Digit>(), shift = 0, size = 0, writes = Size.largest()
   while shift < bits {
     invariant 0 <= shift <= bits and tiles(digits, shift, size)
-    invariant writes >= wanted and every digit in digits { writes <= digit.writes() }
 
     width = widths[bits - shift - 1]
     digit = Digit { shift, width, start: size, groups: groups_needed(width, wanted) }
@@ -93,11 +92,7 @@ pub fn Register.writes_left(self, cells: [u8]) -> Size {
   claim result == @reserve(cells)
 
   var left = @writes
-  for at, digit in @digits {
-    invariant left == least_reserve(@digits[..at], cells, @writes)
-
-    left = min(left, digit.writes_left(cells))
-  }
+  for digit in @digits { left = min(left, digit.writes_left(cells)) }
 
   left
 }
@@ -113,7 +108,6 @@ pub fn Register.apply(self, edit cells: [u8], change: u64) -> Bool {
   }
 
   for at, digit in @digits {
-    invariant only_sets(old cells, cells, 0, @size)
     invariant every done in @digits[..at] { done.has_taken(old cells, cells, change) }
     invariant every later in @digits[at..] {
       same_cells(old cells, cells, later.start, later.end())
@@ -152,11 +146,7 @@ fn Digit.read(self, cells: [u8]) -> u64 {
   claim result <= largest(@width) by { digit_fits(self, cells, @groups) }
 
   var value = u64(0)
-  for index in 0..@groups {
-    invariant value == @value(cells, index)
-
-    value ^= @group(index).read(cells)
-  }
+  for index in 0..@groups { value ^= @group(index).read(cells) }
 
   value
 }

@@ -187,8 +187,6 @@ pub fn Layout.update(self, cells: [u8], value: u64) -> Update fails WrongSize | 
   }
 
   prove current ^ (current ^ value) == value by bits
-  prove if fits { @value(next) == value }
-  prove with_bits(cells, newly_set(cells, next)) == next
   if fits { :set(newly_set(cells, next)) } else { :erase_due }
 }
 

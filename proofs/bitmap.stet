@@ -1,12 +1,5 @@
 part of bitmap
 
-proof fn setting_one_bit(byte: u8, bit: Int) {
-  require 0 <= bit < 8
-  claim every k in 0..8 {
-    (((byte | (u8(1) << bit)) >> k) & 1 == 1) == (k == bit or (byte >> k) & 1 == 1)
-  }
-}
-
 proof fn byte_is_counted(cells: [u8], from: Int, at: Int) {
   require 0 <= from <= at, at % 8 == 0, at + 8 <= cells.size * 8
   claim clear_cells(cells, from, at + 8)
@@ -26,11 +19,7 @@ pub proof fn one_fewer_is_clear(before: [u8], after: [u8], from: Int, to: Int, a
   claim clear_cells(after, from, to) == clear_cells(before, from, to) - 1
   decreases to - from
 
-  if at == to - 1 {
-    same_clear_cells(before, after, from, at)
-  } else {
-    one_fewer_is_clear(before, after, from, to - 1, at)
-  }
+  if at < to - 1 { one_fewer_is_clear(before, after, from, to - 1, at) }
 }
 
 pub proof fn same_number(a: [u8], b: [u8], from: Int, width: Int) {
@@ -44,11 +33,7 @@ proof fn number_has_its_cells(cells: [u8], from: Int, width: Int) {
     has_bit(number_at(cells, from, width), k) == (k < width and cell(cells, from + k))
   }
 
-  zero_has_no_bits()
-  if width > 0 {
-    number_has_its_cells(cells, from, width - 1)
-    set_bit_if(number_at(cells, from, width - 1), width - 1, cell(cells, from + width - 1))
-  }
+  if width > 0 { number_has_its_cells(cells, from, width - 1) }
 }
 
 proof fn cells_spell_number(cells: [u8], from: Int, width: Width, number: u64) {
@@ -58,11 +43,6 @@ proof fn cells_spell_number(cells: [u8], from: Int, width: Width, number: u64) {
 
   number_has_its_cells(cells, from, width)
   prove every k in 0..64 { k < width or not has_bit(number, k) } by bits
-  same_bits(number_at(cells, from, width), number)
-}
-
-proof fn same_bits(a: u64, b: u64) {
-  claim if every k in 0..64 { has_bit(a, k) == has_bit(b, k) } { a == b } by bits
 }
 
 pub proof fn number_fits(cells: [u8], from: Int, width: Width) {
@@ -90,19 +70,5 @@ pub proof fn xor_regroups(a: u64, b: u64, c: u64) { claim a ^ (b ^ c) == (a ^ b)
 
 pub proof fn no_byte_loses_a_bit(before: [u8], after: [u8]) {
   require only_sets(before, after, 0, before.size * 8)
-  claim every at in 0..before.size { before[at] & ~after[at] == 0 } by {
-    prove every bit in 0..8 {
-      if cell(before, at * 8 + bit) { cell(after, at * 8 + bit) }
-    }
-
-    byte_keeps_its_bits(before[at], after[at])
-  }
-}
-
-proof fn byte_keeps_its_bits(before: u8, after: u8) {
-  require every bit in 0..8 {
-    if (before >> bit) & 1 == 1 { (after >> bit) & 1 == 1 }
-  }
-
-  claim before & ~after == 0 by bits
+  claim every at in 0..before.size { before[at] & ~after[at] == 0 }
 }

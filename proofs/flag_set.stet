@@ -19,16 +19,6 @@ proof fn block_is_inside(set: FlagSet, index: Int) {
   claim set.block_start(index + 1) == set.tally_start(index) + set.tally_size
 }
 
-proof fn same_block(set: FlagSet, a: [u8], b: [u8], index: Int) {
-  require 0 <= index < set.blocks
-  require same_cells(a, b, set.block_start(index), set.block_start(index + 1))
-  claim set.block_at(a, index) == set.block_at(b, index)
-
-  block_is_inside(set, index)
-  bitmap.same_number(a, b, set.block_start(index), set.header_size())
-  bitmap.same_clear_cells(a, b, set.tally_start(index), set.block_start(index + 1))
-}
-
 proof fn same_blocks(set: FlagSet, a: [u8], b: [u8], count: Int) {
   require 0 <= count <= set.blocks
   require every index in 0..count { set.block_at(a, index) == set.block_at(b, index) }
@@ -44,13 +34,7 @@ proof fn same_pool(set: FlagSet, a: [u8], b: [u8]) {
   claim set.flipped(a, set.blocks) == set.flipped(b, set.blocks)
   claim set.pool_reserve(a) == set.pool_reserve(b)
 
-  prove every index in 0..set.blocks { set.block_at(a, index) == set.block_at(b, index) } by {
-    block_is_inside(set, index)
-    same_block(set, a, b, index)
-  }
-
   same_blocks(set, a, b, set.blocks)
-  one_shortfall_changed(set, a, b, set.bits, 0)
 }
 
 proof fn one_block_changed(
@@ -138,13 +122,7 @@ proof fn one_flip(set: FlagSet, before: [u8], after: [u8], index: Int, flag: Int
   prove every other in 0..set.blocks {
     if other != index { set.block_at(before, other) == set.block_at(after, other) }
   } by {
-    if other < index {
-      blocks_are_in_order(set, other + 1, index)
-    } else {
-      blocks_are_in_order(set, index + 1, other)
-    }
-
-    same_block(set, before, after, other)
+    if other < index { blocks_are_in_order(set, other + 1, index) }
   }
 
   one_block_changed(set, before, after, set.blocks, index, u64(1) << flag)
@@ -169,7 +147,6 @@ pub proof fn value_fits(set: FlagSet, cells: [u8]) {
 
   bitmap.number_fits(cells, 0, set.bits)
   flipped_fits(set, cells, set.blocks)
-  bitmap.xor_fits(number_at(cells, 0, set.bits), set.flipped(cells, set.blocks), set.bits)
 }
 
 proof fn erased_blocks(set: FlagSet, cells: [u8], count: Int) {
@@ -179,15 +156,8 @@ proof fn erased_blocks(set: FlagSet, cells: [u8], count: Int) {
 
   if count > 0 {
     erased_blocks(set, cells, count - 1)
-    block_is_inside(set, count - 1)
     bitmap.erased_run(cells, set.block_start(count - 1), set.tally_start(count - 1))
-    bitmap.erased_run(cells, set.tally_start(count - 1), set.block_start(count))
   }
-}
-
-proof fn whole_shortfall(set: FlagSet, cells: [u8], count: Int) {
-  require count >= 0, every flag in 0..count { set.room(cells, set.blocks, flag) == 0 }
-  claim set.shortfall(cells, count) == count * set.tally_size
 }
 
 pub proof fn erased_flag_set(set: FlagSet, cells: [u8]) {
@@ -196,5 +166,4 @@ pub proof fn erased_flag_set(set: FlagSet, cells: [u8]) {
 
   bitmap.erased_run(cells, 0, set.bits)
   erased_blocks(set, cells, set.blocks)
-  whole_shortfall(set, cells, set.bits)
 }

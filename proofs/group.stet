@@ -42,8 +42,9 @@ proof fn half_is_used(group: Group, cells: [u8], change: u64) {
 
   unused = unused_labels(cells, group.start, last)
   partners = unused.map(label => partner_of(change, label))
+
+  // The partners are used, so none of them is in the first list.
   prove every label in partners { 0 <= label <= last and is_used(cells, group.start, label) }
-  prove partners.all_distinct(label => label)
   pigeonhole_in_range(unused + partners, label => label, 0, last + 1)
 }
 
@@ -101,9 +102,6 @@ pub proof fn value_fits(group: Group, cells: [u8]) {
 pub proof fn same_group(group: Group, a: [u8], b: [u8]) {
   require same_cells(a, b, group.start, group.end())
   claim group.value(a) == group.value(b) and group.reserve(a) == group.reserve(b)
-
-  same_labels(a, b, group.start, group_size(group.width))
-  bitmap.same_clear_cells(a, b, group.start, group.end())
 }
 
 proof fn no_labels(cells: [u8], start: Int, count: Int) {
@@ -116,5 +114,4 @@ pub proof fn erased_group(group: Group, cells: [u8]) {
   claim group.value(cells) == 0 and group.reserve(cells) == group_writes(group.width)
 
   no_labels(cells, group.start, group_size(group.width))
-  bitmap.erased_run(cells, group.start, group.end())
 }

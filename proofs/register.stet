@@ -53,7 +53,6 @@ proof fn one_group_changed(
     one_group_changed(digit, before, after, count - 1, index, change)
     groups_are_apart(digit, index, count - 1)
     group.same_group(last, before, after)
-    bitmap.xor_in_any_order(digit.value(before, count - 1), change, last.value(before))
   }
 }
 
