@@ -17,3 +17,19 @@ test "a refusal says what was wrong" {
   expect "{TooLarge { value: 9, largest: 7 }}"
     == "the layout holds values up to 7, and 9 is too large"
 }
+
+test "the last byte's spare bits are ignored" (noise: [u8; 2], value: u8) {
+  layout = each(Layout.register(3, 4), Layout.counter(3, 9), Layout.flag_set(3, 5))
+  expect 8 < layout.cells() < 16
+  spare = u8(0xff) <<% (layout.cells() - 8)
+  clean = [noise[0], noise[1] & ~spare]
+  dirty = [noise[0], noise[1] | spare]
+  expect layout.read(dirty) == layout.read(clean)
+  expect layout.writes_left(dirty) == layout.writes_left(clean)
+  expect layout.update(dirty, value % 8) == layout.update(clean, value % 8)
+}
+
+test "sizes from outside can be checked" {
+  expect Width.of(0) is none and Width.of(64) == 64 and Width.of(65) is none
+  expect Writes.of(0) is none and Writes.of(1) == 1 and Writes.of((1 << 44) + 1) is none
+}

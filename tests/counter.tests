@@ -20,6 +20,7 @@ test "a counter resumes from any value, and takes its writes" (
   start: u64,
 ) {
   layout = Layout.counter(bits, writes)
+  expect layout.cells() <= bits * writes
   var cells = layout.erased()
   expect layout.read(cells) == 0 and layout.writes_left(cells) == writes
   for step in 0..writes {

@@ -90,6 +90,13 @@ test "no other length of tally takes fewer cells" {
   }
 }
 
+test "a tie between lengths of tally is always broken the same way" {
+  // Four blocks with tallies of one cell win over three with tallies of two.
+  layout = Layout.flag_set(flags: 2, writes: 8)
+  expect layout.cells() == 14
+  expect layout.update([0b010_11, 0], 0b00) == :set([0b001_000_00, 0])
+}
+
 test "with many writes, a flip takes little more than one cell" {
   writes = each(1 << 24, 1 << 44)
   layout = Layout.flag_set(flags: 64, writes)
