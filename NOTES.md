@@ -12,3 +12,10 @@
 4. An erase is never demanded before the guaranteed number of writes has been made.
 5. A layout guarantees at least as many writes as were asked for.
 6. Erased cells read as 0 and take any value, so one erase is always enough.
+
+## Other rules
+- The same arguments must always give the same arrangement of cells, since stored cells outlive a version of the package. That includes how sizing breaks ties.
+- Cell n is bit n % 8 of byte n / 8, counting from the lowest. Spare bits in the last byte are never read or set.
+- An erase is only due when the code finds no room, so updates go on past the guarantee for as long as they fit.
+- An update is all or nothing. If part of a value doesn't fit, no bits are returned.
+- If the cells are the wrong size and the value is too large as well, the failure is `WrongSize`.
