@@ -111,7 +111,11 @@ pub fn Layout.cells(self) -> Size {
 }
 
 // How many bytes to set aside.
-pub fn Layout.bytes(self) -> Size { @cells().ceil_div(8) }
+pub fn Layout.bytes(self) -> Size {
+  claim @cells() <= result * 8 < @cells() + 8
+
+  @cells().ceil_div(8)
+}
 
 // Returns the cells as they are after an erase.
 pub fn Layout.erased(self) -> List<u8> {
@@ -152,6 +156,13 @@ pub fn Layout.writes_left(self, cells: [u8]) -> Size fails WrongSize {
 pub fn Layout.update(self, cells: [u8], value: u64) -> Update fails WrongSize | TooLarge {
   claim terminates
   claim fails == (cells.size != @bytes() or value >= 1 << @bits())
+
+  // The size is checked first, so it's the failure if both are wrong.
+  claim if cells.size != @bytes() {
+    fails WrongSize(wrong) and wrong.expected == @bytes() and wrong.given == cells.size
+  } else if value >= 1 << @bits() {
+    fails TooLarge(large) and large.value == value and large.largest == (1 << @bits()) - 1
+  }
 
   // Writing the same value again uses nothing.
   claim if succeeds { (result is :unchanged) == (value == @value(cells)) }

@@ -12,6 +12,25 @@ test "a value that's too large is refused, and isn't cut short" {
   expect layout.update([0, 0], 256) fails TooLarge { value: 256, largest: 255 }
 }
 
+test "every kind and width takes its largest value, and refuses the next" {
+  for bits in 1..=63 {
+    largest = (u64(1) << bits) - 1
+    for layout in [Layout.register(bits, 3), Layout.counter(bits, 3), Layout.flag_set(bits, 3)] {
+      expect layout.update(layout.erased(), largest) is :set(_)
+      expect layout.update(layout.erased(), largest + 1) fails TooLarge {
+        value: largest + 1,
+        largest,
+      }
+    }
+  }
+}
+
+test "the wrong size is reported ahead of a value that's too large" {
+  layout = each(Layout.register(3, 4), Layout.counter(3, 9), Layout.flag_set(3, 5))
+  given = each(0, 1, 3)
+  expect layout.update(List.filled(given, u8(0)), 8) fails WrongSize { expected: 2, given }
+}
+
 test "a refusal says what was wrong" {
   expect "{WrongSize { expected: 2, given: 3 }}" == "the layout takes 2 bytes, not 3"
   expect "{TooLarge { value: 9, largest: 7 }}"
