@@ -1,6 +1,14 @@
 // Helpers that hold a layout to the rules in NOTES.md, using only what its users can call.
 
-import writeonce { Layout, set_bits }
+import writeonce { Kind, Layout, Width, Writes, set_bits }
+
+pub fn layout_of(kind: Kind, bits: Width, writes: Writes) -> Layout {
+  match kind {
+    :register => Layout.register(bits, writes)
+    :counter => Layout.counter(bits, writes)
+    :flag_set => Layout.flag_set(bits, writes)
+  }
+}
 
 // Updates the cells, and returns false if an erase is due. Along the way it checks every rule that
 // is about one update. `cost` is how many writes the update counts as.
