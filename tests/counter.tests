@@ -42,6 +42,12 @@ test "a lower count is a rise most of the way round" {
   expect narrow.update([5, 0], 4) == :set([0b1111_1000, 0b11])
 }
 
+test "a counter takes a rise of more than its writes left, if its number is unused" {
+  layout = Layout.counter(bits: 8, writes: 5)
+  expect layout.read([0, 0b1111]) == 4 and layout.writes_left([0, 0b1111]) == 1
+  expect layout.update([0, 0b1111], 204) == :set([200, 0])
+}
+
 test "a counter carries on from any pattern of bits" (
   bits: Width,
   writes: FewWrites,

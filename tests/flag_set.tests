@@ -20,6 +20,7 @@ test "a flag set's cells, worked by hand" {
 
   // Flag 0 has filled three blocks, and only flag 1 has room.
   worn = three_bytes(0b1101_1101_1101_0110_11)
+  expect layout.writes_left(worn) == 0
   expect layout.update(worn, 0b10) == :unchanged
   expect layout.update(worn, 0b00) == :set(three_bytes(0b1000_00))
   expect layout.update(worn, 0b11) == :erase_due

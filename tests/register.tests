@@ -60,6 +60,24 @@ test "a register with one wide digit takes its writes, even if each needs two ce
   }
 }
 
+test "a register with no writes left still takes a change that has room" {
+  // The cells labeled 1 and 2 are used, so only a change of 3 fits in bits 1 and 2.
+  layout = Layout.register(bits: 3, writes: 2)
+  expect layout.read([0b011_00]) == 0b11_0 and layout.writes_left([0b011_00]) == 0
+  expect layout.update([0b011_00], 0b00_0) == :set([0b100_00])
+  expect layout.update([0b011_00], 0b11_1) == :set([0b000_01])
+  expect layout.update([0b011_00], 0b10_0) == :erase_due
+}
+
+// README.md quotes this.
+test "random values go well past a register's guarantee" {
+  layout = Layout.register(bits: 32, writes: 100)
+  var cells = layout.erased(), rng = random.new(1), taken = 0
+  while write(layout, edit cells, fitted(layout, rng.next())) { taken += 1 }
+
+  expect taken == 266
+}
+
 test "a register carries on from any pattern of bits" (
   bits: Width,
   writes: FewWrites,
