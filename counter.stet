@@ -29,6 +29,7 @@ pub fn Counter.writes_left(self, cells: [u8]) -> Size {
 // Raises the count, and returns false if there's no room to.
 pub fn Counter.raise(self, edit cells: [u8], steps: u64) -> Bool {
   require @size() <= cells.size * 8, 0 < steps <= largest(@bits)
+  claim result == @has_room(old cells, steps)
   claim only_sets(old cells, cells, 0, @size())
   claim if result {
     @value(cells) == (@value(old cells) +% steps) & largest(@bits)
@@ -71,6 +72,11 @@ pub fn steps_between(from: u64, to: u64, bits: Width) -> u64 {
 pub spec fn Counter.value(self, cells: [u8]) -> u64 {
   steps = @writes - 1 - clear_cells(cells, @bits, @size())
   (number_at(cells, 0, @bits) +% u64(steps)) & largest(@bits)
+}
+
+// An unused number takes any rise. After that, the tally needs a clear cell for each step.
+pub spec fn Counter.has_room(self, cells: [u8], steps: Int) -> Bool {
+  number_at(cells, 0, @bits) == 0 or steps <= clear_cells(cells, @bits, @size())
 }
 
 // The writes that the cells are sure to take.

@@ -85,6 +85,7 @@ pub fn FlagSet.writes_left(self, cells: [u8]) -> Size {
 // Flips the flags in a mask. If it returns false, it may have flipped some of them.
 pub fn FlagSet.apply(self, edit cells: [u8], change: u64) -> Bool {
   require @size() <= cells.size * 8, change <= largest(@bits)
+  claim result == @has_room(old cells, change)
   claim only_sets(old cells, cells, 0, @size())
   claim if result { @value(cells) == @value(old cells) ^ change }
 
@@ -111,8 +112,18 @@ pub fn FlagSet.apply(self, edit cells: [u8], change: u64) -> Bool {
     invariant @flipped(cells, @blocks) ^ pending == @flipped(old cells, @blocks) ^ change
     invariant @pool_reserve(cells) - pending.count_ones()
       >= @pool_reserve(old cells) - change.count_ones()
+    invariant every flag in 0..@bits {
+      if has_bit(pending, flag) {
+        @room(cells, @blocks, flag) == @room(old cells, @blocks, flag)
+      }
+    }
+
+    invariant @free_blocks(cells, @blocks) - @blocks_needed(old cells, pending, @bits)
+      == @free_blocks(old cells, @blocks) - @blocks_needed(old cells, change, @bits)
     decreases pending
 
+    proof lowest_flag_is_done(self, old cells, pending, @bits)
+    proof only_lowest_flag_goes(pending)
     proof lowest_flag(pending, @bits, @flipped(cells, @blocks))
     if not @flip(edit cells, pending.trailing_zeros()) { return false }
     pending &= pending - 1
@@ -130,6 +141,14 @@ fn FlagSet.flip(self, edit cells: [u8], flag: Int) -> Bool {
       and @pool_reserve(cells) >= @pool_reserve(old cells) - 1
   } else {
     @pool_reserve(old cells) == 0
+  }
+
+  // A flag only takes a free block if its own are full.
+  spec needs_block = @room(old cells, @blocks, flag) == 0
+  claim result == (not needs_block or @free_blocks(old cells, @blocks) > 0)
+  claim if result {
+    @free_blocks(cells, @blocks) == @free_blocks(old cells, @blocks) - Int(needs_block)
+      and @same_room_except(old cells, cells, flag)
   }
 
   owner = u64(flag + 1)
@@ -202,6 +221,21 @@ fn FlagSet.tally_start(self, index: Int) -> Size {
 
 pub spec fn FlagSet.value(self, cells: [u8]) -> u64 {
   number_at(cells, 0, @bits) ^ @flipped(cells, @blocks)
+}
+
+// An unused number takes any change. After that, each flag that changes needs a clear cell in a
+// tally of its own, or else a free block.
+pub spec fn FlagSet.has_room(self, cells: [u8], change: u64) -> Bool {
+  number_at(cells, 0, @bits) == 0
+    or @blocks_needed(cells, change, @bits) <= @free_blocks(cells, @blocks)
+}
+
+spec fn FlagSet.blocks_needed(self, cells: [u8], change: u64, count: Int) -> Int {
+  claim result >= 0 and (change != 0 or result == 0)
+
+  if count <= 0 or count > 64 { return 0 }
+  @blocks_needed(cells, change, count - 1)
+    + Int(has_bit(change, count - 1) and @room(cells, @blocks, count - 1) == 0)
 }
 
 // The writes that the cells are sure to take.

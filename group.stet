@@ -54,6 +54,7 @@ pub fn Group.writes_left(self, cells: [u8]) -> Size {
 // XORs a change into the value. If it can't, it returns false and sets nothing.
 pub fn Group.apply(self, edit cells: [u8], change: u64) -> Bool {
   require @end() <= cells.size * 8, 1 <= change <= group_size(@width)
+  claim result == @has_room(old cells, change)
   claim only_sets(old cells, cells, @start, @end())
   claim if result {
     @value(cells) == @value(old cells) ^ change and @reserve(cells) >= @reserve(old cells) - 1
@@ -105,6 +106,14 @@ fn Group.position(self, label: Size) -> Int { @start + label - 1 }
 
 pub spec fn Group.value(self, cells: [u8]) -> u64 {
   xor_of_labels(cells, @start, group_size(@width))
+}
+
+// The cell that's labeled with the change is clear, or two clear cells have labels that XOR to it.
+pub spec fn Group.has_room(self, cells: [u8], change: u64) -> Bool {
+  any label in 1..1 << @width {
+    not cell(cells, @start + label - 1)
+      and (label == change or not cell(cells, @start + (u64(label) ^ change) - 1))
+  }
 }
 
 // The changes that the cells are sure to take.

@@ -16,6 +16,9 @@ pub fn store(layout: Layout, edit cells: List<u8>, value: u64) -> Bool {
   // Writing the same value again uses nothing.
   claim if layout.read(old cells) == value { succeeds and result and cells == old cells }
 
+  // An erase is only demanded when there's no room.
+  claim succeeds and result == layout.has_room(old cells, value)
+
   // An erase is only demanded when fewer writes are left than the update counts as.
   spec current = layout.value(old cells)
   spec cost = if is_erased(old cells) { Int(value != current) } else { layout.cost(current, value) }

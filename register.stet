@@ -100,6 +100,7 @@ pub fn Register.writes_left(self, cells: [u8]) -> Size {
 // XORs a change into the value. If it returns false, it may have made part of the change.
 pub fn Register.apply(self, edit cells: [u8], change: u64) -> Bool {
   require @size <= cells.size * 8, change <= largest(@bits)
+  claim result == @has_room(old cells, change)
   claim only_sets(old cells, cells, 0, @size)
   claim if result {
     @value(cells) == @value(old cells) ^ change and @reserve(cells) >= @reserve(old cells) - 1
@@ -109,6 +110,7 @@ pub fn Register.apply(self, edit cells: [u8], change: u64) -> Bool {
 
   for at, digit in @digits {
     invariant every done in @digits[..at] { done.has_taken(old cells, cells, change) }
+    invariant every done in @digits[..at] { done.has_room_for(old cells, change) }
     invariant every later in @digits[at..] {
       same_cells(old cells, cells, later.start, later.end())
     }
@@ -116,6 +118,7 @@ pub fn Register.apply(self, edit cells: [u8], change: u64) -> Bool {
     spec before = cells
     proof same_digit(digit, old cells, before)
     part = digit.part_of(change)
+    proof same_room(digit, old cells, before, part)
     if part != 0 and not digit.apply(edit cells, part) { return false }
     prove every index in 0..at { @digits[index].has_taken(old cells, cells, change) } by {
       same_digit(@digits[index], before, cells)
@@ -168,6 +171,7 @@ fn Digit.writes_left(self, cells: [u8]) -> Size {
 // Older groups go first, since they often have room for a change that they weren't sure to take.
 fn Digit.apply(self, edit cells: [u8], change: u64) -> Bool {
   require @end() <= cells.size * 8, 1 <= change <= group_size(@width)
+  claim result == @has_room(old cells, change)
   claim only_sets(old cells, cells, @start, @end())
   claim if result {
     @value(cells, @groups) == @value(old cells, @groups) ^ change
@@ -178,6 +182,7 @@ fn Digit.apply(self, edit cells: [u8], change: u64) -> Bool {
 
   for index in 0..@groups {
     invariant cells == old cells and @reserve(cells, index) == 0
+    invariant every full in 0..index { not @group(full).has_room(cells, change) }
 
     if @group(index).apply(edit cells, change) {
       proof one_group_changed(self, old cells, cells, @groups, index, change)
@@ -191,6 +196,19 @@ fn Digit.apply(self, edit cells: [u8], change: u64) -> Bool {
 // The claims are written in terms of these definitions, which are never compiled.
 
 pub spec fn Register.value(self, cells: [u8]) -> u64 { joined(@digits, cells) }
+
+// Every digit that has to change has a group with room for its part of the change.
+pub spec fn Register.has_room(self, cells: [u8], change: u64) -> Bool {
+  every digit in @digits { digit.has_room_for(cells, change) }
+}
+
+spec fn Digit.has_room_for(self, cells: [u8], change: u64) -> Bool {
+  @part_of(change) == 0 or @has_room(cells, @part_of(change))
+}
+
+spec fn Digit.has_room(self, cells: [u8], part: u64) -> Bool {
+  any index in 0..@groups { @group(index).has_room(cells, part) }
+}
 
 // The writes that the cells are sure to take.
 pub spec fn Register.reserve(self, cells: [u8]) -> Int { least_reserve(@digits, cells, @writes) }

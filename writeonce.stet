@@ -185,6 +185,9 @@ pub fn Layout.update(self, cells: [u8], value: u64) -> Update fails WrongSize | 
 
   claim if succeeds and result is :erase_due { @reserve(cells) < cost }
 
+  // However little is in reserve, an update that has room is made.
+  claim if succeeds { (result is :erase_due) == not @has_room(cells, value) }
+
   current = @read(cells)
   if value > largest(@bits()) { fail TooLarge { value, largest: largest(@bits()) } }
   if value == current { return :unchanged }
@@ -225,6 +228,17 @@ pub spec fn Layout.cost(self, from: u64, to: u64) -> Int {
     :register => Int(from != to)
     :counter => if to >= from { to - from } else { to + (1 << @bits()) - from }
     :flag_set => (from ^ to).count_ones()
+  }
+}
+
+// Whether the cells can take a value without an erase. Each code says what room it needs.
+pub spec fn Layout.has_room(self, cells: [u8], value: u64) -> Bool {
+  current = @value(cells)
+  if value == current { return true }
+  match @code {
+    :register(code) => code.has_room(cells, current ^ value)
+    :counter(code) => code.has_room(cells, @cost(current, value))
+    :flag_set(code) => code.has_room(cells, current ^ value)
   }
 }
 

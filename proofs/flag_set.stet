@@ -1,5 +1,32 @@
 part of flag_set
 
+spec fn FlagSet.same_room_except(self, before: [u8], after: [u8], flag: Int) -> Bool {
+  every other in 0..@bits {
+    other == flag or @room(after, @blocks, other) == @room(before, @blocks, other)
+  }
+}
+
+proof fn only_lowest_flag_goes(pending: u64) {
+  require pending > 0
+  claim has_bit(pending, pending.trailing_zeros())
+  claim every flag in 0..64 {
+    has_bit(pending & (pending - 1), flag)
+      == (has_bit(pending, flag) and flag != pending.trailing_zeros())
+  } by bits
+}
+
+proof fn lowest_flag_is_done(set: FlagSet, cells: [u8], pending: u64, count: Int) {
+  require pending > 0, 0 <= count <= 64
+
+  spec flag = pending.trailing_zeros()
+  claim set.blocks_needed(cells, pending, count)
+    == set.blocks_needed(cells, pending & (pending - 1), count)
+      + Int(flag < count and set.room(cells, set.blocks, flag) == 0)
+
+  only_lowest_flag_goes(pending)
+  if count > 0 { lowest_flag_is_done(set, cells, pending, count - 1) }
+}
+
 proof fn lowest_flag(pending: u64, bits: Width, flipped: u64) {
   require 0 < pending <= largest(bits)
   claim pending.trailing_zeros() < bits
@@ -117,6 +144,10 @@ proof fn one_flip(set: FlagSet, before: [u8], after: [u8], index: Int, flag: Int
   claim set.flipped(after, set.blocks) == set.flipped(before, set.blocks) ^ (u64(1) << flag)
   claim set.pool_reserve(after) >= set.pool_reserve(before) - 1
   claim only_sets(before, after, set.bits, set.size())
+  claim set.free_blocks(after, set.blocks)
+    == set.free_blocks(before, set.blocks) - Int(set.is_free(was))
+  claim set.same_room_except(before, after, flag)
+  claim set.is_free(was) or set.room(before, set.blocks, flag) > 0
 
   block_is_inside(set, index)
   prove every other in 0..set.blocks {

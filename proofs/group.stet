@@ -104,6 +104,17 @@ pub proof fn same_group(group: Group, a: [u8], b: [u8]) {
   claim group.value(a) == group.value(b) and group.reserve(a) == group.reserve(b)
 }
 
+pub proof fn same_room(group: Group, a: [u8], b: [u8], change: u64) {
+  require same_cells(a, b, group.start, group.end()), 1 <= change <= group_size(group.width)
+  claim group.has_room(a, change) == group.has_room(b, change)
+
+  prove every label in 1..1 << group.width {
+    label == change or 1 <= u64(label) ^ change <= group_size(group.width)
+  } by {
+    partner_is_a_label(group.width, change, label)
+  }
+}
+
 proof fn no_labels(cells: [u8], start: Int, count: Int) {
   require is_erased(cells)
   claim xor_of_labels(cells, start, count) == 0

@@ -31,6 +31,19 @@ proof fn same_digit(digit: Digit, a: [u8], b: [u8]) {
   same_groups(digit, a, b, digit.groups)
 }
 
+proof fn same_room(digit: Digit, a: [u8], b: [u8], part: u64) {
+  require same_cells(a, b, digit.start, digit.end()), part <= group_size(digit.width)
+  claim if part != 0 { digit.has_room(a, part) == digit.has_room(b, part) }
+
+  prove every index in 0..digit.groups {
+    if part != 0 {
+      digit.group(index).has_room(a, part) == digit.group(index).has_room(b, part)
+    }
+  } by {
+    group.same_room(digit.group(index), a, b, part)
+  }
+}
+
 proof fn one_group_changed(
   digit: Digit,
   before: [u8],
