@@ -9,6 +9,7 @@
 
 part proofs/group
 
+import ./arrangement { xor_of_labels }
 import ./bitmap { count_clear, is_set, set_cell }
 import ./bitmap { cell, clear_cells, is_erased, only_sets, same_cells }
 
@@ -129,10 +130,4 @@ pub spec fn Group.reserve(self, cells: [u8]) -> Int {
 
 spec fn Group.used(self, cells: [u8]) -> Int {
   group_size(@width) - clear_cells(cells, @start, @end())
-}
-
-spec fn xor_of_labels(cells: [u8], start: Int, count: Int) -> u64 {
-  if count <= 0 or count >= 1 << max_width { return 0 }
-  xor_of_labels(cells, start, count - 1)
-    ^ (if cell(cells, start + count - 1) { u64(count) } else { 0 })
 }

@@ -4,6 +4,7 @@
 
 part proofs/register
 
+import ./arrangement { first_width, register_cells, register_value }
 import ./bitmap { Width, Writes, largest }
 import ./bitmap { is_erased, only_sets, same_cells }
 import ./group { Group, GroupWidth, group_size, group_writes, max_width }
@@ -23,12 +24,19 @@ pub type Register {
 
 pub fn Register.new(bits: Width, wanted: Writes) -> Register {
   claim result.bits == bits and result.writes >= wanted
+  claim result.size == register_cells(bits, wanted)
+  claim every cells: [u8] { result.value(cells) == register_value(bits, wanted, cells) } by {
+    digits_are_arranged(result.digits, bits, wanted, cells)
+  }
 
   widths = best_widths(bits, wanted)
   var digits = List<Digit>(), shift = 0, size = 0, writes = Size.largest()
   while shift < bits {
     invariant 0 <= shift <= bits and tiles(digits, shift, size)
+    invariant size + register_cells(bits - shift, wanted) == register_cells(bits, wanted)
+    invariant every each in digits { each.is_arranged(bits, wanted) }
 
+    proof first_digit_is_best(bits - shift, wanted, min(bits - shift, max_width))
     width = widths[bits - shift - 1]
     digit = Digit { shift, width, start: size, groups: groups_needed(width, wanted) }
     digits.push(digit)
@@ -45,15 +53,26 @@ pub fn Register.new(bits: Width, wanted: Writes) -> Register {
 // width of the first digit for n + 1 bits. A tie goes to the narrower digit.
 fn best_widths(bits: Width, wanted: Writes) -> List<GroupWidth> {
   claim result.size == bits and every at, width in result { width <= at + 1 }
+  claim every at, width in result { width == first_width(at + 1, wanted) }
 
   var widths = List<GroupWidth>(), fewest_cells: List<Int> = [0]
   for count in 1..=bits {
     invariant fewest_cells.size == count
       and every at, cells in fewest_cells { 0 <= cells <= at * (1 << 47) }
+    invariant every at, cells in fewest_cells { cells == register_cells(at, wanted) }
+    invariant widths.size == count - 1
+    invariant every at, width in widths { width == first_width(at + 1, wanted) }
 
     var best: GroupWidth = 1, best_cells = Int.max_value()
     for width in 1..min(count, max_width) + 1 {
       invariant width == 1 or 0 <= best_cells <= count * (1 << 47)
+      invariant best == arrangement.narrowest(count, wanted, width - 1)
+      invariant best_cells
+        == if width == 1 {
+          Int.max_value()
+        } else {
+          arrangement.fewest_cells(count, wanted, width - 1)
+        }
 
       cells = groups_needed(width, wanted) * group_size(width) + fewest_cells[count - width]
       if cells < best_cells { (best, best_cells) = (width, cells) }
@@ -69,6 +88,8 @@ fn best_widths(bits: Width, wanted: Writes) -> List<GroupWidth> {
 fn groups_needed(width: GroupWidth, wanted: Writes) -> Writes {
   claim result * group_writes(width) >= wanted
   claim result * group_size(width) <= 1 << 47
+  claim result == arrangement.group_count(width, wanted)
+  claim result * group_size(width) == arrangement.digit_cells(width, wanted)
 
   wanted.ceil_div(group_writes(width))
 }

@@ -11,6 +11,7 @@ part proofs/writeonce
 // Cells come from a device, and may hold anything.
 must not panic
 
+import ./arrangement
 import ./bitmap { largest, newly_set }
 import ./bitmap { cell, is_erased, with_bits }
 import ./counter { Counter, steps_between }
@@ -55,6 +56,10 @@ pub type Layout { code: Code }
 // Sizes a register, in which any change of value is one write.
 pub fn Layout.register(bits: Width, writes: Writes) -> Layout {
   claim result.kind() == :register and result.bits() == bits and result.writes() >= writes
+  claim result.cells() == arrangement.register_cells(bits, writes)
+  claim every cells: [u8] {
+    result.value(cells) == arrangement.register_value(bits, writes, cells)
+  }
 
   Layout { code: :register(Register(bits, writes)) }
 }

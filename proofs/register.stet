@@ -165,3 +165,52 @@ pub proof fn erased_register(register: Register, cells: [u8]) {
 
   erased_digits(register.digits, cells)
 }
+
+// The digit is the one that arrangement.stet puts at its shift.
+spec fn Digit.is_arranged(self, bits: Int, writes: Int) -> Bool {
+  @shift < bits
+    and @width == first_width(bits - @shift, writes)
+    and @groups == arrangement.group_count(@width, writes)
+    and @start == register_cells(bits, writes) - register_cells(bits - @shift, writes)
+}
+
+proof fn first_digit_is_best(bits: Int, writes: Int, limit: Int) {
+  require 1 <= limit <= bits
+
+  spec width = arrangement.narrowest(bits, writes, limit)
+  claim arrangement.fewest_cells(bits, writes, limit)
+    == arrangement.digit_cells(width, writes) + register_cells(bits - width, writes)
+
+  if limit > 1 { first_digit_is_best(bits, writes, limit - 1) }
+}
+
+proof fn groups_are_arranged(digit: Digit, cells: [u8], count: Int) {
+  require 0 <= count <= digit.groups
+  claim digit.value(cells, count)
+    == arrangement.xor_of_groups(cells, digit.start, digit.width, count)
+
+  if count > 0 { groups_are_arranged(digit, cells, count - 1) }
+}
+
+// The first few digits and the rest of the arrangement make up the whole value.
+proof fn digits_are_arranged(digits: [Digit], bits: Width, writes: Int, cells: [u8]) {
+  require every at, digit in digits { digit.shift == bits_in(digits[..at]) }
+  require every digit in digits { digit.is_arranged(bits, writes) }
+
+  spec shift = bits_in(digits)
+  spec start = register_cells(bits, writes) - register_cells(bits - shift, writes)
+  claim joined(digits, cells) ^ arrangement.digits_from(bits, writes, cells, shift, start)
+    == register_value(bits, writes, cells)
+
+  if digits.last() is some(last) {
+    earlier = digits[..digits.size - 1]
+    digits_are_arranged(earlier, bits, writes, cells)
+    groups_are_arranged(last, cells, last.groups)
+    first_digit_is_best(bits - last.shift, writes, min(bits - last.shift, max_width))
+    bitmap.xor_regroups(
+      joined(earlier, cells),
+      last.value(cells, last.groups) <<% last.shift,
+      arrangement.digits_from(bits, writes, cells, shift, start),
+    )
+  }
+}
