@@ -4,7 +4,7 @@
 // Stored cells outlive a version of the package, so these definitions must never change, and must
 // never call the code that they judge. If a proof about them fails, mend the code.
 
-import ./bitmap { cell }
+import ./bitmap { cell, clear_cells, number_at }
 
 // A register is a row of digits, lowest first. A digit is a row of groups, just enough for the
 // writes. Of all the splits into digits, it's the one with the fewest cells, and a tie goes to the
@@ -75,4 +75,79 @@ pub spec fn xor_of_labels(cells: [u8], start: Int, count: Int) -> u64 {
   if count <= 0 or count >= 1 << widest_digit { return 0 }
   xor_of_labels(cells, start, count - 1)
     ^ (if cell(cells, start + count - 1) { u64(count) } else { 0 })
+}
+
+// A counter is a binary number, and then a tally with a cell for each write after the first. Its
+// value is their sum, going round to 0 after the largest.
+
+pub spec fn counter_cells(bits: Int, writes: Int) -> Int { bits + writes - 1 }
+
+pub spec fn counter_value(bits: Int, writes: Int, cells: [u8]) -> Int {
+  if not 1 <= bits <= 64 { return 0 }
+  (number_at(cells, 0, bits) + set_cells(cells, bits, writes - 1)) % (1 << bits)
+}
+
+pub spec fn set_cells(cells: [u8], start: Int, count: Int) -> Int {
+  count - clear_cells(cells, start, start + count)
+}
+
+// A flag set is a binary number, and then just enough blocks for the writes. A block is a header
+// and a tally. The length of the tallies is the one that takes the fewest cells, and a tie goes to
+// the shorter.
+
+// A header is just wide enough to hold the number of flags.
+pub spec fn header_cells(flags: Int) -> Int {
+  claim result >= 1
+
+  if flags <= 1 { 1 } else { 1 + header_cells(flags / 2) }
+}
+
+// The first write needs no block. In the worst order, all of the flags but one then take a block
+// for a single flip, and the last has the other writes.
+pub spec fn block_count(flags: Int, writes: Int, tally: Int) -> Int {
+  if writes <= flags or tally < 0 {
+    writes - 1
+  } else {
+    flags - 1 + (writes - flags).ceil_div(tally + 1)
+  }
+}
+
+pub spec fn cells_with_tally(flags: Int, writes: Int, tally: Int) -> Int {
+  flags + block_count(flags, writes, tally) * (header_cells(flags) + tally)
+}
+
+pub spec fn tally_cells(flags: Int, writes: Int) -> Int { shortest(flags, writes, writes) }
+
+// The shortest tally that does as well as any of up to `limit` cells.
+pub spec fn shortest(flags: Int, writes: Int, limit: Int) -> Int {
+  claim 0 <= result <= max(limit, 0)
+
+  if limit <= 0 { return 0 }
+  best = shortest(flags, writes, limit - 1)
+  if cells_with_tally(flags, writes, limit) < cells_with_tally(flags, writes, best) {
+    limit
+  } else {
+    best
+  }
+}
+
+pub spec fn flag_set_cells(flags: Int, writes: Int) -> Int {
+  cells_with_tally(flags, writes, tally_cells(flags, writes))
+}
+
+pub spec fn flag_set_value(flags: Int, writes: Int, cells: [u8]) -> u64 {
+  tally = tally_cells(flags, writes)
+  number_at(cells, 0, flags) ^ xor_of_blocks(cells, flags, tally, block_count(flags, writes, tally))
+}
+
+// A header of n + 1 flips flag n, and so does each cell that's set in its tally. A block with any
+// other header is ignored.
+pub spec fn xor_of_blocks(cells: [u8], flags: Int, tally: Int, count: Int) -> u64 {
+  if count <= 0 or flags > 64 { return 0 }
+  header = header_cells(flags)
+  start = flags + (count - 1) * (header + tally)
+  owner = number_at(cells, start, header)
+  is_flipped = 1 <= owner <= flags and set_cells(cells, start + header, tally) % 2 == 0
+  xor_of_blocks(cells, flags, tally, count - 1)
+    ^ (if is_flipped { u64(1) << (owner - 1) } else { 0 })
 }

@@ -2,6 +2,7 @@
 // the first write after an erase, so the count can resume from anywhere. Each step after that sets
 // one cell of the tally, which is the least that any write can use.
 
+import ./arrangement { counter_value }
 import ./bitmap { Width, Writes, count_clear, largest, read_number, set_first_clear, write_number }
 import ./bitmap { clear_cells, is_erased, number_at, only_sets }
 
@@ -87,4 +88,10 @@ pub spec fn Counter.reserve(self, cells: [u8]) -> Int {
 pub proof fn erased_counter(counter: Counter, cells: [u8]) {
   require is_erased(cells)
   claim counter.value(cells) == 0 and counter.reserve(cells) == counter.writes
+}
+
+pub proof fn counter_is_arranged(counter: Counter, cells: [u8]) {
+  claim counter.value(cells) == counter_value(counter.bits, counter.writes, cells) by {
+    cases counter.bits
+  }
 }

@@ -7,6 +7,7 @@
 
 part proofs/flag_set
 
+import ./arrangement { block_count, cells_with_tally, flag_set_cells, flag_set_value, tally_cells }
 import ./bitmap { Width, Writes, count_clear, largest, read_number, set_first_clear, write_number }
 import ./bitmap { clear_cells, is_erased, number_at, only_sets, same_cells }
 
@@ -20,22 +21,44 @@ data Block { owner: u64, room: Size }
 // finds the length that takes the fewest cells.
 pub fn FlagSet.new(bits: Width, wanted: Writes) -> FlagSet {
   claim result.bits == bits and result.writes() >= wanted
+  claim result.size() == flag_set_cells(bits, wanted)
+  claim every cells: [u8] { result.value(cells) == flag_set_value(bits, wanted, cells) } by {
+    blocks_are_arranged(result, cells, result.blocks)
+  }
 
+  proof header_is_arranged(bits)
   var best = FlagSet { bits, blocks: wanted - 1, tally_size: 0 }
 
   // At worst, every flag but one claims a block and never flips again.
   busy_flips = wanted - bits
-  if busy_flips <= 0 { return best }
+  if busy_flips <= 0 {
+    proof longer_tallies_lose(bits, wanted, 0, wanted)
+    return best
+  }
 
   // The busy flag needs blocks * flips in each >= busy_flips, so one factor is at most the root.
-  for factor in 1..=busy_flips.isqrt() + 1 {
+  for factor in 1..busy_flips.isqrt() + 2 {
+    invariant best.bits == bits and best.writes() >= wanted
+    invariant best.tally_size == arrangement.shortest(bits, wanted, factor - 2)
+    invariant best.blocks == block_count(bits, wanted, best.tally_size)
+
     other = busy_flips.ceil_div(factor)
+    proof shortest_is_best(bits, wanted, factor - 1)
+    proof shorter_side_wins(bits, wanted, factor, other)
     short = FlagSet { bits, blocks: bits - 1 + other, tally_size: factor - 1 }
     long = FlagSet { bits, blocks: bits - 1 + factor, tally_size: other - 1 }
+    prove short.blocks == block_count(bits, wanted, factor - 1)
+    prove short.size() == cells_with_tally(bits, wanted, factor - 1)
+    prove best.size() == cells_with_tally(bits, wanted, best.tally_size)
     if short.size() < best.size() { best = short }
+    prove best.tally_size == arrangement.shortest(bits, wanted, factor - 1)
+    prove best.size() == cells_with_tally(bits, wanted, best.tally_size)
+    prove best.size() <= cells_with_tally(bits, wanted, min(factor, other) - 1)
+    prove best.size() <= long.size()
     if long.size() < best.size() { best = long }
   }
 
+  proof longer_tallies_lose(bits, wanted, busy_flips.isqrt(), wanted)
   best
 }
 

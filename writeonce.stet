@@ -68,6 +68,12 @@ pub fn Layout.register(bits: Width, writes: Writes) -> Layout {
 // that, a rise of n is n writes. The count goes from its largest value round to 0.
 pub fn Layout.counter(bits: Width, writes: Writes) -> Layout {
   claim result.kind() == :counter and result.bits() == bits and result.writes() >= writes
+  claim result.cells() == arrangement.counter_cells(bits, writes)
+  claim every cells: [u8] {
+    result.value(cells) == arrangement.counter_value(bits, writes, cells)
+  } by {
+    counter.counter_is_arranged(Counter(bits, writes), cells)
+  }
 
   Layout { code: :counter(Counter(bits, writes)) }
 }
@@ -76,6 +82,10 @@ pub fn Layout.counter(bits: Width, writes: Writes) -> Layout {
 // any value and is one write. After that, each flag that changes is one write.
 pub fn Layout.flag_set(flags: Width, writes: Writes) -> Layout {
   claim result.kind() == :flag_set and result.bits() == flags and result.writes() >= writes
+  claim result.cells() == arrangement.flag_set_cells(flags, writes)
+  claim every cells: [u8] {
+    result.value(cells) == arrangement.flag_set_value(flags, writes, cells)
+  }
 
   Layout { code: :flag_set(FlagSet(flags, writes)) }
 }

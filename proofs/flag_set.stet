@@ -198,3 +198,65 @@ pub proof fn erased_flag_set(set: FlagSet, cells: [u8]) {
   bitmap.erased_run(cells, 0, set.bits)
   erased_blocks(set, cells, set.blocks)
 }
+
+proof fn header_is_arranged(bits: Width) {
+  claim arrangement.header_cells(bits) == bits.bit_width() by {
+    unfold arrangement.header_cells(bits) 7
+  }
+
+  claim arrangement.header_cells(bits) <= bits by { unfold arrangement.header_cells(bits) 7 }
+}
+
+proof fn blocks_are_arranged(set: FlagSet, cells: [u8], count: Int) {
+  require 0 <= count <= set.blocks
+  claim set.flipped(cells, count)
+    == arrangement.xor_of_blocks(cells, set.bits, set.tally_size, count)
+
+  header_is_arranged(set.bits)
+  if count > 0 {
+    blocks_are_arranged(set, cells, count - 1)
+    block_is_inside(set, count - 1)
+  }
+}
+
+proof fn shortest_is_best(bits: Int, writes: Int, limit: Int) {
+  claim every tally in 0..=limit {
+    cells_with_tally(bits, writes, arrangement.shortest(bits, writes, limit))
+      <= cells_with_tally(bits, writes, tally)
+  }
+
+  if limit > 0 { shortest_is_best(bits, writes, limit - 1) }
+}
+
+// If the busy flag's flips fit in some blocks of some flips each, the smaller of those two numbers
+// does at least as well for the flips in each.
+proof fn shorter_side_wins(bits: Width, writes: Int, blocks: Int, flips: Int) {
+  require writes > bits, blocks >= 1, flips >= 1, blocks * flips >= writes - bits
+
+  spec header = arrangement.header_cells(bits)
+  claim cells_with_tally(bits, writes, min(blocks, flips) - 1)
+    <= bits + (bits - 1 + blocks) * (header + flips - 1)
+
+  header_is_arranged(bits)
+  low = min(blocks, flips)
+  high = max(blocks, flips)
+  prove (writes - bits).ceil_div(low) <= high
+  prove cells_with_tally(bits, writes, low - 1) <= bits + (bits - 1 + high) * (header + low - 1)
+  prove (bits - header) * (flips - low) >= 0
+}
+
+// Nothing is gained by a tally that's longer than the root of the busy flag's flips.
+proof fn longer_tallies_lose(bits: Width, writes: Int, root: Int, limit: Int) {
+  require writes >= 1, 0 <= root <= limit, (root + 1) * (root + 1) >= writes - bits
+  claim arrangement.shortest(bits, writes, limit) == arrangement.shortest(bits, writes, root)
+
+  if limit > root {
+    longer_tallies_lose(bits, writes, root, limit - 1)
+    shortest_is_best(bits, writes, root)
+    if writes > bits {
+      blocks = (writes - bits).ceil_div(limit + 1)
+      prove 1 <= blocks <= root + 1
+      shorter_side_wins(bits, writes, blocks, limit + 1)
+    }
+  }
+}
