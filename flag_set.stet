@@ -37,25 +37,17 @@ pub fn FlagSet.new(bits: Width, wanted: Writes) -> FlagSet {
   }
 
   // The busy flag needs blocks * flips in each >= busy_flips, so one factor is at most the root.
-  for factor in 1..busy_flips.isqrt() + 2 {
+  // Making that one the flips in each never takes more cells than the other way round.
+  for tally_size in 0..busy_flips.isqrt() + 1 {
     invariant best.bits == bits and best.writes() >= wanted
-    invariant best.tally_size == arrangement.shortest(bits, wanted, factor - 2)
+    invariant best.tally_size == arrangement.shortest(bits, wanted, tally_size - 1)
     invariant best.blocks == block_count(bits, wanted, best.tally_size)
 
-    other = busy_flips.ceil_div(factor)
-    proof shortest_is_best(bits, wanted, factor - 1)
-    proof shorter_side_wins(bits, wanted, factor, other)
-    short = FlagSet { bits, blocks: bits - 1 + other, tally_size: factor - 1 }
-    long = FlagSet { bits, blocks: bits - 1 + factor, tally_size: other - 1 }
-    prove short.blocks == block_count(bits, wanted, factor - 1)
-    prove short.size() == cells_with_tally(bits, wanted, factor - 1)
+    next = FlagSet { bits, blocks: bits - 1 + busy_flips.ceil_div(tally_size + 1), tally_size }
+    prove next.blocks == block_count(bits, wanted, tally_size)
+    prove next.size() == cells_with_tally(bits, wanted, tally_size)
     prove best.size() == cells_with_tally(bits, wanted, best.tally_size)
-    if short.size() < best.size() { best = short }
-    prove best.tally_size == arrangement.shortest(bits, wanted, factor - 1)
-    prove best.size() == cells_with_tally(bits, wanted, best.tally_size)
-    prove best.size() <= cells_with_tally(bits, wanted, min(factor, other) - 1)
-    prove best.size() <= long.size()
-    if long.size() < best.size() { best = long }
+    if next.size() < best.size() { best = next }
   }
 
   proof longer_tallies_lose(bits, wanted, busy_flips.isqrt(), wanted)

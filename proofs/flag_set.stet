@@ -231,18 +231,17 @@ proof fn shortest_is_best(bits: Int, writes: Int, limit: Int) {
 // If the busy flag's flips fit in some blocks of some flips each, the smaller of those two numbers
 // does at least as well for the flips in each.
 proof fn shorter_side_wins(bits: Width, writes: Int, blocks: Int, flips: Int) {
-  require writes > bits, blocks >= 1, flips >= 1, blocks * flips >= writes - bits
+  require writes > bits, blocks >= 1, flips >= blocks, blocks * flips >= writes - bits
 
   spec header = arrangement.header_cells(bits)
-  claim cells_with_tally(bits, writes, min(blocks, flips) - 1)
+  claim cells_with_tally(bits, writes, blocks - 1)
     <= bits + (bits - 1 + blocks) * (header + flips - 1)
 
   header_is_arranged(bits)
-  low = min(blocks, flips)
-  high = max(blocks, flips)
-  prove (writes - bits).ceil_div(low) <= high
-  prove cells_with_tally(bits, writes, low - 1) <= bits + (bits - 1 + high) * (header + low - 1)
-  prove (bits - header) * (flips - low) >= 0
+  prove (writes - bits).ceil_div(blocks) <= flips
+  prove cells_with_tally(bits, writes, blocks - 1)
+    <= bits + (bits - 1 + flips) * (header + blocks - 1)
+  prove (bits - header) * (flips - blocks) >= 0
 }
 
 // Nothing is gained by a tally that's longer than the root of the busy flag's flips.
