@@ -1,8 +1,11 @@
 // This file is only here for its proofs. It states the rules about several calls, in terms of the
 // calls that a user makes.
 
+import ./arrangement { digit_cells, header_cells }
 import ./bitmap { is_erased }
-import ./writeonce { Layout, set_bits }
+import ./writeonce { Layout, Width, Writes, set_bits }
+import ./register
+import ./flag_set
 
 // Updates any cells as a user would, and returns false if an erase is due.
 pub fn store(layout: Layout, edit cells: List<u8>, value: u64) -> Bool {
@@ -63,6 +66,34 @@ pub fn one_erase_is_enough(layout: Layout, value: u64) -> Bool {
 
   var cells = layout.erased()
   layout.read(cells) == 0 and store(layout, edit cells, value)
+}
+
+// No layout takes more cells than a plain copy of the value for each write would.
+pub proof fn no_larger_than_copies(bits: Width, writes: Writes) {
+  claim Layout.register(bits, writes).cells() <= bits * writes
+  claim Layout.counter(bits, writes).cells() <= bits * writes
+  claim Layout.flag_set(bits, writes).cells() <= bits * writes
+
+  register.narrow_digits_are_copies(bits, writes)
+  no_other_pool_is_smaller(bits, writes, writes - 1, 0)
+  flag_set.header_is_arranged(bits)
+}
+
+// No other split into digits takes fewer cells than a register's.
+pub proof fn no_other_split_is_smaller(bits: Width, writes: Writes, widths: [Int]) {
+  require widths.sum() == bits, every width in widths { 1 <= width <= 46 }
+  claim Layout.register(bits, writes).cells() <= widths.sum(width => digit_cells(width, writes))
+
+  register.best_split(writes, widths)
+}
+
+// No other number of blocks and length of tally is sure of the writes in fewer cells than a flag
+// set's.
+pub proof fn no_other_pool_is_smaller(flags: Width, writes: Writes, blocks: Size, tally: Size) {
+  require 1 + blocks + tally * max(blocks - (flags - 1), 0) >= writes
+  claim Layout.flag_set(flags, writes).cells() <= flags + blocks * (header_cells(flags) + tally)
+
+  flag_set.best_pool(flags, writes, blocks, tally)
 }
 
 // How many writes it counts as to store these values in turn, starting from erased cells.

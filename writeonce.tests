@@ -48,6 +48,21 @@ test "the last byte's spare bits are ignored" (noise: [u8; 2], value: u8) {
   expect layout.update(dirty, value % 8) == layout.update(clean, value % 8)
 }
 
+fn bytes_needed(writes: Writes) -> List<Int> {
+  [
+    Layout.register(32, writes).bytes(),
+    Layout.counter(32, writes).bytes(),
+    Layout.flag_set(16, writes).bytes(),
+  ]
+}
+
+// README.md has these in a table.
+test bytes_needed {
+  10   => [30, 6, 8]
+  100  => [239, 17, 38]
+  1000 => [1534, 129, 194]
+}
+
 test "sizes from outside can be checked" {
   expect Width.of(0) is none and Width.of(64) == 64 and Width.of(65) is none
   expect Writes.of(0) is none and Writes.of(1) == 1 and Writes.of((1 << 44) + 1) is none

@@ -199,7 +199,7 @@ pub proof fn erased_flag_set(set: FlagSet, cells: [u8]) {
   erased_blocks(set, cells, set.blocks)
 }
 
-proof fn header_is_arranged(bits: Width) {
+pub proof fn header_is_arranged(bits: Width) {
   claim arrangement.header_cells(bits) == bits.bit_width() by {
     unfold arrangement.header_cells(bits) 7
   }
@@ -258,4 +258,16 @@ proof fn longer_tallies_lose(bits: Width, writes: Int, root: Int, limit: Int) {
       shorter_side_wins(bits, writes, blocks, limit + 1)
     }
   }
+}
+
+pub proof fn best_pool(bits: Width, writes: Writes, blocks: Size, tally: Size) {
+  require 1 + blocks + tally * max(blocks - (bits - 1), 0) >= writes
+  claim flag_set_cells(bits, writes) <= bits + blocks * (arrangement.header_cells(bits) + tally)
+
+  prove block_count(bits, writes, tally) <= blocks
+  prove cells_with_tally(bits, writes, tally)
+    <= bits + blocks * (arrangement.header_cells(bits) + tally)
+
+  longer_tallies_lose(bits, writes, writes, max(writes, tally))
+  shortest_is_best(bits, writes, max(writes, tally))
 }

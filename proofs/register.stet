@@ -214,3 +214,33 @@ proof fn digits_are_arranged(digits: [Digit], bits: Width, writes: Int, cells: [
     )
   }
 }
+
+proof fn no_first_digit_is_better(bits: Int, writes: Int, limit: Int, width: Int) {
+  require 1 <= width <= limit <= bits
+  claim arrangement.fewest_cells(bits, writes, limit)
+    <= arrangement.digit_cells(width, writes) + register_cells(bits - width, writes)
+
+  if width < limit { no_first_digit_is_better(bits, writes, limit - 1, width) }
+}
+
+pub proof fn best_split(writes: Int, widths: [Int]) {
+  require every width in widths { 1 <= width <= max_width }
+  claim widths.sum() >= 0
+  claim register_cells(widths.sum(), writes)
+    <= widths.sum(width => arrangement.digit_cells(width, writes))
+
+  if widths.last() is some(last) {
+    best_split(writes, widths[..widths.size - 1])
+    no_first_digit_is_better(widths.sum(), writes, min(widths.sum(), max_width), last)
+  }
+}
+
+pub proof fn narrow_digits_are_copies(bits: Int, writes: Writes) {
+  require bits >= 0
+  claim register_cells(bits, writes) <= bits * writes
+
+  if bits > 0 {
+    narrow_digits_are_copies(bits - 1, writes)
+    no_first_digit_is_better(bits, writes, min(bits, max_width), 1)
+  }
+}
