@@ -2,7 +2,7 @@
 // calls that a user makes.
 
 import ./arrangement { digit_cells, header_cells }
-import ./bitmap { is_erased }
+import ./bitmap { is_erased, same_cells }
 import ./writeonce { Layout, Width, Writes, set_bits }
 import ./register
 import ./flag_set
@@ -66,6 +66,18 @@ pub fn one_erase_is_enough(layout: Layout, value: u64) -> Bool {
 
   var cells = layout.erased()
   layout.read(cells) == 0 and store(layout, edit cells, value)
+}
+
+// The last byte's spare bits change neither the value, nor the writes left, nor whether an erase is
+// due.
+pub fn spare_bits_are_ignored(layout: Layout, a: [u8], b: [u8], value: u64) -> Bool {
+  require a.size == layout.bytes(), b.size == a.size, value <= bitmap.largest(layout.bits())
+  claim if same_cells(a, b, 0, layout.cells()) { succeeds and result }
+
+  proof if same_cells(a, b, 0, layout.cells()) { writeonce.same_layout(layout, a, b, value) }
+  layout.read(a) == layout.read(b)
+    and layout.writes_left(a) == layout.writes_left(b)
+    and (layout.update(a, value) is :erase_due) == (layout.update(b, value) is :erase_due)
 }
 
 // No layout takes more cells than a plain copy of the value for each write would.

@@ -13,7 +13,7 @@ must not panic
 
 import ./arrangement
 import ./bitmap { largest, newly_set }
-import ./bitmap { cell, is_erased, with_bits }
+import ./bitmap { cell, is_erased, same_cells, with_bits }
 import ./counter { Counter, steps_between }
 import ./flag_set { FlagSet }
 import ./register { Register }

@@ -64,6 +64,27 @@ proof fn same_pool(set: FlagSet, a: [u8], b: [u8]) {
   same_blocks(set, a, b, set.blocks)
 }
 
+proof fn same_need(set: FlagSet, a: [u8], b: [u8], change: u64, count: Int) {
+  require every flag in 0..count {
+    set.room(a, set.blocks, flag) == set.room(b, set.blocks, flag)
+  }
+
+  claim set.blocks_needed(a, change, count) == set.blocks_needed(b, change, count)
+
+  if count > 0 { same_need(set, a, b, change, count - 1) }
+}
+
+pub proof fn same_flag_set(set: FlagSet, a: [u8], b: [u8], change: u64) {
+  require same_cells(a, b, 0, set.size())
+  claim set.value(a) == set.value(b) and set.reserve(a) == set.reserve(b)
+  claim set.has_room(a, change) == set.has_room(b, change)
+
+  bitmap.same_number(a, b, 0, set.bits)
+  same_pool(set, a, b)
+  same_blocks(set, a, b, set.blocks)
+  same_need(set, a, b, change, set.bits)
+}
+
 proof fn one_block_changed(
   set: FlagSet,
   before: [u8],

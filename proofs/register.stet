@@ -44,6 +44,30 @@ proof fn same_room(digit: Digit, a: [u8], b: [u8], part: u64) {
   }
 }
 
+proof fn same_digits(digits: [Digit], a: [u8], b: [u8], limit: Int) {
+  require every digit in digits { same_cells(a, b, digit.start, digit.end()) }
+  claim joined(digits, a) == joined(digits, b)
+  claim least_reserve(digits, a, limit) == least_reserve(digits, b, limit)
+
+  if digits.last() is some(last) {
+    same_digits(digits[..digits.size - 1], a, b, limit)
+    same_digit(last, a, b)
+  }
+}
+
+pub proof fn same_register(register: Register, a: [u8], b: [u8], change: u64) {
+  require same_cells(a, b, 0, register.size)
+  claim register.value(a) == register.value(b) and register.reserve(a) == register.reserve(b)
+  claim register.has_room(a, change) == register.has_room(b, change)
+
+  same_digits(register.digits, a, b, register.writes)
+  prove every digit in register.digits {
+    digit.has_room_for(a, change) == digit.has_room_for(b, change)
+  } by {
+    same_room(digit, a, b, digit.part_of(change))
+  }
+}
+
 proof fn one_group_changed(
   digit: Digit,
   before: [u8],
