@@ -91,7 +91,5 @@ pub proof fn erased_counter(counter: Counter, cells: [u8]) {
 }
 
 pub proof fn counter_is_arranged(counter: Counter, cells: [u8]) {
-  claim counter.value(cells) == counter_value(counter.bits, counter.writes, cells) by {
-    cases counter.bits
-  }
+  claim counter.value(cells) == counter_value(counter.bits, counter.writes, cells)
 }

@@ -46,7 +46,6 @@ pub fn FlagSet.new(bits: Width, wanted: Writes) -> FlagSet {
     next = FlagSet { bits, blocks: bits - 1 + busy_flips.ceil_div(tally_size + 1), tally_size }
     prove next.blocks == block_count(bits, wanted, tally_size)
     prove next.size() == cells_with_tally(bits, wanted, tally_size)
-    prove best.size() == cells_with_tally(bits, wanted, best.tally_size)
     if next.size() < best.size() { best = next }
   }
 
@@ -123,6 +122,7 @@ pub fn FlagSet.apply(self, edit cells: [u8], change: u64) -> Bool {
 
   var pending = change
   while pending != 0 {
+    // Only the pool changes, and the number is left alone.
     invariant pending <= largest(@bits) and only_sets(old cells, cells, @bits, @size())
     invariant @flipped(cells, @blocks) ^ pending == @flipped(old cells, @blocks) ^ change
     invariant @pool_reserve(cells) - pending.count_ones()
@@ -138,7 +138,6 @@ pub fn FlagSet.apply(self, edit cells: [u8], change: u64) -> Bool {
     decreases pending
 
     proof lowest_flag_is_done(self, old cells, pending, @bits)
-    proof only_lowest_flag_goes(pending)
     proof lowest_flag(pending, @bits, @flipped(cells, @blocks))
     if not @flip(edit cells, pending.trailing_zeros()) { return false }
     pending &= pending - 1

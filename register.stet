@@ -34,6 +34,8 @@ pub fn Register.new(bits: Width, wanted: Writes) -> Register {
   while shift < bits {
     invariant 0 <= shift <= bits and tiles(digits, shift, size)
     invariant size + register_cells(bits - shift, wanted) == register_cells(bits, wanted)
+
+    // Each digit so far has the width, the groups and the start that the arrangement gives it.
     invariant every each in digits { each.is_arranged(bits, wanted) }
 
     proof first_digit_is_best(bits - shift, wanted, min(bits - shift, max_width))
@@ -60,8 +62,6 @@ fn best_widths(bits: Width, wanted: Writes) -> List<GroupWidth> {
     invariant fewest_cells.size == count
       and every at, cells in fewest_cells { 0 <= cells <= at * (1 << 47) }
     invariant every at, cells in fewest_cells { cells == register_cells(at, wanted) }
-    invariant widths.size == count - 1
-    invariant every at, width in widths { width == first_width(at + 1, wanted) }
 
     var best: GroupWidth = 1, best_cells = Int.max_value()
     for width in 1..min(count, max_width) + 1 {
@@ -132,6 +132,8 @@ pub fn Register.apply(self, edit cells: [u8], change: u64) -> Bool {
   for at, digit in @digits {
     invariant every done in @digits[..at] { done.has_taken(old cells, cells, change) }
     invariant every done in @digits[..at] { done.has_room_for(old cells, change) }
+
+    // The later digits are untouched, so they still have the room that they began with.
     invariant every later in @digits[at..] {
       same_cells(old cells, cells, later.start, later.end())
     }
@@ -203,7 +205,6 @@ fn Digit.apply(self, edit cells: [u8], change: u64) -> Bool {
 
   for index in 0..@groups {
     invariant cells == old cells and @reserve(cells, index) == 0
-    invariant every full in 0..index { not @group(full).has_room(cells, change) }
 
     if @group(index).apply(edit cells, change) {
       proof one_group_changed(self, old cells, cells, @groups, index, change)

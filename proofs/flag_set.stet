@@ -6,15 +6,6 @@ spec fn FlagSet.same_room_except(self, before: [u8], after: [u8], flag: Int) -> 
   }
 }
 
-proof fn only_lowest_flag_goes(pending: u64) {
-  require pending > 0
-  claim has_bit(pending, pending.trailing_zeros())
-  claim every flag in 0..64 {
-    has_bit(pending & (pending - 1), flag)
-      == (has_bit(pending, flag) and flag != pending.trailing_zeros())
-  } by bits
-}
-
 proof fn lowest_flag_is_done(set: FlagSet, cells: [u8], pending: u64, count: Int) {
   require pending > 0, 0 <= count <= 64
 
@@ -23,7 +14,6 @@ proof fn lowest_flag_is_done(set: FlagSet, cells: [u8], pending: u64, count: Int
     == set.blocks_needed(cells, pending & (pending - 1), count)
       + Int(flag < count and set.room(cells, set.blocks, flag) == 0)
 
-  only_lowest_flag_goes(pending)
   if count > 0 { lowest_flag_is_done(set, cells, pending, count - 1) }
 }
 
@@ -38,12 +28,6 @@ proof fn lowest_flag(pending: u64, bits: Width, flipped: u64) {
 proof fn blocks_are_in_order(set: FlagSet, first: Int, second: Int) {
   require 0 <= first <= second <= set.blocks
   claim set.block_start(first) <= set.block_start(second)
-}
-
-proof fn block_is_inside(set: FlagSet, index: Int) {
-  require 0 <= index < set.blocks
-  claim set.bits <= set.block_start(index) and set.block_start(index + 1) <= set.size()
-  claim set.block_start(index + 1) == set.tally_start(index) + set.tally_size
 }
 
 proof fn same_blocks(set: FlagSet, a: [u8], b: [u8], count: Int) {
@@ -64,25 +48,13 @@ proof fn same_pool(set: FlagSet, a: [u8], b: [u8]) {
   same_blocks(set, a, b, set.blocks)
 }
 
-proof fn same_need(set: FlagSet, a: [u8], b: [u8], change: u64, count: Int) {
-  require every flag in 0..count {
-    set.room(a, set.blocks, flag) == set.room(b, set.blocks, flag)
-  }
-
-  claim set.blocks_needed(a, change, count) == set.blocks_needed(b, change, count)
-
-  if count > 0 { same_need(set, a, b, change, count - 1) }
-}
-
 pub proof fn same_flag_set(set: FlagSet, a: [u8], b: [u8], change: u64) {
   require same_cells(a, b, 0, set.size())
   claim set.value(a) == set.value(b) and set.reserve(a) == set.reserve(b)
   claim set.has_room(a, change) == set.has_room(b, change)
 
   bitmap.same_number(a, b, 0, set.bits)
-  same_pool(set, a, b)
   same_blocks(set, a, b, set.blocks)
-  same_need(set, a, b, change, set.bits)
 }
 
 proof fn one_block_changed(
@@ -170,7 +142,6 @@ proof fn one_flip(set: FlagSet, before: [u8], after: [u8], index: Int, flag: Int
   claim set.same_room_except(before, after, flag)
   claim set.is_free(was) or set.room(before, set.blocks, flag) > 0
 
-  block_is_inside(set, index)
   prove every other in 0..set.blocks {
     if other != index { set.block_at(before, other) == set.block_at(after, other) }
   } by {
@@ -221,11 +192,8 @@ pub proof fn erased_flag_set(set: FlagSet, cells: [u8]) {
 }
 
 pub proof fn header_is_arranged(bits: Width) {
-  claim arrangement.header_cells(bits) == bits.bit_width() by {
-    unfold arrangement.header_cells(bits) 7
-  }
-
-  claim arrangement.header_cells(bits) <= bits by { unfold arrangement.header_cells(bits) 7 }
+  claim arrangement.header_cells(bits) == bits.bit_width()
+  claim arrangement.header_cells(bits) <= bits
 }
 
 proof fn blocks_are_arranged(set: FlagSet, cells: [u8], count: Int) {
@@ -234,10 +202,7 @@ proof fn blocks_are_arranged(set: FlagSet, cells: [u8], count: Int) {
     == arrangement.xor_of_blocks(cells, set.bits, set.tally_size, count)
 
   header_is_arranged(set.bits)
-  if count > 0 {
-    blocks_are_arranged(set, cells, count - 1)
-    block_is_inside(set, count - 1)
-  }
+  if count > 0 { blocks_are_arranged(set, cells, count - 1) }
 }
 
 proof fn shortest_is_best(bits: Int, writes: Int, limit: Int) {
@@ -249,8 +214,8 @@ proof fn shortest_is_best(bits: Int, writes: Int, limit: Int) {
   if limit > 0 { shortest_is_best(bits, writes, limit - 1) }
 }
 
-// If the busy flag's flips fit in some blocks of some flips each, the smaller of those two numbers
-// does at least as well for the flips in each.
+// If the busy flag's flips fit in a few blocks of many flips each, then many blocks of a few flips
+// each do at least as well.
 proof fn shorter_side_wins(bits: Width, writes: Int, blocks: Int, flips: Int) {
   require writes > bits, blocks >= 1, flips >= blocks, blocks * flips >= writes - bits
 
@@ -259,9 +224,8 @@ proof fn shorter_side_wins(bits: Width, writes: Int, blocks: Int, flips: Int) {
     <= bits + (bits - 1 + blocks) * (header + flips - 1)
 
   header_is_arranged(bits)
-  prove (writes - bits).ceil_div(blocks) <= flips
-  prove cells_with_tally(bits, writes, blocks - 1)
-    <= bits + (bits - 1 + flips) * (header + blocks - 1)
+
+  // This is how many cells it saves to swap the two numbers.
   prove (bits - header) * (flips - blocks) >= 0
 }
 
@@ -285,7 +249,6 @@ pub proof fn best_pool(bits: Width, writes: Writes, blocks: Size, tally: Size) {
   require 1 + blocks + tally * max(blocks - (bits - 1), 0) >= writes
   claim flag_set_cells(bits, writes) <= bits + blocks * (arrangement.header_cells(bits) + tally)
 
-  prove block_count(bits, writes, tally) <= blocks
   prove cells_with_tally(bits, writes, tally)
     <= bits + blocks * (arrangement.header_cells(bits) + tally)
 

@@ -110,8 +110,6 @@ pub proof fn same_room(group: Group, a: [u8], b: [u8], change: u64) {
 
   prove every label in 1..1 << group.width {
     label == change or 1 <= u64(label) ^ change <= group_size(group.width)
-  } by {
-    partner_is_a_label(group.width, change, label)
   }
 }
 

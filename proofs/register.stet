@@ -6,11 +6,6 @@ spec fn Digit.has_taken(self, before: [u8], after: [u8], change: u64) -> Bool {
     and @reserve(after, @groups) >= @reserve(before, @groups) - 1
 }
 
-proof fn groups_are_apart(digit: Digit, first: Int, second: Int) {
-  require 0 <= first < second < digit.groups
-  claim digit.group(first).end() <= digit.group(second).start
-}
-
 proof fn same_groups(digit: Digit, a: [u8], b: [u8], count: Int) {
   require 0 <= count <= digit.groups
   require same_cells(a, b, digit.start, digit.start + count * group_size(digit.width))
@@ -88,7 +83,6 @@ proof fn one_group_changed(
     same_groups(digit, before, after, index)
   } else {
     one_group_changed(digit, before, after, count - 1, index, change)
-    groups_are_apart(digit, index, count - 1)
     group.same_group(last, before, after)
   }
 }

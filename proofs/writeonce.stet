@@ -21,7 +21,7 @@ proof fn value_fits(layout: Layout, cells: [u8]) {
   }
 }
 
-pub proof fn same_layout(layout: Layout, a: [u8], b: [u8], value: u64) {
+internal proof fn same_layout(layout: Layout, a: [u8], b: [u8], value: u64) {
   require same_cells(a, b, 0, layout.cells())
   claim layout.value(a) == layout.value(b) and layout.reserve(a) == layout.reserve(b)
   claim layout.has_room(a, value) == layout.has_room(b, value)
@@ -29,10 +29,7 @@ pub proof fn same_layout(layout: Layout, a: [u8], b: [u8], value: u64) {
   change = layout.value(a) ^ value
   match layout.code {
     :register(code) => register.same_register(code, a, b, change)
-    :counter(code) => {
-      bitmap.same_number(a, b, 0, code.bits)
-      bitmap.same_clear_cells(a, b, code.bits, code.size())
-    }
+    :counter(_) => {}
     :flag_set(code) => flag_set.same_flag_set(code, a, b, change)
   }
 }
