@@ -1,3 +1,6 @@
+import sim
+import tasks
+
 test "cells of the wrong size are refused" {
   layout = Layout.counter(bits: 8, writes: 5)
   cells = List.filled(each(0, 1, 3), u8(0))
@@ -66,4 +69,22 @@ test bytes_needed {
 test "sizes from outside can be checked" {
   expect Width.of(0) is none and Width.of(64) == 64 and Width.of(65) is none
   expect Writes.of(0) is none and Writes.of(1) == 1 and Writes.of((1 << 44) + 1) is none
+}
+
+test "a size that's out of range panics" {
+  (bits, writes) = each((0, 5), (65, 5), (8, 0), (8, (1 << 44) + 1))
+  sim.allow_panics(3)
+  expect tasks.isolated(() => Layout.register(bits, writes).cells()) fails tasks.StopReport { .. }
+  expect tasks.isolated(() => Layout.counter(bits, writes).cells()) fails tasks.StopReport { .. }
+  expect tasks.isolated(() => Layout.flag_set(bits, writes).cells()) fails tasks.StopReport { .. }
+}
+
+test "a mask of the wrong size panics" {
+  mask = List.filled(each(1, 3), u8(1))
+  sim.allow_panics(1)
+  expect tasks.isolated(() => {
+    var cells = [u8(0), 0]
+    set_bits(edit cells, mask)
+    cells
+  }) fails tasks.StopReport { .. }
 }
