@@ -4,6 +4,7 @@
 - **What is one write to a counter or a flag set?** SPEC.md doesn't say. If every update could go to any value, they would need as many cells as a register, and there would be no point in them. So a counter that rises by n has made n writes, and so has a flag set in which n flags change. The first update after an erase is one write, whatever its value. For a register, every update is one write.
 - **May a counter go down?** SPEC.md doesn't say. It counts like an odometer, from its largest value round to 0. So a lower value is a rise most of the way round, which usually makes an erase due.
 - **Must an update survive a power cut?** SPEC.md doesn't ask for that, and it doesn't. If only some of an update's bits get set, the cells may read as a third value.
+- **Must an update use every pattern that could hold the value?** SPEC.md only asks for the guaranteed writes, so it doesn't. Past the guarantee, an erase can be due although some other cells would have done, such as three cells of a register's group, or a clear bit of a counter's starting value.
 
 ## Rules that must always hold
 1. An update never clears a bit.
@@ -14,8 +15,8 @@
 6. Erased cells read as 0 and take any value, so one erase is always enough.
 
 ## Other rules
-- The same arguments must always give the same arrangement of cells, since stored cells outlive a version of the package. That includes how sizing breaks ties.
+- The same arguments must always give the same arrangement of cells, since stored cells outlive a version of the package. That includes how sizing breaks ties. arrangement.stet defines it, and neither that file's meaning nor the answers in tests/stored.tests and tests/stored.txt may change.
 - Cell n is bit n % 8 of byte n / 8, counting from the lowest. Spare bits in the last byte are never read or set.
-- An erase is only due when the code finds no room, so updates go on past the guarantee for as long as they fit.
+- An erase is only due when the code finds no room, so updates go on past the guarantee for as long as they fit. README.md says what room each code looks for.
 - An update is all or nothing. If part of a value doesn't fit, no bits are returned.
 - If the cells are the wrong size and the value is too large as well, the failure is `WrongSize`.

@@ -43,7 +43,11 @@ A layout holds a value of 1 to 64 bits, and is sized for 1 to 2^44 writes. The f
 | A 32-bit counter | 6 | 17 | 129 |
 | 16 flags | 8 | 38 | 194 |
 
-The guarantee is for the worst series of values. That 100-write register took 266 random ones.
+The guarantee is for the worst series of values. That 100-write register took 266 random ones, since an erase is only due when its code finds no room:
+- A register splits its value into digits, each with a row of groups of labeled cells. Every digit that changes needs a group with one or two clear cells whose labels XOR to the change.
+- A counter needs a clear cell in its tally for each step of the rise.
+- In a flag set, each flag that changes needs a clear cell in a tally of its own, or else an unused block of the pool.
+- A counter or a flag set whose starting value is still 0 takes any value.
 
 | Call | What it returns |
 |-|-|
@@ -65,17 +69,34 @@ A call fails with `WrongSize` unless it's given exactly `bytes()` bytes, and `up
 - **If your device erases to ones,** as flash does, invert the bytes that you read and the mask that you program. It has to allow programming a byte more than once, which flash with ECC often doesn't.
 
 ## What's proved
-These hold for all three kinds of layout, at every size. The first four hold whatever the cells contain. The claims are in writeonce.stet and proved.stet.
+These hold for all three kinds of layout, at every size, and whatever the cells contain unless they say otherwise. The claims are in writeonce.stet and proved.stet.
+
+**Updates**
 - An update never clears a bit, and its mask has only cells of the layout that were clear.
 - Once the mask's bits are set, the cells read as exactly the new value.
 - `update` returns `:unchanged` exactly when the cells already read as the value.
+- It returns `:erase_due` exactly when there's no room, as described under Layouts, even if `writes_left` is 0. That doesn't say that no other pattern could have held the value.
 - An update lowers `writes_left` by no more than the writes that it counts as, and only demands an erase if fewer than that are left.
 - Starting from erased cells, no series of values meets an erase before it has gone past `writes()` writes, and `writes()` is at least what you asked for.
 - Erased cells read as 0 and take any value that fits.
-- Calls fail only for cells of the wrong size or a value that's too large. No pattern of cells can make one panic, short of running out of memory, and `update` always ends.
 
-A width or a number of writes that's out of range, or a mask of the wrong size for `set_bits`, is checked at run time and panics. For numbers from outside, use `Width.of(n)` and `Writes.of(n)`.
+**Stored cells**
+- A layout's size, and the value that each pattern of cells reads as, are the ones that arrangement.stet defines for its arguments, including how ties in sizing are broken. That file calls none of the package's code, so a change to the code that would misread stored cells fails the proof.
+- The last byte's spare bits are never set, and don't affect the value, `writes_left` or whether an erase is due.
+
+**Sizes**
+- A layout takes no more cells than plain copies would, and `bytes()` is the fewest bytes that hold them.
+- No other split into digits of up to 46 bits makes a smaller register, and no other pool that's sure of the writes makes a smaller flag set. That compares layouts of these codes only. Other codes may need fewer cells.
+
+**Failures**
+- Calls fail only for cells of the wrong size or a value that's too large, and always do then. If both are wrong, `update` fails with `WrongSize`.
+- No pattern of cells can make a call panic, short of running out of memory, and `update` always ends.
+
+## What's checked at run time
+A width or a number of writes that's out of range, or a mask of the wrong size for `set_bits`, panics. For numbers from outside, use `Width.of(n)` and `Writes.of(n)`.
 
 ## What's only tested
-- The sizes: that a layout takes no more cells than plain copies would, and that sizing picks the split into digits, or the length of tally, that takes the fewest.
-- Which cells stand for what, against examples that were worked by hand, and that the last byte's spare bits are ignored.
+- That the arrangement is still the first version's. A proof can't notice arrangement.stet being changed along with the code, so tests/stored.tests reads 28 stored examples, and has checksums of what every width reads at ten numbers of writes, up to 1,000.
+- Which cells an update picks when there's a choice, and that the spare bits don't affect that. It's compared with a plain model for up to 70 writes, from erased and damaged cells until they're worn out.
+- The exact numbers from `writes()` and `writes_left`. They're proved never to promise too much, but could promise less than they do.
+- The wording of the failures, and this page's table of sizes. The timing above was measured by hand.
