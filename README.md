@@ -81,7 +81,7 @@ These hold for all three kinds of layout, at every size, and whatever the cells 
 - Erased cells read as 0 and take any value that fits.
 
 **Stored cells**
-- A layout's size, and the value that each pattern of cells reads as, are the ones that arrangement.stet defines for its arguments, including how ties in sizing are broken. That file calls none of the package's code, so a change to the code that would misread stored cells fails the proof.
+- A layout's size, and the value that each pattern of cells reads as, are the ones that arrangement.stet defines for its arguments, including how ties in sizing are broken. That file depends on no other, so a change to the code that would misread stored cells fails the proof.
 - The last byte's spare bits are never set, and don't affect the value, `writes_left` or whether an erase is due.
 
 **Sizes**

@@ -2,9 +2,30 @@
 // None of this is compiled. The package is proved to agree with it, at every size.
 //
 // Stored cells outlive a version of the package, so these definitions must never change, and must
-// never call the code that they judge. If a proof about them fails, mend the code.
+// never import anything, since it could change them. If a proof about them fails, mend the code.
 
-import ./bitmap { cell, clear_cells, number_at }
+// Cell n is bit n % 8 of byte n / 8, counting from the lowest bit.
+pub spec fn cell(cells: [u8], at: Int) -> Bool {
+  0 <= at < cells.size * 8 and (cells[at / 8] >> (at % 8)) & 1 == 1
+}
+
+pub spec fn clear_cells(cells: [u8], from: Int, to: Int) -> Int {
+  decreases to - from
+  claim 0 <= result <= max(to - from, 0)
+
+  if to <= from {
+    0
+  } else {
+    clear_cells(cells, from, to - 1) + Int(not cell(cells, to - 1))
+  }
+}
+
+// A run of cells as a binary number, lowest bit first.
+pub spec fn number_at(cells: [u8], from: Int, width: Int) -> u64 {
+  if width <= 0 or width > 64 { return 0 }
+  low = number_at(cells, from, width - 1)
+  if cell(cells, from + width - 1) { low | (u64(1) << (width - 1)) } else { low }
+}
 
 // A register is a row of digits, lowest first. A digit is a row of groups, just enough for the
 // writes. Of all the splits into digits, it's the one with the fewest cells, and a tie goes to the

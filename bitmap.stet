@@ -3,6 +3,8 @@
 
 part proofs/bitmap
 
+import ./arrangement { cell, clear_cells, number_at }
+
 // The number of bits in a value.
 pub type Width = Int where 1 <= it <= 64
 
@@ -124,10 +126,6 @@ pub fn newly_set(before: [u8], after: [u8]) -> List<u8> {
 
 // The claims are written in terms of these definitions, which are never compiled.
 
-pub spec fn cell(cells: [u8], at: Int) -> Bool {
-  0 <= at < cells.size * 8 and (cells[at / 8] >> (at % 8)) & 1 == 1
-}
-
 // No cell has been cleared, and any that have been set are in from..to.
 pub spec fn only_sets(before: [u8], after: [u8], from: Int, to: Int) -> Bool {
   after.size == before.size and every at in 0..before.size * 8 {
@@ -149,21 +147,4 @@ pub spec fn same_cells(a: [u8], b: [u8], from: Int, to: Int) -> Bool {
 
 pub spec fn is_erased(cells: [u8]) -> Bool {
   every byte in cells { byte == 0 }
-}
-
-pub spec fn clear_cells(cells: [u8], from: Int, to: Int) -> Int {
-  decreases to - from
-  claim 0 <= result <= max(to - from, 0)
-
-  if to <= from {
-    0
-  } else {
-    clear_cells(cells, from, to - 1) + Int(not cell(cells, to - 1))
-  }
-}
-
-pub spec fn number_at(cells: [u8], from: Int, width: Int) -> u64 {
-  if width <= 0 or width > 64 { return 0 }
-  low = number_at(cells, from, width - 1)
-  if cell(cells, from + width - 1) { low | (u64(1) << (width - 1)) } else { low }
 }

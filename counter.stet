@@ -2,9 +2,9 @@
 // the first write after an erase, so the count can resume from anywhere. Each step after that sets
 // one cell of the tally, which is the least that any write can use.
 
-import ./arrangement { counter_value }
+import ./arrangement { clear_cells, counter_value, number_at }
 import ./bitmap { Width, Writes, count_clear, largest, read_number, set_first_clear, write_number }
-import ./bitmap { clear_cells, is_erased, number_at, only_sets }
+import ./bitmap { is_erased, only_sets }
 
 pub type Counter { pub readonly bits: Width, pub readonly writes: Writes }
 

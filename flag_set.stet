@@ -8,8 +8,9 @@
 part proofs/flag_set
 
 import ./arrangement { block_count, cells_with_tally, flag_set_cells, flag_set_value, tally_cells }
+import ./arrangement { clear_cells, number_at }
 import ./bitmap { Width, Writes, count_clear, largest, read_number, set_first_clear, write_number }
-import ./bitmap { clear_cells, is_erased, number_at, only_sets, same_cells }
+import ./bitmap { is_erased, only_sets, same_cells }
 
 pub type FlagSet { pub readonly bits: Width, blocks: Size, tally_size: Size }
   where tally_size <= 1 << 44, blocks * (7 + tally_size) <= 1 << 52

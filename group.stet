@@ -9,9 +9,9 @@
 
 part proofs/group
 
-import ./arrangement { xor_of_labels }
+import ./arrangement { cell, clear_cells, xor_of_labels }
 import ./bitmap { count_clear, is_set, set_cell }
-import ./bitmap { cell, clear_cells, is_erased, only_sets, same_cells }
+import ./bitmap { is_erased, only_sets, same_cells }
 
 // A group of the greatest width takes more writes than any layout can be asked for.
 pub const max_width = 46

@@ -11,9 +11,9 @@ part proofs/writeonce
 // Cells come from a device, and may hold anything.
 must not panic
 
-import ./arrangement
+import ./arrangement { cell }
 import ./bitmap { largest, newly_set }
-import ./bitmap { cell, is_erased, same_cells, with_bits }
+import ./bitmap { is_erased, same_cells, with_bits }
 import ./counter { Counter, steps_between }
 import ./flag_set { FlagSet }
 import ./register { Register }
