@@ -82,7 +82,7 @@ These hold for all three kinds of layout, at every size, and whatever the cells 
 
 **Stored cells**
 - A layout's size, and the value that each pattern of cells reads as, are the ones that arrangement.stet defines for its arguments, including how ties in sizing are broken. That file depends on no other, so a change to the code that would misread stored cells fails the proof.
-- The last byte's spare bits are never set, and don't affect the value, `writes_left` or whether an erase is due.
+- The last byte's spare bits are never set, and don't affect the value, `writes_left` or whether an erase is due. Cells count as erased whatever those bits hold.
 
 **Sizes**
 - A layout takes no more cells than plain copies would, and `bytes()` is the fewest bytes that hold them.

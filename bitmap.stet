@@ -145,6 +145,7 @@ pub spec fn same_cells(a: [u8], b: [u8], from: Int, to: Int) -> Bool {
   every at in from..to { cell(a, at) == cell(b, at) }
 }
 
-pub spec fn is_erased(cells: [u8]) -> Bool {
-  every byte in cells { byte == 0 }
+// The first `size` cells are clear. Any bits after them may hold anything.
+pub spec fn is_erased(cells: [u8], size: Int) -> Bool {
+  every at in 0..size { not cell(cells, at) }
 }

@@ -36,14 +36,14 @@ pub fn Counter.raise(self, edit cells: [u8], steps: u64) -> Bool {
     @value(cells) == (@value(old cells) +% steps) & largest(@bits)
   }
 
-  spec cost = if is_erased(old cells) { 1 } else { Int(steps) }
+  spec cost = if is_erased(old cells, @size()) { 1 } else { Int(steps) }
   claim if result {
     @reserve(cells) >= @reserve(old cells) - cost
   } else {
     @reserve(old cells) < cost
   }
 
-  prove if is_erased(cells) { number_at(cells, 0, @bits) == 0 }
+  prove if is_erased(cells, @size()) { number_at(cells, 0, @bits) == 0 }
 
   if read_number(cells, 0, @bits) == 0 {
     write_number(edit cells, 0, @bits, steps)
@@ -86,7 +86,7 @@ pub spec fn Counter.reserve(self, cells: [u8]) -> Int {
 }
 
 pub proof fn erased_counter(counter: Counter, cells: [u8]) {
-  require is_erased(cells)
+  require is_erased(cells, counter.size())
   claim counter.value(cells) == 0 and counter.reserve(cells) == counter.writes
 }
 

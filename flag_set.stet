@@ -104,14 +104,14 @@ pub fn FlagSet.apply(self, edit cells: [u8], change: u64) -> Bool {
   claim only_sets(old cells, cells, 0, @size())
   claim if result { @value(cells) == @value(old cells) ^ change }
 
-  spec cost = if is_erased(old cells) { 1 } else { change.count_ones() }
+  spec cost = if is_erased(old cells, @size()) { 1 } else { change.count_ones() }
   claim if result {
     @reserve(cells) >= @reserve(old cells) - cost
   } else {
     @reserve(old cells) < cost
   }
 
-  prove if is_erased(cells) { number_at(cells, 0, @bits) == 0 } by {
+  prove if is_erased(cells, @size()) { number_at(cells, 0, @bits) == 0 } by {
     bitmap.erased_run(cells, 0, @bits)
   }
 

@@ -24,7 +24,8 @@ pub fn store(layout: Layout, edit cells: List<u8>, value: u64) -> Bool {
 
   // An erase is only demanded when fewer writes are left than the update counts as.
   spec current = layout.value(old cells)
-  spec cost = if is_erased(old cells) { Int(value != current) } else { layout.cost(current, value) }
+  spec is_first = is_erased(old cells, layout.cells())
+  spec cost = if is_first { Int(value != current) } else { layout.cost(current, value) }
   claim if succeeds and result {
     layout.reserve(cells) >= layout.reserve(old cells) - cost
   } else {
@@ -40,16 +41,20 @@ pub fn store(layout: Layout, edit cells: List<u8>, value: u64) -> Bool {
   true
 }
 
-// An erase is never demanded before the guaranteed number of writes has been made.
-pub fn store_all(layout: Layout, values: [u64]) -> Bool {
+// An erase is never demanded before the guaranteed number of writes has been made. The cells can be
+// those from `erased()`, or have anything in the last byte's spare bits.
+pub fn store_all(layout: Layout, erased: [u8], values: [u64]) -> Bool {
+  require erased.size == layout.bytes()
+  proved require is_erased(erased, layout.cells())
   require every value in values { value <= bitmap.largest(layout.bits()) }
   claim succeeds
   claim if writes_in(layout, values) <= layout.writes() { succeeds and result }
 
-  var cells = layout.erased()
+  proof writeonce.erased_layout(layout, erased)
+  var cells = copy erased
   for at, value in values {
     invariant cells.size == layout.bytes() and layout.value(cells) == (values[..at].last() else 0)
-    invariant if is_erased_after(values[..at]) { is_erased(cells) }
+    invariant if is_erased_after(values[..at]) { is_erased(cells, layout.cells()) }
     invariant layout.reserve(cells) >= layout.writes() - writes_in(layout, values[..at])
 
     proof writes_only_add_up(layout, values, at + 1)

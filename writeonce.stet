@@ -134,7 +134,8 @@ pub fn Layout.bytes(self) -> Size {
 
 // Returns the cells as they are after an erase.
 pub fn Layout.erased(self) -> List<u8> {
-  claim result.size == @bytes() and is_erased(result)
+  claim result.size == @bytes() and every byte in result { byte == 0 }
+  claim is_erased(result, @cells())
   claim @value(result) == 0 and @reserve(result) == @writes() by { erased_layout(self, result) }
 
   List.filled(@bytes(), u8(0))
@@ -193,7 +194,7 @@ pub fn Layout.update(self, cells: [u8], value: u64) -> Update fails WrongSize | 
 
   // An update takes no more than its cost from the reserve, and only needs an erase if that's
   // short.
-  spec cost = if is_erased(cells) { 1 } else { @cost(@value(cells), value) }
+  spec cost = if is_erased(cells, @cells()) { 1 } else { @cost(@value(cells), value) }
   claim if succeeds and result is :set(mask) {
     @reserve(with_bits(cells, mask)) >= @reserve(cells) - cost
   }

@@ -52,7 +52,7 @@ pub proof fn number_fits(cells: [u8], from: Int, width: Width) {
 }
 
 pub proof fn erased_run(cells: [u8], from: Int, to: Int) {
-  require is_erased(cells), from <= to
+  require is_erased(cells, to), from <= to
   claim clear_cells(cells, from, to) == to - from
   claim number_at(cells, from, to - from) == 0
   decreases to - from

@@ -173,7 +173,7 @@ pub proof fn value_fits(set: FlagSet, cells: [u8]) {
 }
 
 proof fn erased_blocks(set: FlagSet, cells: [u8], count: Int) {
-  require is_erased(cells), 0 <= count <= set.blocks
+  require is_erased(cells, set.size()), 0 <= count <= set.blocks
   claim set.flipped(cells, count) == 0 and set.free_blocks(cells, count) == count
   claim every flag in 0..set.bits { set.room(cells, count, flag) == 0 }
 
@@ -184,7 +184,7 @@ proof fn erased_blocks(set: FlagSet, cells: [u8], count: Int) {
 }
 
 pub proof fn erased_flag_set(set: FlagSet, cells: [u8]) {
-  require is_erased(cells)
+  require is_erased(cells, set.size())
   claim set.value(cells) == 0 and set.reserve(cells) == set.writes()
 
   bitmap.erased_run(cells, 0, set.bits)

@@ -114,12 +114,12 @@ pub proof fn same_room(group: Group, a: [u8], b: [u8], change: u64) {
 }
 
 proof fn no_labels(cells: [u8], start: Int, count: Int) {
-  require is_erased(cells)
+  require is_erased(cells, start + count)
   claim xor_of_labels(cells, start, count) == 0
 }
 
 pub proof fn erased_group(group: Group, cells: [u8]) {
-  require is_erased(cells)
+  require is_erased(cells, group.end())
   claim group.value(cells) == 0 and group.reserve(cells) == group_writes(group.width)
 
   no_labels(cells, group.start, group_size(group.width))

@@ -156,7 +156,7 @@ pub proof fn value_fits(register: Register, cells: [u8]) {
 }
 
 proof fn erased_digit(digit: Digit, cells: [u8], count: Int) {
-  require is_erased(cells), 0 <= count <= digit.groups
+  require is_erased(cells, digit.end()), 0 <= count <= digit.groups
   claim digit.value(cells, count) == 0
   claim digit.reserve(cells, count) == count * group_writes(digit.width)
 
@@ -167,7 +167,7 @@ proof fn erased_digit(digit: Digit, cells: [u8], count: Int) {
 }
 
 proof fn erased_digits(digits: [Digit], cells: [u8]) {
-  require is_erased(cells)
+  require every digit in digits { is_erased(cells, digit.end()) }
   claim joined(digits, cells) == 0
   claim every digit in digits { digit.reserve(cells, digit.groups) == digit.writes() }
 
@@ -178,7 +178,7 @@ proof fn erased_digits(digits: [Digit], cells: [u8]) {
 }
 
 pub proof fn erased_register(register: Register, cells: [u8]) {
-  require is_erased(cells)
+  require is_erased(cells, register.size)
   claim register.value(cells) == 0 and register.reserve(cells) == register.writes
 
   erased_digits(register.digits, cells)

@@ -1,7 +1,7 @@
 part of writeonce
 
-proof fn erased_layout(layout: Layout, cells: [u8]) {
-  require is_erased(cells)
+internal proof fn erased_layout(layout: Layout, cells: [u8]) {
+  require is_erased(cells, layout.cells())
   claim layout.value(cells) == 0 and layout.reserve(cells) == layout.writes()
 
   match layout.code {
