@@ -98,5 +98,5 @@ A width or a number of writes that's out of range, or a mask of the wrong size f
 ## What's only tested
 - That the arrangement is still the first version's. A proof can't notice arrangement.stet being changed along with the code, so tests/stored.tests reads 28 stored examples, and has checksums of what every width reads at ten numbers of writes, up to 1,000.
 - Which cells an update picks when there's a choice, and that the spare bits don't affect that. It's compared with a plain model for up to 70 writes, from erased and damaged cells until they're worn out.
-- The exact numbers from `writes()` and `writes_left`. They're proved never to promise too much, but could promise less than they do.
+- The exact numbers from `writes()` and `writes_left`. They're proved never to promise too much, but could promise too little. In ten small layouts, they're compared with a search of every series of values. They're exact there, except that a partly used register's `writes_left` can be too low.
 - The wording of the failures, and this page's table of sizes. The timing above was measured by hand.
