@@ -61,11 +61,12 @@ The guarantee is for the worst series of values. That 100-write register took 26
 
 `set_bits(edit cells, mask)` sets a mask's bits in cells that are in memory.
 
-A call fails with `WrongSize` unless it's given exactly `bytes()` bytes, and `update` fails with `TooLarge` if the value doesn't fit. `read`, `update` and `writes_left` take time in proportion to the layout's size. Updating that 239-byte register takes about 4 µs.
+A call fails with `WrongSize` unless it's given exactly `bytes()` bytes, and `update` fails with `TooLarge` if the value doesn't fit. `read`, `update` and `writes_left` take time in proportion to the layout's size, and a flag set's `update` takes that time for each flag that changes. Updating that 239-byte register takes about 4 µs.
 
 ## On a real device
-- **Read cells with the layout that wrote them.** The cells don't record it, and even a different `writes` arranges them differently.
+- **Read cells with the layout that wrote them.** The cells don't record it, and even a different `writes` can arrange them differently. `WrongSize` only catches a layout with another number of bytes.
 - **An update that's cut short by a power failure can leave a third value,** and an erase loses the value until you write it again. Every pattern reads as some value, so damage isn't detected, though later updates still work.
+- **A cell that won't set is asked for again.** So limit the passes of a loop like the one above, or a worn device will keep it going forever.
 - **If your device erases to ones,** as flash does, invert the bytes that you read and the mask that you program. It has to allow programming a byte more than once, which flash with ECC often doesn't.
 
 ## What's proved
@@ -93,7 +94,7 @@ These hold for all three kinds of layout, at every size, and whatever the cells 
 - No pattern of cells can make a call panic, short of running out of memory, and `update` always ends.
 
 ## What's checked at run time
-A width or a number of writes that's out of range, or a mask of the wrong size for `set_bits`, panics. For numbers from outside, use `Width.of(n)` and `Writes.of(n)`.
+A width or a number of writes that's out of range, or a mask of the wrong size for `set_bits`, panics. For numbers from outside, use `Width.of(n)` and `Writes.of(n)`, and check `bytes()` before you call `erased()`, since the largest layouts take terabytes.
 
 ## What's only tested
 - That the arrangement is still the first version's. A proof can't notice arrangement.stet being changed along with the code, so tests/stored.tests reads 28 stored examples, and has checksums of what every width reads at ten numbers of writes, up to 1,000.
