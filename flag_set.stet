@@ -111,9 +111,7 @@ pub fn FlagSet.apply(self, edit cells: [u8], change: u64) -> Bool {
     @reserve(old cells) < cost
   }
 
-  prove if is_erased(cells, @size()) { number_at(cells, 0, @bits) == 0 } by {
-    bitmap.erased_run(cells, 0, @bits)
-  }
+  prove if is_erased(cells, @size()) { number_at(cells, 0, @bits) == 0 }
 
   if read_number(cells, 0, @bits) == 0 {
     write_number(edit cells, 0, @bits, change)

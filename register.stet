@@ -131,6 +131,8 @@ pub fn Register.apply(self, edit cells: [u8], change: u64) -> Bool {
 
   for at, digit in @digits {
     invariant every done in @digits[..at] { done.has_taken(old cells, cells, change) }
+
+    // So if the loop ends, every digit had room.
     invariant every done in @digits[..at] { done.has_room_for(old cells, change) }
 
     // The later digits are untouched, so they still have the room that they began with.

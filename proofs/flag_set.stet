@@ -223,8 +223,6 @@ proof fn shorter_side_wins(bits: Width, writes: Int, blocks: Int, flips: Int) {
   claim cells_with_tally(bits, writes, blocks - 1)
     <= bits + (bits - 1 + blocks) * (header + flips - 1)
 
-  header_is_arranged(bits)
-
   // This is how many cells it saves to swap the two numbers.
   prove (bits - header) * (flips - blocks) >= 0
 }
