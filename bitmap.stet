@@ -49,6 +49,13 @@ pub fn count_clear(cells: [u8], from: Int, to: Int) -> Size {
   count
 }
 
+// Whether the first `size` cells are all clear.
+pub fn are_clear(cells: [u8], size: Size) -> Bool {
+  require size <= cells.size * 8
+
+  count_clear(cells, 0, size) == size
+}
+
 // Sets the first few clear cells in from..to.
 pub fn set_first_clear(edit cells: [u8], from: Int, to: Int, count: Size) {
   require 0 <= from <= to <= cells.size * 8

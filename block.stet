@@ -1,0 +1,132 @@
+// One block of a durable layout is a header and two slots, each of which begins at a whole byte. A
+// slot holds a value in an ordinary layout. The header is a mark and a tally, and the tally's
+// parity says which slot is live.
+//
+// A write goes to the idle slot, which nothing reads, and then sets one cell of the tally. A single
+// cell is either set or not, so the value changes all at once. The first write after an erase goes
+// to slot 0, and its single cell is in the mark.
+
+import ./bitmap { Width, Writes, count_clear, newly_set, read_number, set_cell, set_first_clear }
+import ./writeonce { Kind, Layout }
+
+// Says which of two blocks is newer. Generations go round, and the mark has a cell for each. Only
+// one is ever set, so an erase that's cut short can remove a generation, but can't make another.
+pub type Generation = Int where 0 <= it < generations
+
+pub const generations = 3
+
+pub type BlockLayout { pub readonly slot: Layout, pub readonly writes: Writes }
+
+// The slots take turns, so a register's have half of the writes each. A counter's or a flag set's
+// need room for them all, since a slot has to catch up with the changes that it missed.
+pub fn BlockLayout.new(kind: Kind, bits: Width, writes: Writes) -> BlockLayout {
+  slot = match kind {
+    :register => Layout.register(bits, writes.ceil_div(2))
+    :counter => Layout.counter(bits, writes)
+    :flag_set => Layout.flag_set(bits, writes)
+  }
+
+  BlockLayout { slot, writes }
+}
+
+pub fn BlockLayout.bytes(self) -> Size { @header_bytes() + 2 * @slot.bytes() }
+
+// Returns none unless just one cell of the mark is set. A block with no generation holds no value.
+pub fn read_generation(cells: [u8]) -> Generation? {
+  require cells.size > 0
+
+  match read_number(cells, 0, generations) {
+    0b001 => 0
+    0b010 => 1
+    0b100 => 2
+    else => none
+  }
+}
+
+pub fn BlockLayout.read(self, cells: [u8]) -> u64 {
+  require cells.size == @bytes()
+
+  @slot.read(@slot_cells(cells, @live_slot(cells)))
+}
+
+// Whether every cell is clear. The spare bits may hold anything.
+pub fn BlockLayout.is_blank(self, cells: [u8]) -> Bool {
+  require cells.size == @bytes()
+
+  bitmap.are_clear(cells, @header_cells())
+    and bitmap.are_clear(@slot_cells(cells, 0), @slot.cells())
+    and bitmap.are_clear(@slot_cells(cells, 1), @slot.cells())
+}
+
+// The masks to set in a block, in this order.
+pub data Write {
+  prepare: List<u8>?,  // Cells that nothing reads yet, or none if they already hold the value.
+  commit: List<u8>,    // The single cell that makes them count.
+}
+
+// Works out the first write to an erased block.
+pub fn BlockLayout.first_write(self, value: u64, generation: Generation) -> Write {
+  var commit = List.filled(@bytes(), u8(0))
+  set_cell(edit commit, generation)
+
+  // An erased slot takes any value, and needs no mask for 0.
+  update = @slot.update(@slot.erased(), value)
+  Write { prepare: if update is :set(mask) { @slot_mask(0, mask) } else { none }, commit }
+}
+
+// Works out a later write, or returns none if the tally or the idle slot has no room for it. A cut
+// may have left anything in that slot, but an ordinary update works from any cells.
+pub fn BlockLayout.next_write(self, cells: [u8], value: u64) -> Write? {
+  require cells.size == @bytes()
+
+  if @tally_room(cells) == 0 { return none }
+  idle = 1 - @live_slot(cells)
+  prepare: List<u8>? = match @slot.update(@slot_cells(cells, idle), value) {
+    :unchanged => none
+    :set(mask) => @slot_mask(idle, mask)
+    :erase_due => return none
+  }
+
+  var counted = copy cells
+  set_first_clear(edit counted, generations, @header_cells(), 1)
+  Write { prepare, commit: newly_set(cells, counted) }
+}
+
+type Slot = Int where 0 <= it <= 1
+
+// The tally has a cell for each write after the first.
+fn BlockLayout.header_cells(self) -> Size { generations + @writes - 1 }
+
+fn BlockLayout.header_bytes(self) -> Size { @header_cells().ceil_div(8) }
+
+fn BlockLayout.tally_room(self, cells: [u8]) -> Size {
+  require cells.size == @bytes()
+
+  count_clear(cells, generations, @header_cells())
+}
+
+fn BlockLayout.live_slot(self, cells: [u8]) -> Slot {
+  require cells.size == @bytes()
+
+  (@writes - 1 - @tally_room(cells)) % 2
+}
+
+fn BlockLayout.slot_start(self, slot: Slot) -> Size {
+  if slot == 0 { @header_bytes() } else { @header_bytes() + @slot.bytes() }
+}
+
+fn BlockLayout.slot_end(self, slot: Slot) -> Size { @slot_start(slot) + @slot.bytes() }
+
+fn BlockLayout.slot_cells(self, cells: [u8], slot: Slot) -> [u8] {
+  require cells.size == @bytes()
+
+  cells[@slot_start(slot)..@slot_end(slot)]
+}
+
+// Widens a slot's mask to the whole block.
+fn BlockLayout.slot_mask(self, slot: Slot, mask: [u8]) -> List<u8> {
+  require mask.size == @slot.bytes()
+
+  start = @slot_start(slot)
+  List.filled_by(@bytes(), at => if start <= at < start + mask.size { mask[at - start] } else { 0 })
+}
