@@ -2,7 +2,8 @@
 // many times before they have to be erased.
 //
 // A Layout says how one value is spread over some bytes. It holds no cells and touches no device:
-// you pass it the bytes as they are, and it tells you what they mean or which bits to set.
+// you pass it the bytes as they are, and it tells you what they mean or which bits to set. A
+// DurableLayout does the same for two blocks, and keeps its value through a power cut.
 
 pub module
 
@@ -15,6 +16,7 @@ import ./arrangement { cell }
 import ./bitmap { largest, newly_set }
 import ./bitmap { is_erased, same_cells, with_bits }
 import ./counter { Counter, steps_between }
+import ./durable
 import ./flag_set { FlagSet }
 import ./register { Register }
 
@@ -23,6 +25,15 @@ pub type Width = bitmap.Width
 
 // A number of writes to size a layout for, from 1 to 2^44.
 pub type Writes = bitmap.Writes
+
+// A layout that keeps its value through a power cut, in two blocks.
+pub type DurableLayout = durable.DurableLayout
+
+// One step of a durable update, which is `:set(block, mask)` or `:erase(block)`.
+pub type Step = durable.Step
+
+// The block that a step changes, which is `:first` or `:second`.
+pub type Block = durable.Block
 
 pub type Update =
   | unchanged      // The cells already hold the value.

@@ -1,0 +1,128 @@
+// Keeps a value through a power cut, in two blocks that are erased separately.
+//
+// The value is in the current block, which is the one with the newer generation. Updates go there
+// until it has no room. Then the value moves: the other block is erased, given the value, and only
+// then marked with the next generation. A move never touches the current block.
+
+import ./bitmap { Width, Writes, largest }
+import ./block { BlockLayout, Generation, Write, generations, read_generation }
+import ./writeonce { Kind, TooLarge, WrongSize }
+
+// One of the two blocks, in the order that calls are given them. `Int(block)` is 0 or 1.
+pub type Block = first | second
+
+pub type Step =
+  // A mask with a byte for each byte of the block. Set the bits that it has.
+  | set(Block, List<u8>)
+  | erase(Block)
+
+pub type DurableLayout { block: BlockLayout }
+
+// Sizes a durable register. Writes count as they do for `Layout.register`.
+pub fn DurableLayout.register(bits: Width, writes: Writes) -> DurableLayout {
+  DurableLayout { block: BlockLayout(:register, bits, writes) }
+}
+
+// Sizes a durable counter. Writes count as they do for `Layout.counter`.
+pub fn DurableLayout.counter(bits: Width, writes: Writes) -> DurableLayout {
+  DurableLayout { block: BlockLayout(:counter, bits, writes) }
+}
+
+// Sizes a durable set of flags. Writes count as they do for `Layout.flag_set`.
+pub fn DurableLayout.flag_set(flags: Width, writes: Writes) -> DurableLayout {
+  DurableLayout { block: BlockLayout(:flag_set, flags, writes) }
+}
+
+pub fn DurableLayout.kind(self) -> Kind { @block.slot.kind() }
+
+// The width of the value.
+pub fn DurableLayout.bits(self) -> Width { @block.slot.bits() }
+
+// How many writes are guaranteed between erases, counting the update that erases as the first.
+pub fn DurableLayout.writes(self) -> Size { @block.writes }
+
+// How many bytes to set aside in each of the two blocks.
+pub fn DurableLayout.block_bytes(self) -> Size { @block.bytes() }
+
+// Returns one block as it is after an erase.
+pub fn DurableLayout.erased(self) -> List<u8> { List.filled(@block_bytes(), u8(0)) }
+
+// Returns the value that the blocks hold. Every pattern of bits stands for some value.
+pub fn DurableLayout.read(self, first: [u8], second: [u8]) -> u64 fails WrongSize {
+  @check_sizes(first, second)
+  current = current_block(first, second) else return 0
+  @block.read(current.of(first, second))
+}
+
+// Works out the steps that make the blocks read as the value. Finish each before you start the
+// next. If one is cut short, drop the rest: the blocks read as the old value or the new one.
+pub fn DurableLayout.update(self, first: [u8], second: [u8], value: u64) -> List<Step>
+    fails WrongSize | TooLarge {
+  held = @read(first, second)
+  if value > largest(@bits()) { fail TooLarge { value, largest: largest(@bits()) } }
+  if value == held { return [] }
+
+  if current_block(first, second) is some(current)
+      and @block.next_write(current.of(first, second), value) is some(write) {
+    return steps_for(write, current)
+  }
+
+  @move(first, second, value)
+}
+
+// The steps that start the next block with a value.
+fn DurableLayout.move(self, first: [u8], second: [u8], value: u64) -> List<Step> {
+  require first.size == @block_bytes(), second.size == first.size
+
+  next = @next_block(first, second)
+  generation = generation_after(read_generation(next.other().of(first, second)))
+  steps = steps_for(@block.first_write(value, generation), next)
+  if @block.is_blank(next.of(first, second)) { steps } else { [Step.erase(next)] + steps }
+}
+
+fn steps_for(take write: Write, block: Block) -> List<Step> {
+  Write { prepare, commit } = take write
+  match take prepare {
+    some(mask) => [:set(block, mask), :set(block, commit)]
+    none => [:set(block, commit)]
+  }
+}
+
+// Returns none if neither block has a generation, as before the first update has finished. Only
+// another program's leftovers can have the same one twice.
+fn current_block(first: [u8], second: [u8]) -> Block? {
+  require first.size > 0, second.size > 0
+
+  match (read_generation(first), read_generation(second)) {
+    (none, none) => none
+    (some(_), none) => :first
+    (none, some(_)) => :second
+    (some(a), some(b)) => if b == generation_after(a) { :second } else { :first }
+  }
+}
+
+// The block that the value would move to. If either would do, an erased one saves an erase.
+fn DurableLayout.next_block(self, first: [u8], second: [u8]) -> Block {
+  require first.size == @block_bytes(), second.size == first.size
+
+  if current_block(first, second) is some(current) { return current.other() }
+  if @block.is_blank(first) { :first } else { :second }
+}
+
+fn generation_after(generation: Generation?) -> Generation {
+  if generation is some(last) { (last + 1) % generations } else { 0 }
+}
+
+fn Block.other(self) -> Block {
+  if self == :first { :second } else { :first }
+}
+
+fn Block.of(self, first: [u8], second: [u8]) -> [u8] {
+  if self == :first { first } else { second }
+}
+
+fn DurableLayout.check_sizes(self, first: [u8], second: [u8]) fails WrongSize {
+  expected = @block_bytes()
+  if first.size != expected { fail WrongSize { expected, given: first.size } }
+  if second.size != expected { fail WrongSize { expected, given: second.size } }
+}

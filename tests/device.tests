@@ -1,0 +1,108 @@
+// Stands in for a device whose power can fail, and holds a durable layout to the rules in NOTES.md,
+// using only what its users can call.
+
+import random
+import writeonce { DurableLayout, Kind, Step, Width, Writes, set_bits }
+
+// The first block and the second.
+pub type Blocks = List<List<u8>>
+
+pub fn durable_of(kind: Kind, bits: Width, writes: Writes) -> DurableLayout {
+  match kind {
+    :register => DurableLayout.register(bits, writes)
+    :counter => DurableLayout.counter(bits, writes)
+    :flag_set => DurableLayout.flag_set(bits, writes)
+  }
+}
+
+pub fn erased_blocks(layout: DurableLayout) -> Blocks { [layout.erased(), layout.erased()] }
+
+pub fn value_in(layout: DurableLayout, blocks: Blocks) -> u64 { layout.read(blocks[0], blocks[1]) }
+
+pub fn erases_in(steps: [Step]) -> Int { steps.count(step => step is :erase(_)) }
+
+// Makes a whole update, and returns its steps. Along the way it checks every rule that is about one
+// finished update.
+pub fn finish(layout: DurableLayout, edit blocks: Blocks, value: u64) -> List<Step> {
+  steps = layout.update(blocks[0], blocks[1], value)
+  expect steps.size <= 4 and erases_in(steps) <= 1
+  expect steps.is_empty() == (value_in(layout, blocks) == value)
+  for step in steps {
+    if step is :set(block, mask) {
+      expect mask.any(bits => bits != 0)
+      for at, bits in mask { expect bits & blocks[Int(block)][at] == 0 }
+    }
+
+    carry_out(edit blocks, step)
+  }
+
+  expect value_in(layout, blocks) == value
+  steps
+}
+
+// Returns every state that an update can leave: before each step, and with every subset of the bits
+// that it changes. It checks that each reads as the old value or the new one.
+pub fn every_cut(layout: DurableLayout, blocks: Blocks, value: u64) -> List<Blocks> {
+  var cuts: List<Blocks> = [blocks], done = copy blocks
+  for step in layout.update(blocks[0], blocks[1], value) {
+    var subsets: List<Blocks> = [done]
+    for bit in bits_changed(done, step) {
+      subsets.append(subsets.map(subset => flipped(subset, bit)))
+    }
+
+    cuts.extend(subsets[1..])
+    carry_out(edit done, step)
+  }
+
+  before = value_in(layout, blocks)
+  for cut in cuts { expect [before, value].has(value_in(layout, cut)) }
+
+  cuts
+}
+
+// Cuts an update during one of its steps, and makes the same check.
+pub fn cut_at_random(layout: DurableLayout, edit blocks: Blocks, value: u64, edit rng: random.Rng) {
+  before = value_in(layout, blocks)
+  steps = layout.update(blocks[0], blocks[1], value)
+  if steps.is_empty() { return }
+  finished = rng.below(steps.size)
+  for step in steps[..finished] { carry_out(edit blocks, step) }
+
+  // From none of the step's bits to all of them.
+  quarters = rng.below(5)
+  for bit in bits_changed(blocks, steps[finished]) {
+    if rng.below(4) < quarters { blocks = flipped(blocks, bit) }
+  }
+
+  expect [before, value].has(value_in(layout, blocks))
+}
+
+fn carry_out(edit blocks: Blocks, step: Step) {
+  match step {
+    :set(block, mask) => set_bits(edit blocks[Int(block)], mask)
+    :erase(block) => blocks[Int(block)].fill(0)
+  }
+}
+
+data Bit { block: Int, byte: Int, mask: u8 }
+
+fn bits_changed(before: Blocks, step: Step) -> List<Bit> {
+  var after = copy before, bits = List<Bit>()
+  carry_out(edit after, step)
+  for block, cells in before {
+    for byte, was in cells {
+      changed = was ^ after[block][byte]
+      if changed == 0 { continue }
+      for shift in 0..8 {
+        if (changed >> shift) & 1 == 1 { bits.push(Bit { block, byte, mask: u8(1) << shift }) }
+      }
+    }
+  }
+
+  bits
+}
+
+fn flipped(take blocks: Blocks, bit: Bit) -> Blocks {
+  blocks[bit.block][bit.byte] ^= bit.mask
+  blocks
+}

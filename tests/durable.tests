@@ -1,0 +1,157 @@
+import random
+import writeonce { Block, DurableLayout, Kind, TooLarge, Width, WrongSize }
+import ./device { Blocks, cut_at_random, durable_of, erased_blocks, erases_in, every_cut }
+import ./device { finish, value_in }
+
+type FewWrites = Int where 1 <= it <= 40
+
+test "a register reads as each value in turn" {
+  layout = DurableLayout.register(bits: 8, writes: 10)
+  var blocks = erased_blocks(layout)
+  expect value_in(layout, blocks) == 0
+  for at, value in [u64(200), 17, 17, 255, 0] {
+    steps = finish(layout, edit blocks, value)
+    expect erases_in(steps) == 0 and steps.is_empty() == (at == 2)
+  }
+}
+
+test "flags that are cut going from 256 to 260 never read 257" {
+  layout = DurableLayout.flag_set(flags: 16, writes: 100)
+  var blocks = erased_blocks(layout)
+
+  // The longer history puts the change in a slot's pool, where a cut can flip the wrong flag.
+  history: List<u64> = each([256], [257, 256])
+  for value in history { _ = finish(layout, edit blocks, value) }
+
+  cuts = every_cut(layout, blocks, 260)
+  expect Set.of(cuts.map(cut => value_in(layout, cut))) == Set.of([u64(256), 260])
+  for cut in cuts {
+    var next = copy cut
+    expect finish(layout, edit next, value_in(layout, cut)).is_empty()
+    _ = finish(layout, edit next, 1)
+  }
+}
+
+test "the blocks are erased in turn, and no cut of an erase loses the value" {
+  layout = DurableLayout.register(bits: 2, writes: 2)
+  var blocks = erased_blocks(layout), erased = List<Block>(), updates = 0, last_erase = 0
+  while erased.size < 8 {
+    value = u64(updates % 3 + 1)
+    cuts = every_cut(layout, blocks, value)
+    expect updates == 0 or cuts.all(cut => value_in(layout, cut) != 0)
+    for step in finish(layout, edit blocks, value) {
+      :erase(block) = step else continue
+      expect updates >= last_erase + 2 and erased.last() != block
+      erased.push(block)
+      last_erase = updates
+    }
+
+    updates += 1
+  }
+}
+
+test "a count that was cut short doesn't come back in a later update" {
+  layout = DurableLayout.counter(bits: 32, writes: 1000)
+  var blocks = erased_blocks(layout)
+
+  // The longer history puts the rise in a slot's tally.
+  history: List<u64> = each([5], [4, 5])
+  for value in history { _ = finish(layout, edit blocks, value) }
+
+  unfinished = every_cut(layout, blocks, 15).filter(cut => value_in(layout, cut) == 5)
+  expect unfinished.size >= 16
+  for cut in unfinished {
+    expect every_cut(layout, cut, 7).all(again => value_in(layout, again) is 5 | 7)
+    var next = copy cut
+    _ = finish(layout, edit next, 7)
+  }
+}
+
+test "a counter goes round through 0 with no erase" {
+  layout = DurableLayout.counter(bits: 32, writes: 1000)
+  var blocks = erased_blocks(layout)
+  for rise in 0..=999 {
+    expect erases_in(finish(layout, edit blocks, u64((4_294_967_000 + rise) % (1 << 32)))) == 0
+  }
+
+  expect value_in(layout, blocks) == 703
+}
+
+test "the first block's size is checked, then the second's, and then the value" {
+  layout = DurableLayout.register(bits: 8, writes: 10)
+  expected = layout.block_bytes()
+  right = layout.erased()
+  short = List.filled(expected - 1, u8(0))
+  long = List.filled(expected + 1, u8(0))
+  expect layout.update(short, long, 256) fails WrongSize { expected, given: expected - 1 }
+  expect layout.update(right, long, 256) fails WrongSize { expected, given: expected + 1 }
+  expect layout.update(right, right, 256) fails TooLarge { value: 256, largest: 255 }
+  expect layout.read(short, long) fails WrongSize { expected, given: expected - 1 }
+  expect layout.read(right, long) fails WrongSize { expected, given: expected + 1 }
+}
+
+test "blocks with every bit set take any other value, with one erase" {
+  layout = DurableLayout.register(bits: 8, writes: 10)
+  full: Blocks = List.filled(2, List.filled(layout.block_bytes(), u8(0xff)))
+  held = value_in(layout, full)
+  expect held < 256
+  for value in 0..256 {
+    var blocks = copy full
+    expect erases_in(finish(layout, edit blocks, u64(value))) == Int(u64(value) != held)
+  }
+}
+
+test "blocks that hold anything can be updated, and are erased in turn" (
+  bits: Width,
+  writes: FewWrites,
+  is_dirty: [Bool; 2],
+  seed: u64,
+) {
+  layout = durable_of(each(Kind.all), bits, writes)
+  var rng = random.new(seed), blocks = erased_blocks(layout), last_erased: Block? = none
+  for at in 0..2 {
+    if is_dirty[at] { blocks[at] = rng.bytes(layout.block_bytes()) }
+  }
+
+  expect value_in(layout, blocks) <= u64.max_value() >> (64 - bits)
+  for _ in 0..3 * writes {
+    for step in finish(layout, edit blocks, rng.next() >> (64 - bits)) {
+      :erase(block) = step else continue
+      expect last_erased != block
+      last_erased = block
+    }
+  }
+}
+
+test "a value survives one cut after another" (bits: Width, writes: FewWrites, seed: u64) {
+  layout = durable_of(each(Kind.all), bits, writes)
+  var rng = random.new(seed), blocks = erased_blocks(layout)
+  for _ in 0..8 * writes {
+    held = value_in(layout, blocks)
+    number = match rng.below(8) {
+      0 => rng.next()
+      1..=4 => held +% u64(rng.below(3))
+      else => held ^ (u64(1) << rng.below(bits))
+    }
+
+    value = number & (u64.max_value() >> (64 - bits))
+    if rng.below(3) == 0 {
+      _ = finish(layout, edit blocks, value)
+    } else {
+      cut_at_random(layout, edit blocks, value, edit rng)
+    }
+  }
+}
+
+test "spare bits are ignored, and never set" (values: List<u8>) {
+  // The header and the slots are seven cells each, so every byte's top bit is spare.
+  layout = durable_of(each(Kind.counter, Kind.register), 3, 5)
+  expect layout.block_bytes() == 3
+  var blocks = erased_blocks(layout)
+  for value in values {
+    dirty = blocks.map(cells => cells.map(byte => byte | 0x80))
+    expect value_in(layout, dirty) == value_in(layout, blocks)
+    expect layout.update(dirty[0], dirty[1], value % 8) == finish(layout, edit blocks, value % 8)
+    expect blocks.all(cells => cells.all(byte => byte < 0x80))
+  }
+}
