@@ -7,6 +7,7 @@
 // to slot 0, and its single cell is in the mark.
 
 import ./bitmap { Width, Writes, count_clear, newly_set, read_number, set_cell, set_first_clear }
+import ./counter { steps_between }
 import ./writeonce { Kind, Layout }
 
 // Says which of two blocks is newer. Generations go round, and the mark has a cell for each. Only
@@ -47,6 +48,38 @@ pub fn BlockLayout.read(self, cells: [u8]) -> u64 {
   require cells.size == @bytes()
 
   @slot.read(@slot_cells(cells, @live_slot(cells)))
+}
+
+// A write needs a cell of the tally, and room in whichever slot is idle by then.
+pub fn BlockLayout.writes_left(self, cells: [u8]) -> Size {
+  require cells.size == @bytes()
+
+  live_slot = @live_slot(cells)
+  live = @slot_cells(cells, live_slot)
+  idle = @slot_cells(cells, 1 - live_slot)
+  in_slots = match @slot.kind() {
+    :register => min(2 * @slot.writes_left(idle), 2 * @slot.writes_left(live) + 1)
+    :counter | :flag_set => min(@left_after_catching_up(idle, live), @slot.writes_left(live))
+  }
+
+  min(@tally_room(cells), in_slots)
+}
+
+// The writes that a counter's or a flag set's idle slot would have left once it had caught up with
+// the live one. If it's erased, it catches up for nothing, since its first write takes any value.
+fn BlockLayout.left_after_catching_up(self, idle: [u8], live: [u8]) -> Size {
+  require idle.size == @slot.bytes(), live.size == idle.size, @slot.kind() != :register
+
+  left = @slot.writes_left(idle)
+  if bitmap.are_clear(idle, @slot.cells()) { return left }
+  (from, to) = (@slot.read(idle), @slot.read(live))
+  behind = if @slot.kind() == :counter {
+    steps_between(from, to, @slot.bits())
+  } else {
+    u64((from ^ to).count_ones())
+  }
+
+  if behind < u64(left) { left - Int(behind) } else { 0 }
 }
 
 // Whether every cell is clear. The spare bits may hold anything.

@@ -54,6 +54,16 @@ pub fn DurableLayout.read(self, first: [u8], second: [u8]) -> u64 fails WrongSiz
   @block.read(current.of(first, second))
 }
 
+// Returns how many more writes are sure to need no erase, if none of them is cut. It counts the
+// room in one block, so there may be more.
+pub fn DurableLayout.writes_left(self, first: [u8], second: [u8]) -> Size fails WrongSize {
+  @check_sizes(first, second)
+  match current_block(first, second) {
+    some(current) => @block.writes_left(current.of(first, second))
+    none => if @block.is_blank(first) or @block.is_blank(second) { @writes() } else { 0 }
+  }
+}
+
 // Works out the steps that make the blocks read as the value. Finish each before you start the
 // next. If one is cut short, drop the rest: the blocks read as the old value or the new one.
 pub fn DurableLayout.update(self, first: [u8], second: [u8], value: u64) -> List<Step>

@@ -19,11 +19,26 @@ pub fn erased_blocks(layout: DurableLayout) -> Blocks { [layout.erased(), layout
 
 pub fn value_in(layout: DurableLayout, blocks: Blocks) -> u64 { layout.read(blocks[0], blocks[1]) }
 
+pub fn left_in(layout: DurableLayout, blocks: Blocks) -> Int {
+  layout.writes_left(blocks[0], blocks[1])
+}
+
+// How many writes a change counts as, unless it's the first after an erase.
+pub fn cost_of(layout: DurableLayout, from: u64, to: u64) -> i128 {
+  match layout.kind() {
+    :register => Int(from != to)
+    :counter => (to -% from) & (u64.max_value() >> (64 - layout.bits()))
+    :flag_set => (from ^ to).count_ones()
+  }
+}
+
 pub fn erases_in(steps: [Step]) -> Int { steps.count(step => step is :erase(_)) }
 
 // Makes a whole update, and returns its steps. Along the way it checks every rule that is about one
 // finished update.
 pub fn finish(layout: DurableLayout, edit blocks: Blocks, value: u64) -> List<Step> {
+  left = left_in(layout, blocks)
+  cost = cost_of(layout, value_in(layout, blocks), value)
   steps = layout.update(blocks[0], blocks[1], value)
   expect steps.size <= 4 and erases_in(steps) <= 1
   expect steps.is_empty() == (value_in(layout, blocks) == value)
@@ -37,6 +52,11 @@ pub fn finish(layout: DurableLayout, edit blocks: Blocks, value: u64) -> List<St
   }
 
   expect value_in(layout, blocks) == value
+  expect left_in(layout, blocks) >= left - cost
+  if erases_in(steps) > 0 {
+    expect left < cost and left_in(layout, blocks) == layout.writes() - 1
+  }
+
   steps
 }
 

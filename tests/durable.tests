@@ -1,14 +1,14 @@
 import random
 import writeonce { Block, DurableLayout, Kind, TooLarge, Width, WrongSize }
 import ./device { Blocks, cut_at_random, durable_of, erased_blocks, erases_in, every_cut }
-import ./device { finish, value_in }
+import ./device { cost_of, finish, left_in, value_in }
 
 type FewWrites = Int where 1 <= it <= 40
 
 test "a register reads as each value in turn" {
   layout = DurableLayout.register(bits: 8, writes: 10)
   var blocks = erased_blocks(layout)
-  expect value_in(layout, blocks) == 0
+  expect value_in(layout, blocks) == 0 and left_in(layout, blocks) == 10
   for at, value in [u64(200), 17, 17, 255, 0] {
     steps = finish(layout, edit blocks, value)
     expect erases_in(steps) == 0 and steps.is_empty() == (at == 2)
@@ -88,6 +88,8 @@ test "the first block's size is checked, then the second's, and then the value" 
   expect layout.update(right, right, 256) fails TooLarge { value: 256, largest: 255 }
   expect layout.read(short, long) fails WrongSize { expected, given: expected - 1 }
   expect layout.read(right, long) fails WrongSize { expected, given: expected + 1 }
+  expect layout.writes_left(short, long) fails WrongSize { expected, given: expected - 1 }
+  expect layout.writes_left(right, long) fails WrongSize { expected, given: expected + 1 }
 }
 
 test "blocks with every bit set take any other value, with one erase" {
@@ -151,7 +153,66 @@ test "spare bits are ignored, and never set" (values: List<u8>) {
   for value in values {
     dirty = blocks.map(cells => cells.map(byte => byte | 0x80))
     expect value_in(layout, dirty) == value_in(layout, blocks)
+    expect left_in(layout, dirty) == left_in(layout, blocks)
     expect layout.update(dirty[0], dirty[1], value % 8) == finish(layout, edit blocks, value % 8)
     expect blocks.all(cells => cells.all(byte => byte < 0x80))
+  }
+}
+
+test "without cuts, each block takes all of the writes, and counts them down" (
+  bits: Width,
+  writes: FewWrites,
+  seed: u64,
+) {
+  layout = durable_of(each(Kind.all), bits, writes)
+  largest = u64.max_value() >> (64 - bits)
+  var rng = random.new(seed), blocks = erased_blocks(layout)
+  for made in 0..4 * writes {
+    held = value_in(layout, blocks)
+    value = if layout.kind() == :register or made % writes == 0 {
+      held ^ (1 + rng.next() % largest)
+    } else if layout.kind() == :counter {
+      (held +% 1) & largest
+    } else {
+      held ^ (u64(1) << rng.below(bits))
+    }
+
+    erases = erases_in(finish(layout, edit blocks, value))
+    expect erases == Int(made >= 2 * writes and made % writes == 0)
+    expect left_in(layout, blocks) == writes - 1 - made % writes
+  }
+}
+
+test "a counter promises nothing while a cut has left its idle slot ahead" {
+  layout = DurableLayout.counter(bits: 32, writes: 1000)
+  var blocks = erased_blocks(layout)
+  for value in [u64(4), 5] { _ = finish(layout, edit blocks, value) }
+
+  // Every bit of the rise to 6 was set, but not the cell that commits it.
+  cuts = every_cut(layout, blocks, 6)
+  blocks = copy cuts[cuts.size - 2]
+  expect value_in(layout, blocks) == 5 and left_in(layout, blocks) == 0
+  expect finish(layout, edit blocks, 6).size == 1
+  expect left_in(layout, blocks) == 997
+}
+
+// From erased blocks, this follows every update and every cut of it, until it finds no new state.
+// `finish` and `every_cut` check the rules in each.
+test "the rules hold in every state that a small layout can reach" {
+  set_time_limit(120s)
+  (bits, writes) = each((1, 1), (1, 3), (2, 1), (2, 2))
+  layout = durable_of(each(Kind.all), bits, writes)
+  var waiting: List<Blocks> = [erased_blocks(layout)], seen = Set.of(waiting)
+  while waiting.pop() is some(blocks) {
+    for value in 0..1 << bits {
+      var next = copy blocks
+      _ = finish(layout, edit next, u64(value))
+      for cut in every_cut(layout, blocks, u64(value)) {
+        if not seen.has(cut) {
+          seen.add(cut)
+          waiting.push(cut)
+        }
+      }
+    }
   }
 }
