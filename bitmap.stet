@@ -10,7 +10,9 @@ pub type Width = Int where 1 <= it <= 64
 
 // A number of writes to size a layout for. The limit keeps every layout small enough to be a list
 // of bytes, and the largest layout within it takes terabytes.
-pub type Writes = Int where 1 <= it <= 1 << 44
+pub type Writes = Int where 1 <= it <= max_writes
+
+pub const max_writes = 1 << 44
 
 // Returns the largest value of a width, which has all of its bits set.
 pub fn largest(width: Width) -> u64 { u64.max_value() >> (64 - width) }

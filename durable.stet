@@ -4,7 +4,7 @@
 // until it has no room. Then the value moves: the other block is erased, given the value, and only
 // then marked with the next generation. A move never touches the current block.
 
-import ./bitmap { Width, Writes, largest }
+import ./bitmap { Width, Writes, largest, max_writes }
 import ./block { BlockLayout, Generation, Write, generations, read_generation }
 import ./writeonce { Kind, TooLarge, WrongSize }
 
@@ -15,6 +15,15 @@ pub type Step =
   // A mask with a byte for each byte of the block. Set the bits that it has.
   | set(Block, List<u8>)
   | erase(Block)
+
+// A block of this size has no room for even one write.
+pub data TooSmall { needed: Size, given: Size }
+
+TooSmall is Shown {
+  fn text(self) -> Text {
+    "one write needs {@needed} bytes in each block, not {@given}"
+  }
+}
 
 pub type DurableLayout { block: BlockLayout }
 
@@ -31,6 +40,28 @@ pub fn DurableLayout.counter(bits: Width, writes: Writes) -> DurableLayout {
 // Sizes a durable set of flags. Writes count as they do for `Layout.flag_set`.
 pub fn DurableLayout.flag_set(flags: Width, writes: Writes) -> DurableLayout {
   DurableLayout { block: BlockLayout(:flag_set, flags, writes) }
+}
+
+// Sizes a layout for the largest number of writes that fits in blocks of some size. The layout may
+// take fewer bytes than that, and its calls need exactly `block_bytes()`.
+pub fn DurableLayout.fitting(kind: Kind, bits: Width, block_bytes: Size) -> DurableLayout
+    fails TooSmall {
+  needed = BlockLayout(kind, bits, 1).bytes()
+  if needed > block_bytes { fail TooSmall { needed, given: block_bytes } }
+
+  // More writes never take fewer bytes, so a binary search finds the most that fit. Each one takes
+  // at least a cell.
+  var fits: Writes = 1, too_many = min(block_bytes * 8, max_writes) + 1
+  while too_many - fits > 1 {
+    writes = (fits + too_many) / 2
+    if BlockLayout(kind, bits, writes).bytes() <= block_bytes {
+      fits = writes
+    } else {
+      too_many = writes
+    }
+  }
+
+  DurableLayout { block: BlockLayout(kind, bits, fits) }
 }
 
 pub fn DurableLayout.kind(self) -> Kind { @block.slot.kind() }

@@ -46,6 +46,9 @@ pub data WrongSize { expected: Size, given: Size }
 // The value has more bits than the layout holds.
 pub data TooLarge { value: u64, largest: u64 }
 
+// A durable layout can't be sized for blocks this small. It says how many bytes are `needed`.
+pub type TooSmall = durable.TooSmall
+
 WrongSize is Shown {
   fn text(self) -> Text {
     "the layout takes {@expected.with_noun("byte", "bytes")}, not {@given}"
