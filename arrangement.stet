@@ -172,3 +172,68 @@ pub spec fn xor_of_blocks(cells: [u8], flags: Int, tally: Int, count: Int) -> u6
   xor_of_blocks(cells, flags, tally, count - 1)
     ^ (if is_flipped { u64(1) << (owner - 1) } else { 0 })
 }
+
+// A durable layout has two blocks. Each is a header and two slots, and each of those begins at a
+// whole byte. The header is a mark of three cells, and a tally with a cell for each write after the
+// first. A slot is an ordinary layout for all of the writes, or in a register for half of them.
+
+pub spec fn durable_register_bytes(bits: Int, writes: Int) -> Int {
+  block_bytes(writes, register_cells(bits, writes.ceil_div(2)))
+}
+
+pub spec fn durable_counter_bytes(bits: Int, writes: Int) -> Int {
+  block_bytes(writes, counter_cells(bits, writes))
+}
+
+pub spec fn durable_flag_set_bytes(flags: Int, writes: Int) -> Int {
+  block_bytes(writes, flag_set_cells(flags, writes))
+}
+
+pub spec fn block_bytes(writes: Int, slot_cells: Int) -> Int {
+  (writes + 2).ceil_div(8) + 2 * slot_cells.ceil_div(8)
+}
+
+// The value is in the live slot of the newer block, and is 0 if neither has a generation.
+
+pub spec fn durable_register_value(bits: Int, writes: Int, first: [u8], second: [u8]) -> u64 {
+  block = newer_block(first, second) else return 0
+  register_value(bits, writes.ceil_div(2), live_slot(writes, block))
+}
+
+pub spec fn durable_counter_value(bits: Int, writes: Int, first: [u8], second: [u8]) -> Int {
+  block = newer_block(first, second) else return 0
+  counter_value(bits, writes, live_slot(writes, block))
+}
+
+pub spec fn durable_flag_set_value(flags: Int, writes: Int, first: [u8], second: [u8]) -> u64 {
+  block = newer_block(first, second) else return 0
+  flag_set_value(flags, writes, live_slot(writes, block))
+}
+
+// A block's generation is the cell of its mark that's set, if just one is.
+pub spec fn generation_of(block: [u8]) -> Int? {
+  if marks_set(block) != 1 { return none }
+  if cell(block, 0) { 0 } else if cell(block, 1) { 1 } else { 2 }
+}
+
+pub spec fn marks_set(block: [u8]) -> Int {
+  Int(cell(block, 0)) + Int(cell(block, 1)) + Int(cell(block, 2))
+}
+
+// Generations go 0, 1, 2 and round to 0 again. A tie goes to the first block.
+pub spec fn newer_block(first: [u8], second: [u8]) -> [u8]? {
+  match (generation_of(first), generation_of(second)) {
+    (none, none) => none
+    (some(_), none) => first
+    (none, some(_)) => second
+    (some(a), some(b)) => if b == (a + 1) % 3 { second } else { first }
+  }
+}
+
+// The first slot is live while an even number of the tally's cells are set.
+pub spec fn live_slot(writes: Int, block: [u8]) -> [u8] {
+  start = (writes + 2).ceil_div(8)
+  if not 0 <= start <= block.size { return [] }
+  middle = (start + block.size) / 2
+  if set_cells(block, 3, writes - 1) % 2 == 0 { block[start..middle] } else { block[middle..] }
+}

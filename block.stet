@@ -6,7 +6,9 @@
 // cell is either set or not, so the value changes all at once. The first write after an erase goes
 // to slot 0, and its single cell is in the mark.
 
-import ./bitmap { Width, Writes, count_clear, newly_set, read_number, set_cell, set_first_clear }
+import ./arrangement { clear_cells, generation_of }
+import ./bitmap { Width, Writes, count_clear, largest, newly_set, read_number }
+import ./bitmap { set_cell, set_first_clear }
 import ./counter { steps_between }
 import ./writeonce { Kind, Layout }
 
@@ -35,6 +37,7 @@ pub fn BlockLayout.bytes(self) -> Size { @header_bytes() + 2 * @slot.bytes() }
 // Returns none unless just one cell of the mark is set. A block with no generation holds no value.
 pub fn read_generation(cells: [u8]) -> Generation? {
   require cells.size > 0
+  claim result == generation_of(cells) by { unfold arrangement.number_at(cells, 0, generations) 4 }
 
   match read_number(cells, 0, generations) {
     0b001 => 0
@@ -46,6 +49,7 @@ pub fn read_generation(cells: [u8]) -> Generation? {
 
 pub fn BlockLayout.read(self, cells: [u8]) -> u64 {
   require cells.size == @bytes()
+  claim succeeds and result == @value(cells) and result < 1 << @slot.bits()
 
   @slot.read(@slot_cells(cells, @live_slot(cells)))
 }
@@ -99,6 +103,9 @@ pub data Write {
 
 // Works out the first write to an erased block.
 pub fn BlockLayout.first_write(self, value: u64, generation: Generation) -> Write {
+  require value <= largest(@slot.bits())
+  claim succeeds
+
   var commit = List.filled(@bytes(), u8(0))
   set_cell(edit commit, generation)
 
@@ -110,7 +117,8 @@ pub fn BlockLayout.first_write(self, value: u64, generation: Generation) -> Writ
 // Works out a later write, or returns none if the tally or the idle slot has no room for it. A cut
 // may have left anything in that slot, but an ordinary update works from any cells.
 pub fn BlockLayout.next_write(self, cells: [u8], value: u64) -> Write? {
-  require cells.size == @bytes()
+  require cells.size == @bytes(), value <= largest(@slot.bits())
+  claim succeeds
 
   if @tally_room(cells) == 0 { return none }
   idle = 1 - @live_slot(cells)
@@ -162,4 +170,25 @@ fn BlockLayout.slot_mask(self, slot: Slot, mask: [u8]) -> List<u8> {
 
   start = @slot_start(slot)
   List.filled_by(@bytes(), at => if start <= at < start + mask.size { mask[at - start] } else { 0 })
+}
+
+// The claims are written in terms of these definitions, which are never compiled.
+
+// What `read` returns.
+pub spec fn BlockLayout.value(self, cells: [u8]) -> u64 {
+  claim if cells.size == @bytes() { result == @slot.value(arrangement.live_slot(@writes, cells)) }
+
+  @slot.value(@live(cells))
+}
+
+spec fn BlockLayout.live(self, cells: [u8]) -> [u8] { @slot_in(cells, @parity(cells)) }
+
+spec fn BlockLayout.parity(self, cells: [u8]) -> Slot { (@writes - 1 - @clear_tally(cells)) % 2 }
+
+spec fn BlockLayout.clear_tally(self, cells: [u8]) -> Int {
+  clear_cells(cells, generations, @header_cells())
+}
+
+spec fn BlockLayout.slot_in(self, cells: [u8], slot: Slot) -> [u8] {
+  if cells.size == @bytes() { cells[@slot_start(slot)..@slot_end(slot)] } else { [] }
 }

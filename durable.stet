@@ -4,6 +4,7 @@
 // until it has no room. Then the value moves: the other block is erased, given the value, and only
 // then marked with the next generation. A move never touches the current block.
 
+import ./arrangement
 import ./bitmap { Width, Writes, largest, max_writes }
 import ./block { BlockLayout, Generation, Write, generations, read_generation }
 import ./writeonce { Kind, TooLarge, WrongSize }
@@ -29,16 +30,41 @@ pub type DurableLayout { block: BlockLayout }
 
 // Sizes a durable register. Writes count as they do for `Layout.register`.
 pub fn DurableLayout.register(bits: Width, writes: Writes) -> DurableLayout {
+  claim result.kind() == :register and result.bits() == bits and result.writes() == writes
+  claim result.block_bytes() == arrangement.durable_register_bytes(bits, writes)
+  claim every first: [u8], second: [u8] {
+    if result.takes(first, second) {
+      result.value(first, second) == arrangement.durable_register_value(bits, writes, first, second)
+    }
+  }
+
   DurableLayout { block: BlockLayout(:register, bits, writes) }
 }
 
 // Sizes a durable counter. Writes count as they do for `Layout.counter`.
 pub fn DurableLayout.counter(bits: Width, writes: Writes) -> DurableLayout {
+  claim result.kind() == :counter and result.bits() == bits and result.writes() == writes
+  claim result.block_bytes() == arrangement.durable_counter_bytes(bits, writes)
+  claim every first: [u8], second: [u8] {
+    if result.takes(first, second) {
+      result.value(first, second) == arrangement.durable_counter_value(bits, writes, first, second)
+    }
+  }
+
   DurableLayout { block: BlockLayout(:counter, bits, writes) }
 }
 
 // Sizes a durable set of flags. Writes count as they do for `Layout.flag_set`.
 pub fn DurableLayout.flag_set(flags: Width, writes: Writes) -> DurableLayout {
+  claim result.kind() == :flag_set and result.bits() == flags and result.writes() == writes
+  claim result.block_bytes() == arrangement.durable_flag_set_bytes(flags, writes)
+  claim every first: [u8], second: [u8] {
+    if result.takes(first, second) {
+      result.value(first, second)
+        == arrangement.durable_flag_set_value(flags, writes, first, second)
+    }
+  }
+
   DurableLayout { block: BlockLayout(:flag_set, flags, writes) }
 }
 
@@ -80,6 +106,12 @@ pub fn DurableLayout.erased(self) -> List<u8> { List.filled(@block_bytes(), u8(0
 
 // Returns the value that the blocks hold. Every pattern of bits stands for some value.
 pub fn DurableLayout.read(self, first: [u8], second: [u8]) -> u64 fails WrongSize {
+  claim if @takes(first, second) {
+    succeeds and result == @value(first, second) and result < 1 << @bits()
+  } else {
+    fails WrongSize(wrong) and @is_first_misfit(wrong, first, second)
+  }
+
   @check_sizes(first, second)
   current = current_block(first, second) else return 0
   @block.read(current.of(first, second))
@@ -99,6 +131,15 @@ pub fn DurableLayout.writes_left(self, first: [u8], second: [u8]) -> Size fails 
 // next. If one is cut short, drop the rest: the blocks read as the old value or the new one.
 pub fn DurableLayout.update(self, first: [u8], second: [u8], value: u64) -> List<Step>
     fails WrongSize | TooLarge {
+  claim terminates
+  claim if not @takes(first, second) {
+    fails WrongSize(wrong) and @is_first_misfit(wrong, first, second)
+  } else if value >= 1 << @bits() {
+    fails TooLarge(large) and large.value == value and large.largest == (1 << @bits()) - 1
+  } else {
+    succeeds
+  }
+
   held = @read(first, second)
   if value > largest(@bits()) { fail TooLarge { value, largest: largest(@bits()) } }
   if value == held { return [] }
@@ -113,7 +154,7 @@ pub fn DurableLayout.update(self, first: [u8], second: [u8], value: u64) -> List
 
 // The steps that start the next block with a value.
 fn DurableLayout.move(self, first: [u8], second: [u8], value: u64) -> List<Step> {
-  require first.size == @block_bytes(), second.size == first.size
+  require first.size == @block_bytes(), second.size == first.size, value <= largest(@bits())
 
   next = @next_block(first, second)
   generation = generation_after(read_generation(next.other().of(first, second)))
@@ -166,4 +207,22 @@ fn DurableLayout.check_sizes(self, first: [u8], second: [u8]) fails WrongSize {
   expected = @block_bytes()
   if first.size != expected { fail WrongSize { expected, given: first.size } }
   if second.size != expected { fail WrongSize { expected, given: second.size } }
+}
+
+// The claims are written in terms of these definitions, which are never compiled.
+
+// Both blocks are the layout's size.
+pub spec fn DurableLayout.takes(self, first: [u8], second: [u8]) -> Bool {
+  first.size == @block_bytes() and second.size == @block_bytes()
+}
+
+spec fn DurableLayout.is_first_misfit(self, wrong: WrongSize, first: [u8], second: [u8]) -> Bool {
+  wrong.expected == @block_bytes()
+    and wrong.given == if first.size != @block_bytes() { first.size } else { second.size }
+}
+
+// What `read` returns.
+pub spec fn DurableLayout.value(self, first: [u8], second: [u8]) -> u64 {
+  cells = arrangement.newer_block(first, second) else return 0
+  @block.value(cells)
 }
