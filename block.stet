@@ -6,11 +6,14 @@
 // cell is either set or not, so the value changes all at once. The first write after an erase goes
 // to slot 0, and its single cell is in the mark.
 
-import ./arrangement { clear_cells, generation_of }
+part proofs/block
+
+import ./arrangement { cell, clear_cells, generation_of }
 import ./bitmap { Width, Writes, count_clear, largest, newly_set, read_number }
 import ./bitmap { set_cell, set_first_clear }
+import ./bitmap { is_erased, only_sets, same_cells, with_bits }
 import ./counter { steps_between }
-import ./writeonce { Kind, Layout }
+import ./writeonce { Kind, Layout, Update }
 
 // Says which of two blocks is newer. Generations go round, and the mark has a cell for each. Only
 // one is ever set, so an erase that's cut short can remove a generation, but can't make another.
@@ -89,6 +92,7 @@ fn BlockLayout.left_after_catching_up(self, idle: [u8], live: [u8]) -> Size {
 // Whether every cell is clear. The spare bits may hold anything.
 pub fn BlockLayout.is_blank(self, cells: [u8]) -> Bool {
   require cells.size == @bytes()
+  claim result == @is_erased(cells)
 
   bitmap.are_clear(cells, @header_cells())
     and bitmap.are_clear(@slot_cells(cells, 0), @slot.cells())
@@ -104,25 +108,37 @@ pub data Write {
 // Works out the first write to an erased block.
 pub fn BlockLayout.first_write(self, value: u64, generation: Generation) -> Write {
   require value <= largest(@slot.bits())
-  claim succeeds
+  claim succeeds and every cells: [u8] {
+    if @is_erased(cells) { @starts(result, cells, value, generation) }
+  }
 
   var commit = List.filled(@bytes(), u8(0))
   set_cell(edit commit, generation)
 
   // An erased slot takes any value, and needs no mask for 0.
-  update = @slot.update(@slot.erased(), value)
-  Write { prepare: if update is :set(mask) { @slot_mask(0, mask) } else { none }, commit }
+  erased = @slot.erased()
+  update = @slot.update(erased, value)
+  write = Write { prepare: if update is :set(mask) { @slot_mask(0, mask) } else { none }, commit }
+  prove every cells: [u8] {
+    if @is_erased(cells) { @starts(write, cells, value, generation) }
+  } by {
+    slot_is_prepared(self, write, cells, 0, erased, update, value)
+    mark_commits(self, write, cells, value, generation)
+  }
+
+  write
 }
 
 // Works out a later write, or returns none if the tally or the idle slot has no room for it. A cut
 // may have left anything in that slot, but an ordinary update works from any cells.
 pub fn BlockLayout.next_write(self, cells: [u8], value: u64) -> Write? {
   require cells.size == @bytes(), value <= largest(@slot.bits())
-  claim succeeds
+  claim succeeds and if result is some(write) { @continues(write, cells, value) }
 
   if @tally_room(cells) == 0 { return none }
   idle = 1 - @live_slot(cells)
-  prepare: List<u8>? = match @slot.update(@slot_cells(cells, idle), value) {
+  update = @slot.update(@slot_cells(cells, idle), value)
+  prepare: List<u8>? = match update {
     :unchanged => none
     :set(mask) => @slot_mask(idle, mask)
     :erase_due => return none
@@ -130,7 +146,10 @@ pub fn BlockLayout.next_write(self, cells: [u8], value: u64) -> Write? {
 
   var counted = copy cells
   set_first_clear(edit counted, generations, @header_cells(), 1)
-  Write { prepare, commit: newly_set(cells, counted) }
+  write = Write { prepare, commit: newly_set(cells, counted) }
+  proof slot_is_prepared(self, write, cells, idle, @slot_in(cells, idle), update, value)
+  proof tally_commits(self, write, cells, counted, value)
+  write
 }
 
 type Slot = Int where 0 <= it <= 1
@@ -167,6 +186,7 @@ fn BlockLayout.slot_cells(self, cells: [u8], slot: Slot) -> [u8] {
 // Widens a slot's mask to the whole block.
 fn BlockLayout.slot_mask(self, slot: Slot, mask: [u8]) -> List<u8> {
   require mask.size == @slot.bytes()
+  claim @is_widened(slot, mask, result)
 
   start = @slot_start(slot)
   List.filled_by(@bytes(), at => if start <= at < start + mask.size { mask[at - start] } else { 0 })
@@ -179,6 +199,65 @@ pub spec fn BlockLayout.value(self, cells: [u8]) -> u64 {
   claim if cells.size == @bytes() { result == @slot.value(arrangement.live_slot(@writes, cells)) }
 
   @slot.value(@live(cells))
+}
+
+pub spec fn BlockLayout.is_erased(self, cells: [u8]) -> Bool {
+  opaque
+
+  cells.size == @bytes()
+    and is_erased(cells, @header_cells())
+    and is_erased(@slot_in(cells, 0), @slot.cells())
+    and is_erased(@slot_in(cells, 1), @slot.cells())
+}
+
+// Whether a bit is a cell of the header or of a slot. The others are spare.
+pub spec fn BlockLayout.is_cell(self, at: Int) -> Bool {
+  0 <= at < @header_cells()
+    or 0 <= at - @slot_start(0) * 8 < @slot.cells()
+    or 0 <= at - @slot_start(1) * 8 < @slot.cells()
+}
+
+// The mask has no spare bit, and no cell that's already set.
+pub spec fn BlockLayout.can_set(self, cells: [u8], mask: [u8]) -> Bool {
+  opaque
+
+  mask.size == @bytes() and every at in 0..mask.size * 8 {
+    if cell(mask, at) { @is_cell(at) and not cell(cells, at) }
+  }
+}
+
+// The write stores the value in an erased block, and gives it a generation.
+pub spec fn BlockLayout.starts(
+  self,
+  write: Write,
+  cells: [u8],
+  value: u64,
+  generation: Int,
+) -> Bool {
+  opaque
+
+  @stores(write, cells, value) and generation_of(write.committed(cells)) == generation
+}
+
+// The write stores the value, and leaves the mark alone.
+pub spec fn BlockLayout.continues(self, write: Write, cells: [u8], value: u64) -> Bool {
+  @stores(write, cells, value) and same_mark(cells, write.committed(cells))
+}
+
+pub spec fn BlockLayout.stores(self, write: Write, cells: [u8], value: u64) -> Bool {
+  (if write.prepare is some(mask) { @can_set(cells, mask) } else { true })
+    and @can_set(write.prepared(cells), write.commit)
+    and @value(write.committed(cells)) == value
+}
+
+pub spec fn Write.prepared(self, cells: [u8]) -> [u8] {
+  if @prepare is some(mask) { with_bits(cells, mask) } else { cells }
+}
+
+pub spec fn Write.committed(self, cells: [u8]) -> [u8] { with_bits(@prepared(cells), @commit) }
+
+pub spec fn same_mark(a: [u8], b: [u8]) -> Bool {
+  cell(a, 0) == cell(b, 0) and cell(a, 1) == cell(b, 1) and cell(a, 2) == cell(b, 2)
 }
 
 spec fn BlockLayout.live(self, cells: [u8]) -> [u8] { @slot_in(cells, @parity(cells)) }

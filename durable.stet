@@ -4,8 +4,11 @@
 // until it has no room. Then the value moves: the other block is erased, given the value, and only
 // then marked with the next generation. A move never touches the current block.
 
-import ./arrangement
+part proofs/durable
+
+import ./arrangement { generation_of }
 import ./bitmap { Width, Writes, largest, max_writes }
+import ./bitmap { with_bits }
 import ./block { BlockLayout, Generation, Write, generations, read_generation }
 import ./writeonce { Kind, TooLarge, WrongSize }
 
@@ -140,13 +143,28 @@ pub fn DurableLayout.update(self, first: [u8], second: [u8], value: u64) -> List
     succeeds
   }
 
+  // Writing the same value again takes no steps.
+  claim if succeeds { result.is_empty() == (value == @value(first, second)) }
+  claim if succeeds {
+    result.size <= 3 and result.count(step => step is :erase(_)) <= 1
+  }
+
+  // A mask has only clear cells, and after the last step the blocks read as the value.
+  spec before = Blocks { first, second }
+  claim if succeeds {
+    @can_follow(before, result) and @value_of(before.after(result)) == value
+  }
+
   held = @read(first, second)
   if value > largest(@bits()) { fail TooLarge { value, largest: largest(@bits()) } }
   if value == held { return [] }
 
   if current_block(first, second) is some(current)
       and @block.next_write(current.of(first, second), value) is some(write) {
-    return steps_for(write, current)
+    spec planned = write
+    steps = steps_for(write, current)
+    proof stay_works(self, before, steps, planned, current, value)
+    return steps
   }
 
   @move(first, second, value)
@@ -155,14 +173,24 @@ pub fn DurableLayout.update(self, first: [u8], second: [u8], value: u64) -> List
 // The steps that start the next block with a value.
 fn DurableLayout.move(self, first: [u8], second: [u8], value: u64) -> List<Step> {
   require first.size == @block_bytes(), second.size == first.size, value <= largest(@bits())
+  claim succeeds and 1 <= result.size <= 3 and result.count(step => step is :erase(_)) <= 1
+
+  spec before = Blocks { first, second }
+  claim succeeds and @can_follow(before, result) and @value_of(before.after(result)) == value
 
   next = @next_block(first, second)
   generation = generation_after(read_generation(next.other().of(first, second)))
-  steps = steps_for(@block.first_write(value, generation), next)
-  if @block.is_blank(next.of(first, second)) { steps } else { [Step.erase(next)] + steps }
+  write = @block.first_write(value, generation)
+  spec planned = write
+  var steps = steps_for(write, next)
+  if not @block.is_blank(next.of(first, second)) { steps.insert(0, :erase(next)) }
+  proof move_works(self, before, steps, planned, next, generation, value)
+  steps
 }
 
 fn steps_for(take write: Write, block: Block) -> List<Step> {
+  claim are_steps_for(result, write, block)
+
   Write { prepare, commit } = take write
   match take prepare {
     some(mask) => [:set(block, mask), :set(block, commit)]
@@ -174,6 +202,7 @@ fn steps_for(take write: Write, block: Block) -> List<Step> {
 // another program's leftovers can have the same one twice.
 fn current_block(first: [u8], second: [u8]) -> Block? {
   require first.size > 0, second.size > 0
+  claim result == Blocks { first, second }.current()
 
   match (read_generation(first), read_generation(second)) {
     (none, none) => none
@@ -225,4 +254,48 @@ spec fn DurableLayout.is_first_misfit(self, wrong: WrongSize, first: [u8], secon
 pub spec fn DurableLayout.value(self, first: [u8], second: [u8]) -> u64 {
   cells = arrangement.newer_block(first, second) else return 0
   @block.value(cells)
+}
+
+// What the two blocks hold.
+internal spec data Blocks { first: List<u8>, second: List<u8> }
+
+internal spec fn DurableLayout.value_of(self, blocks: Blocks) -> u64 {
+  @value(blocks.first, blocks.second)
+}
+
+internal spec fn Blocks.cells(self, block: Block) -> [u8] {
+  if block == :first { @first } else { @second }
+}
+
+internal spec fn Blocks.after(self, steps: [Step]) -> Blocks {
+  last = steps.last() else return self
+  @after(steps[..steps.size - 1]).after_step(last)
+}
+
+internal spec fn Blocks.after_step(self, step: Step) -> Blocks {
+  match step {
+    :set(block, mask) => @with_cells(block, with_bits(@cells(block), mask))
+    :erase(block) => @with_cells(block, repeated_byte(0, @cells(block).size))
+  }
+}
+
+spec fn Blocks.with_cells(self, block: Block, cells: [u8]) -> Blocks {
+  if block == :first { Blocks { ..self, first: cells } } else { Blocks { ..self, second: cells } }
+}
+
+// Each mask has only cells that are clear when its turn comes.
+internal spec fn DurableLayout.can_follow(self, blocks: Blocks, steps: [Step]) -> Bool {
+  every at, step in steps {
+    if step is :set(block, mask) { @block.can_set(blocks.after(steps[..at]).cells(block), mask) }
+  }
+}
+
+// The block that holds the value.
+internal spec fn Blocks.current(self) -> Block? {
+  match (generation_of(@first), generation_of(@second)) {
+    (none, none) => none
+    (some(_), none) => :first
+    (none, some(_)) => :second
+    (some(a), some(b)) => if b == (a + 1) % generations { :second } else { :first }
+  }
 }

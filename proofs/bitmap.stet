@@ -72,3 +72,26 @@ pub proof fn no_byte_loses_a_bit(before: [u8], after: [u8]) {
   require only_sets(before, after, 0, before.size * 8)
   claim every at in 0..before.size { before[at] & ~after[at] == 0 }
 }
+
+proof fn all_are_counted(cells: [u8], size: Int) {
+  require size >= 0
+  claim (clear_cells(cells, 0, size) == size) == is_erased(cells, size)
+
+  if size > 0 { all_are_counted(cells, size - 1) }
+}
+
+pub proof fn mask_sets_its_cells(cells: [u8], mask: [u8]) {
+  require mask.size == cells.size
+  claim every at in 0..cells.size * 8 {
+    cell(with_bits(cells, mask), at) == (cell(cells, at) or cell(mask, at))
+  }
+}
+
+pub proof fn same_bytes(a: [u8], b: [u8], from: Int, to: Int) {
+  require 0 <= from <= to <= a.size, b.size == a.size, same_cells(a, b, from * 8, to * 8)
+  claim a[from..to] == b[from..to]
+
+  prove every at in from..to { a[at] == b[at] } by {
+    prove every bit in 0..8 { cell(a, at * 8 + bit) == cell(b, at * 8 + bit) }
+  }
+}

@@ -1,0 +1,136 @@
+part of block
+
+spec fn BlockLayout.is_widened(self, slot: Slot, mask: [u8], wide: [u8]) -> Bool {
+  start = @slot_start(slot)
+  wide.size == @bytes() and every at in 0..wide.size {
+    wide[at] == if start <= at < start + mask.size { mask[at - start] } else { 0 }
+  }
+}
+
+spec fn BlockLayout.only_sets_slot(self, before: [u8], after: [u8], slot: Slot) -> Bool {
+  only_sets(before, after, @slot_start(slot) * 8, @slot_end(slot) * 8)
+}
+
+// The write's first mask puts the value in one slot, and changes nothing else.
+spec fn BlockLayout.prepares(self, write: Write, cells: [u8], slot: Slot, value: u64) -> Bool {
+  (if write.prepare is some(mask) { @can_set(cells, mask) } else { true })
+    and @only_sets_slot(cells, write.prepared(cells), slot)
+    and @slot.value(@slot_in(write.prepared(cells), slot)) == value
+}
+
+proof fn slot_is_set(layout: BlockLayout, cells: [u8], slot: Slot, mask: [u8], wide: [u8]) {
+  require cells.size == layout.bytes(), mask.size == layout.slot.bytes()
+  require layout.is_widened(slot, mask, wide)
+  require every at in 0..mask.size * 8 {
+    if cell(mask, at) {
+      at < layout.slot.cells() and not cell(layout.slot_in(cells, slot), at)
+    }
+  }
+
+  claim layout.can_set(cells, wide)
+  claim layout.only_sets_slot(cells, with_bits(cells, wide), slot)
+  claim layout.slot_in(with_bits(cells, wide), slot) == with_bits(layout.slot_in(cells, slot), mask)
+
+  start = layout.slot_start(slot) * 8
+  prove every at in 0..wide.size * 8 { cell(wide, at) == cell(mask, at - start) }
+  prove every at in start..start + mask.size * 8 {
+    cell(cells, at) == cell(layout.slot_in(cells, slot), at - start)
+  }
+
+  bitmap.mask_sets_its_cells(cells, wide)
+}
+
+// `seen` is what the ordinary update was given, which may differ from the slot in its spare bits.
+proof fn slot_is_prepared(
+  layout: BlockLayout,
+  write: Write,
+  cells: [u8],
+  slot: Slot,
+  seen: [u8],
+  update: Update,
+  value: u64,
+) {
+  require cells.size == layout.bytes(), seen.size == layout.slot.bytes()
+  require same_cells(seen, layout.slot_in(cells, slot), 0, layout.slot.cells())
+  require if update is :set(mask) {
+    mask.size == seen.size
+      and (every at in 0..mask.size * 8 {
+        if cell(mask, at) { at < layout.slot.cells() and not cell(seen, at) }
+      })
+      and layout.slot.value(with_bits(seen, mask)) == value
+      and write.prepare is some(wide)
+      and layout.is_widened(slot, mask, wide)
+  } else {
+    layout.slot.value(seen) == value and write.prepare is none
+  }
+
+  claim layout.prepares(write, cells, slot, value)
+
+  held = layout.slot_in(cells, slot)
+  writeonce.same_layout(layout.slot, seen, held, value)
+  if update is :set(mask) and write.prepare is some(wide) {
+    slot_is_set(layout, cells, slot, mask, wide)
+    bitmap.mask_sets_its_cells(seen, mask)
+    bitmap.mask_sets_its_cells(held, mask)
+    writeonce.same_layout(layout.slot, with_bits(seen, mask), with_bits(held, mask), value)
+  }
+}
+
+proof fn one_slot_changed(layout: BlockLayout, before: [u8], after: [u8], slot: Slot) {
+  require before.size == layout.bytes(), layout.only_sets_slot(before, after, slot)
+  claim same_mark(before, after) and layout.clear_tally(before) == layout.clear_tally(after)
+  claim layout.slot_in(before, 1 - slot) == layout.slot_in(after, 1 - slot)
+
+  bitmap.same_clear_cells(before, after, generations, layout.header_cells())
+  bitmap.same_bytes(before, after, layout.slot_start(1 - slot), layout.slot_end(1 - slot))
+}
+
+proof fn header_changed(layout: BlockLayout, before: [u8], after: [u8]) {
+  require before.size == layout.bytes(), only_sets(before, after, 0, layout.header_cells())
+  claim layout.slot_in(before, 0) == layout.slot_in(after, 0)
+  claim layout.slot_in(before, 1) == layout.slot_in(after, 1)
+
+  bitmap.same_bytes(before, after, layout.slot_start(0), layout.slot_end(0))
+  bitmap.same_bytes(before, after, layout.slot_start(1), layout.slot_end(1))
+}
+
+proof fn mark_commits(
+  layout: BlockLayout,
+  write: Write,
+  cells: [u8],
+  value: u64,
+  generation: Generation,
+) {
+  require layout.is_erased(cells), layout.prepares(write, cells, 0, value)
+  require write.commit.size == cells.size
+  require every at in 0..cells.size * 8 { cell(write.commit, at) == (at == generation) }
+  claim layout.starts(write, cells, value, generation)
+
+  (prepared, committed) = (write.prepared(cells), write.committed(cells))
+  bitmap.mask_sets_its_cells(prepared, write.commit)
+  bitmap.erased_run(cells, generations, layout.header_cells())
+  one_slot_changed(layout, cells, prepared, 0)
+  header_changed(layout, prepared, committed)
+  bitmap.same_clear_cells(prepared, committed, generations, layout.header_cells())
+}
+
+proof fn tally_commits(layout: BlockLayout, write: Write, cells: [u8], counted: [u8], value: u64) {
+  spec idle = 1 - layout.parity(cells)
+
+  require cells.size == layout.bytes(), layout.prepares(write, cells, idle, value)
+  require only_sets(cells, counted, generations, layout.header_cells())
+  require layout.clear_tally(counted) == layout.clear_tally(cells) - 1
+  require write.commit.size == cells.size
+  require every at in 0..cells.size * 8 {
+    cell(write.commit, at) == (cell(counted, at) and not cell(cells, at))
+  }
+
+  claim layout.continues(write, cells, value)
+
+  (prepared, committed) = (write.prepared(cells), write.committed(cells))
+  bitmap.mask_sets_its_cells(prepared, write.commit)
+  one_slot_changed(layout, cells, prepared, idle)
+  header_changed(layout, prepared, committed)
+  bitmap.same_clear_cells(counted, committed, generations, layout.header_cells())
+  prove layout.parity(committed) == idle
+}
