@@ -143,6 +143,14 @@ pub spec fn only_sets(before: [u8], after: [u8], from: Int, to: Int) -> Bool {
   }
 }
 
+// Each bit is either as it was before a change or as it would be after it, as when the power fails
+// partway through.
+pub spec fn is_partway(before: [u8], torn: [u8], after: [u8]) -> Bool {
+  torn.size == before.size and every at in 0..before.size * 8 {
+    cell(torn, at) == cell(before, at) or cell(torn, at) == cell(after, at)
+  }
+}
+
 // The cells once a mask's bits have been set.
 pub spec fn with_bits(cells: [u8], mask: [u8]) -> [u8] {
   claim result.size == cells.size

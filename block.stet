@@ -11,7 +11,7 @@ part proofs/block
 import ./arrangement { cell, clear_cells, generation_of }
 import ./bitmap { Width, Writes, count_clear, largest, newly_set, read_number }
 import ./bitmap { set_cell, set_first_clear }
-import ./bitmap { is_erased, only_sets, same_cells, with_bits }
+import ./bitmap { is_erased, is_partway, only_sets, same_cells, with_bits }
 import ./counter { steps_between }
 import ./writeonce { Kind, Layout, Update }
 
@@ -248,6 +248,21 @@ pub spec fn BlockLayout.stores(self, write: Write, cells: [u8], value: u64) -> B
   (if write.prepare is some(mask) { @can_set(cells, mask) } else { true })
     and @can_set(write.prepared(cells), write.commit)
     and @value(write.committed(cells)) == value
+    and every torn: [u8] { @is_all_or_nothing(write, cells, torn) }
+}
+
+// If a cut of the write can leave `torn`, that reads as if none of it had been made, or all of it.
+pub spec fn BlockLayout.is_all_or_nothing(self, write: Write, cells: [u8], torn: [u8]) -> Bool {
+  opaque
+
+  (prepared, committed) = (write.prepared(cells), write.committed(cells))
+  if @reads_alike(cells, torn) { return true }
+  not is_partway(cells, torn, prepared)
+    and (@reads_alike(committed, torn) or not is_partway(prepared, torn, committed))
+}
+
+pub spec fn BlockLayout.reads_alike(self, a: [u8], b: [u8]) -> Bool {
+  same_mark(a, b) and (generation_of(a) is none or @value(a) == @value(b))
 }
 
 pub spec fn Write.prepared(self, cells: [u8]) -> [u8] {

@@ -6,9 +6,9 @@
 
 part proofs/durable
 
-import ./arrangement { generation_of }
+import ./arrangement { generation_of, marks_set }
 import ./bitmap { Width, Writes, largest, max_writes }
-import ./bitmap { with_bits }
+import ./bitmap { is_partway, with_bits }
 import ./block { BlockLayout, Generation, Write, generations, read_generation }
 import ./writeonce { Kind, TooLarge, WrongSize }
 
@@ -105,7 +105,11 @@ pub fn DurableLayout.writes(self) -> Size { @block.writes }
 pub fn DurableLayout.block_bytes(self) -> Size { @block.bytes() }
 
 // Returns one block as it is after an erase.
-pub fn DurableLayout.erased(self) -> List<u8> { List.filled(@block_bytes(), u8(0)) }
+pub fn DurableLayout.erased(self) -> List<u8> {
+  claim @is_erased(result) and every byte in result { byte == 0 }
+
+  List.filled(@block_bytes(), u8(0))
+}
 
 // Returns the value that the blocks hold. Every pattern of bits stands for some value.
 pub fn DurableLayout.read(self, first: [u8], second: [u8]) -> u64 fails WrongSize {
@@ -155,6 +159,9 @@ pub fn DurableLayout.update(self, first: [u8], second: [u8], value: u64) -> List
     @can_follow(before, result) and @value_of(before.after(result)) == value
   }
 
+  // Wherever the steps are cut, the blocks read as the old value or the new one, and stay sound.
+  claim if succeeds and before.is_sound() { @survives_cuts(before, result, value) }
+
   held = @read(first, second)
   if value > largest(@bits()) { fail TooLarge { value, largest: largest(@bits()) } }
   if value == held { return [] }
@@ -177,6 +184,7 @@ fn DurableLayout.move(self, first: [u8], second: [u8], value: u64) -> List<Step>
 
   spec before = Blocks { first, second }
   claim succeeds and @can_follow(before, result) and @value_of(before.after(result)) == value
+  claim if succeeds and before.is_sound() { @survives_cuts(before, result, value) }
 
   next = @next_block(first, second)
   generation = generation_after(read_generation(next.other().of(first, second)))
@@ -250,6 +258,9 @@ spec fn DurableLayout.is_first_misfit(self, wrong: WrongSize, first: [u8], secon
     and wrong.given == if first.size != @block_bytes() { first.size } else { second.size }
 }
 
+// A block's cells are all clear. Its spare bits may hold anything.
+pub spec fn DurableLayout.is_erased(self, cells: [u8]) -> Bool { @block.is_erased(cells) }
+
 // What `read` returns.
 pub spec fn DurableLayout.value(self, first: [u8], second: [u8]) -> u64 {
   cells = arrangement.newer_block(first, second) else return 0
@@ -298,4 +309,44 @@ internal spec fn Blocks.current(self) -> Block? {
     (none, some(_)) => :second
     (some(a), some(b)) => if b == (a + 1) % generations { :second } else { :first }
   }
+}
+
+// Neither mark has more than one cell set. That's true of erased blocks, and of all that updates
+// and cuts can make of them, but perhaps not of another program's leftovers.
+internal spec fn Blocks.is_sound(self) -> Bool {
+  marks_set(@first) <= 1 and marks_set(@second) <= 1
+}
+
+internal spec fn DurableLayout.survives_cuts(
+  self,
+  before: Blocks,
+  steps: [Step],
+  value: u64,
+) -> Bool {
+  every at: Size, first: [u8], second: [u8] {
+    @survives_cut(before, steps, at, Blocks { first, second }, value)
+  }
+}
+
+// If a cut during step `at` can leave `torn`, that's sound, and reads as the old value or the new.
+internal spec fn DurableLayout.survives_cut(
+  self,
+  before: Blocks,
+  steps: [Step],
+  at: Int,
+  torn: Blocks,
+  value: u64,
+) -> Bool {
+  opaque
+
+  if not before.can_leave(steps, at, torn) { return true }
+  torn.is_sound() and (@value_of(torn) == @value_of(before) or @value_of(torn) == value)
+}
+
+// The earlier steps are finished, and step `at` has changed any subset of its bits.
+internal spec fn Blocks.can_leave(self, steps: [Step], at: Int, torn: Blocks) -> Bool {
+  if not 0 <= at < steps.size { return false }
+  from = @after(steps[..at])
+  to = from.after_step(steps[at])
+  is_partway(from.first, torn.first, to.first) and is_partway(from.second, torn.second, to.second)
 }

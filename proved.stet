@@ -1,9 +1,12 @@
 // This file is only here for its proofs. It states the rules about several calls, in terms of the
 // calls that a user makes.
 
+part proved_durable
+
 import ./arrangement { digit_cells, header_cells }
-import ./bitmap { is_erased, same_cells }
-import ./writeonce { Layout, Width, Writes, set_bits }
+import ./bitmap { is_erased, is_partway, same_cells }
+import ./durable { Blocks }
+import ./writeonce { DurableLayout, Layout, Step, Width, Writes, set_bits }
 import ./register
 import ./flag_set
 

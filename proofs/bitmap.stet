@@ -95,3 +95,38 @@ pub proof fn same_bytes(a: [u8], b: [u8], from: Int, to: Int) {
     prove every bit in 0..8 { cell(a, at * 8 + bit) == cell(b, at * 8 + bit) }
   }
 }
+
+pub spec fn last_change(before: [u8], after: [u8], from: Int, to: Int) -> Int {
+  decreases to - from
+
+  if to <= from or cell(before, to - 1) != cell(after, to - 1) { return to - 1 }
+  last_change(before, after, from, to - 1)
+}
+
+proof fn setting_leaves_fewer(before: [u8], after: [u8], from: Int, to: Int) {
+  require every at in from..to { cell(after, at) or not cell(before, at) }
+  claim clear_cells(after, from, to) <= clear_cells(before, from, to)
+  claim if clear_cells(after, from, to) == clear_cells(before, from, to) {
+    same_cells(before, after, from, to)
+  }
+
+  decreases to - from
+
+  if from < to { setting_leaves_fewer(before, after, from, to - 1) }
+}
+
+pub proof fn one_cell_was_set(before: [u8], after: [u8], from: Int, to: Int) {
+  require only_sets(before, after, from, to)
+  require clear_cells(after, from, to) == clear_cells(before, from, to) - 1
+
+  spec at = last_change(before, after, from, to)
+  claim only_sets(before, after, at, at + 1)
+
+  decreases to - from
+
+  if cell(before, to - 1) == cell(after, to - 1) {
+    one_cell_was_set(before, after, from, to - 1)
+  } else {
+    setting_leaves_fewer(before, after, from, to - 1)
+  }
+}

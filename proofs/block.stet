@@ -94,6 +94,38 @@ proof fn header_changed(layout: BlockLayout, before: [u8], after: [u8]) {
   bitmap.same_bytes(before, after, layout.slot_start(1), layout.slot_end(1))
 }
 
+// Nothing reads the slot that's being prepared, and the commit is the single cell `at`.
+proof fn one_cell_decides(
+  layout: BlockLayout,
+  write: Write,
+  cells: [u8],
+  torn: [u8],
+  slot: Slot,
+  at: Int,
+) {
+  spec prepared = write.prepared(cells)
+  spec committed = write.committed(cells)
+
+  require cells.size == layout.bytes(), generation_of(cells) is none or slot != layout.parity(cells)
+  require layout.only_sets_slot(cells, prepared, slot), only_sets(prepared, committed, at, at + 1)
+
+  claim layout.is_all_or_nothing(write, cells, torn)
+
+  one_slot_changed(layout, cells, prepared, slot)
+  if is_partway(cells, torn, prepared) {
+    one_slot_changed(layout, cells, torn, slot)
+    prove layout.reads_alike(cells, torn)
+  } else if is_partway(prepared, torn, committed) {
+    if cell(torn, at) == cell(prepared, at) {
+      bitmap.same_bytes(prepared, torn, 0, cells.size)
+      prove torn == prepared
+    } else {
+      bitmap.same_bytes(committed, torn, 0, cells.size)
+      prove torn == committed
+    }
+  }
+}
+
 proof fn mark_commits(
   layout: BlockLayout,
   write: Write,
@@ -112,6 +144,9 @@ proof fn mark_commits(
   one_slot_changed(layout, cells, prepared, 0)
   header_changed(layout, prepared, committed)
   bitmap.same_clear_cells(prepared, committed, generations, layout.header_cells())
+  prove every torn: [u8] { layout.is_all_or_nothing(write, cells, torn) } by {
+    one_cell_decides(layout, write, cells, torn, 0, generation)
+  }
 }
 
 proof fn tally_commits(layout: BlockLayout, write: Write, cells: [u8], counted: [u8], value: u64) {
@@ -133,4 +168,10 @@ proof fn tally_commits(layout: BlockLayout, write: Write, cells: [u8], counted: 
   header_changed(layout, prepared, committed)
   bitmap.same_clear_cells(counted, committed, generations, layout.header_cells())
   prove layout.parity(committed) == idle
+
+  at = bitmap.last_change(prepared, committed, generations, layout.header_cells())
+  bitmap.one_cell_was_set(prepared, committed, generations, layout.header_cells())
+  prove every torn: [u8] { layout.is_all_or_nothing(write, cells, torn) } by {
+    one_cell_decides(layout, write, cells, torn, idle, at)
+  }
 }

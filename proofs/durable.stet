@@ -29,11 +29,116 @@ proof fn write_works(
   prove before.after(steps[..1]) == before.after_step(steps[0])
 }
 
+// A cut of a write leaves the other block alone, and its own reads as before the write or after it.
+proof fn cut_write(
+  layout: DurableLayout,
+  before: Blocks,
+  steps: [Step],
+  write: Write,
+  target: Block,
+  value: u64,
+  at: Int,
+  torn: Blocks,
+) {
+  spec cells = before.cells(target)
+  spec after = before.with_cells(target, write.committed(cells))
+
+  require are_steps_for(steps, write, target),
+    layout.block.is_all_or_nothing(write, cells, torn.cells(target))
+  require before.is_sound(), after.is_sound(), layout.value_of(after) == value
+
+  claim layout.survives_cut(before, steps, at, torn, value)
+
+  if before.can_leave(steps, at, torn) {
+    prove before.after(steps[..0]) == before
+    prove before.after(steps[..1]) == before.after_step(steps[0])
+    other = before.cells(target.other())
+    bitmap.same_bytes(other, torn.cells(target.other()), 0, other.size)
+    prove torn.cells(target.other()) == other
+    prove is_partway(cells, torn.cells(target), write.prepared(cells))
+      or is_partway(write.prepared(cells), torn.cells(target), write.committed(cells))
+    prove layout.block.reads_alike(cells, torn.cells(target))
+      or layout.block.reads_alike(write.committed(cells), torn.cells(target))
+  }
+}
+
+proof fn write_survives(
+  layout: DurableLayout,
+  before: Blocks,
+  steps: [Step],
+  write: Write,
+  target: Block,
+  value: u64,
+) {
+  spec after = before.with_cells(target, write.committed(before.cells(target)))
+
+  require are_steps_for(steps, write, target),
+    layout.block.stores(write, before.cells(target), value)
+  require before.is_sound(), after.is_sound(), layout.value_of(after) == value
+
+  claim layout.survives_cuts(before, steps, value)
+
+  prove every at: Size, first: [u8], second: [u8] {
+    layout.survives_cut(before, steps, at, Blocks { first, second }, value)
+  } by {
+    cut_write(layout, before, steps, write, target, value, at, Blocks { first, second })
+  }
+}
+
+// A cut erase leaves the block that wasn't current with the generation that it had, or with none.
+proof fn cut_erase(layout: DurableLayout, before: Blocks, next: Block, torn: Blocks) {
+  spec erased = before.after_step(:erase(next))
+
+  require before.is_sound(), before.current() != next
+  require is_partway(before.first, torn.first, erased.first),
+    is_partway(before.second, torn.second, erased.second)
+
+  claim torn.is_sound() and layout.value_of(torn) == layout.value_of(before)
+
+  other = before.cells(next.other())
+  bitmap.same_bytes(other, torn.cells(next.other()), 0, other.size)
+  prove torn.cells(next.other()) == other
+  prove every at in 0..generations {
+    if arrangement.cell(torn.cells(next), at) { arrangement.cell(before.cells(next), at) }
+  }
+}
+
 proof fn first_step_comes_first(before: Blocks, steps: [Step], count: Int) {
   require 1 <= count <= steps.size
   claim before.after(steps[..count]) == before.after_step(steps[0]).after(steps[1..][..count - 1])
 
   if count > 1 { first_step_comes_first(before, steps, count - 1) }
+}
+
+proof fn erase_survives(
+  layout: DurableLayout,
+  before: Blocks,
+  steps: [Step],
+  next: Block,
+  value: u64,
+) {
+  spec erased = before.after_step(:erase(next))
+
+  require before.is_sound(), before.current() != next, steps.size > 0, steps[0] == :erase(next)
+  require layout.survives_cuts(erased, steps[1..], value)
+
+  claim layout.survives_cuts(before, steps, value)
+
+  cut_erase(layout, before, next, erased)
+  prove every at: Size, first: [u8], second: [u8] {
+    layout.survives_cut(before, steps, at, Blocks { first, second }, value)
+  } by {
+    torn = Blocks { first, second }
+    if before.can_leave(steps, at, torn) {
+      if at == 0 {
+        cut_erase(layout, before, next, torn)
+      } else {
+        first_step_comes_first(before, steps, at)
+        prove layout.survives_cut(erased, steps[1..], at - 1, torn, value)
+        prove erased.can_leave(steps[1..], at - 1, torn)
+      }
+    }
+  }
 }
 
 proof fn stay_works(
@@ -47,8 +152,10 @@ proof fn stay_works(
   require before.current() == current, are_steps_for(steps, write, current)
   require layout.block.continues(write, before.cells(current), value)
   claim layout.can_follow(before, steps) and layout.value_of(before.after(steps)) == value
+  claim if before.is_sound() { layout.survives_cuts(before, steps, value) }
 
   write_works(layout, before, steps, write, current, value)
+  if before.is_sound() { write_survives(layout, before, steps, write, current, value) }
 }
 
 proof fn move_works(
@@ -77,9 +184,11 @@ proof fn move_works(
   }
 
   claim layout.can_follow(before, steps) and layout.value_of(before.after(steps)) == value
+  claim if before.is_sound() { layout.survives_cuts(before, steps, value) }
 
   if layout.block.is_erased(before.cells(next)) {
     write_works(layout, before, steps, write, next, value)
+    if before.is_sound() { write_survives(layout, before, steps, write, next, value) }
   } else {
     erased = before.after_step(steps[0])
     prove layout.block.is_erased(erased.cells(next))
@@ -91,5 +200,9 @@ proof fn move_works(
     }
 
     first_step_comes_first(before, steps, steps.size)
+    if before.is_sound() {
+      write_survives(layout, erased, steps[1..], write, next, value)
+      erase_survives(layout, before, steps, next, value)
+    }
   }
 }
