@@ -22,6 +22,7 @@ pub type Generation = Int where 0 <= it < generations
 pub const generations = 3
 
 pub type BlockLayout { pub readonly slot: Layout, pub readonly writes: Writes }
+  claim @slot.writes() >= if @slot.kind() == :register { @writes.ceil_div(2) } else { @writes }
 
 // The slots take turns, so a register's have half of the writes each. A counter's or a flag set's
 // need room for them all, since a slot has to catch up with the changes that it missed.
@@ -60,6 +61,7 @@ pub fn BlockLayout.read(self, cells: [u8]) -> u64 {
 // A write needs a cell of the tally, and room in whichever slot is idle by then.
 pub fn BlockLayout.writes_left(self, cells: [u8]) -> Size {
   require cells.size == @bytes()
+  claim succeeds and result == @reserve(cells)
 
   live_slot = @live_slot(cells)
   live = @slot_cells(cells, live_slot)
@@ -76,6 +78,7 @@ pub fn BlockLayout.writes_left(self, cells: [u8]) -> Size {
 // the live one. If it's erased, it catches up for nothing, since its first write takes any value.
 fn BlockLayout.left_after_catching_up(self, idle: [u8], live: [u8]) -> Size {
   require idle.size == @slot.bytes(), live.size == idle.size, @slot.kind() != :register
+  claim succeeds and result == @reserve_after_catching_up(idle, live)
 
   left = @slot.writes_left(idle)
   if bitmap.are_clear(idle, @slot.cells()) { return left }
@@ -135,6 +138,17 @@ pub fn BlockLayout.next_write(self, cells: [u8], value: u64) -> Write? {
   require cells.size == @bytes(), value <= largest(@slot.bits())
   claim succeeds and if result is some(write) { @continues(write, cells, value) }
 
+  // A write takes no more than its cost from the reserve, and is only refused if that's short.
+  spec cost = @slot.cost(@value(cells), value)
+  claim if succeeds and value != @value(cells) {
+    if result is some(write) {
+      @reserve(write.committed(cells)) >= @reserve(cells) - cost
+    } else {
+      @reserve(cells) < cost
+    }
+  }
+
+  proof catching_up_costs_no_more(self, @idle(cells), @live(cells), value)
   if @tally_room(cells) == 0 { return none }
   idle = 1 - @live_slot(cells)
   update = @slot.update(@slot_cells(cells, idle), value)
@@ -149,6 +163,7 @@ pub fn BlockLayout.next_write(self, cells: [u8], value: u64) -> Write? {
   write = Write { prepare, commit: newly_set(cells, counted) }
   proof slot_is_prepared(self, write, cells, idle, @slot_in(cells, idle), update, value)
   proof tally_commits(self, write, cells, counted, value)
+  proof slots_take_turns(self, @idle(cells), @live(cells), @live(write.committed(cells)))
   write
 }
 
@@ -201,6 +216,28 @@ pub spec fn BlockLayout.value(self, cells: [u8]) -> u64 {
   @slot.value(@live(cells))
 }
 
+// What `writes_left` returns.
+pub spec fn BlockLayout.reserve(self, cells: [u8]) -> Int {
+  opaque
+
+  claim result < @writes
+
+  min(@clear_tally(cells), @reserve_in_slots(@idle(cells), @live(cells)))
+}
+
+spec fn BlockLayout.reserve_in_slots(self, idle: [u8], live: [u8]) -> Int {
+  if @slot.kind() == :register {
+    min(2 * @slot.reserve(idle), 2 * @slot.reserve(live) + 1)
+  } else {
+    min(@reserve_after_catching_up(idle, live), @slot.reserve(live))
+  }
+}
+
+spec fn BlockLayout.reserve_after_catching_up(self, idle: [u8], live: [u8]) -> Int {
+  if is_erased(idle, @slot.cells()) { return @slot.reserve(idle) }
+  max(@slot.reserve(idle) - @slot.cost(@slot.value(idle), @slot.value(live)), 0)
+}
+
 pub spec fn BlockLayout.is_erased(self, cells: [u8]) -> Bool {
   opaque
 
@@ -236,7 +273,9 @@ pub spec fn BlockLayout.starts(
 ) -> Bool {
   opaque
 
-  @stores(write, cells, value) and generation_of(write.committed(cells)) == generation
+  @stores(write, cells, value)
+    and generation_of(write.committed(cells)) == generation
+    and @reserve(write.committed(cells)) == @writes - 1
 }
 
 // The write stores the value, and leaves the mark alone.
@@ -276,6 +315,8 @@ pub spec fn same_mark(a: [u8], b: [u8]) -> Bool {
 }
 
 spec fn BlockLayout.live(self, cells: [u8]) -> [u8] { @slot_in(cells, @parity(cells)) }
+
+spec fn BlockLayout.idle(self, cells: [u8]) -> [u8] { @slot_in(cells, 1 - @parity(cells)) }
 
 spec fn BlockLayout.parity(self, cells: [u8]) -> Slot { (@writes - 1 - @clear_tally(cells)) % 2 }
 

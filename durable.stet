@@ -127,6 +127,12 @@ pub fn DurableLayout.read(self, first: [u8], second: [u8]) -> u64 fails WrongSiz
 // Returns how many more writes are sure to need no erase, if none of them is cut. It counts the
 // room in one block, so there may be more.
 pub fn DurableLayout.writes_left(self, first: [u8], second: [u8]) -> Size fails WrongSize {
+  claim if @takes(first, second) {
+    succeeds and result == @reserve(Blocks { first, second })
+  } else {
+    fails WrongSize(wrong) and @is_first_misfit(wrong, first, second)
+  }
+
   @check_sizes(first, second)
   match current_block(first, second) {
     some(current) => @block.writes_left(current.of(first, second))
@@ -162,6 +168,10 @@ pub fn DurableLayout.update(self, first: [u8], second: [u8], value: u64) -> List
   // Wherever the steps are cut, the blocks read as the old value or the new one, and stay sound.
   claim if succeeds and before.is_sound() { @survives_cuts(before, result, value) }
 
+  claim if succeeds {
+    @spends_fairly(before, result, value) and @erases_in_turn(before, result)
+  }
+
   held = @read(first, second)
   if value > largest(@bits()) { fail TooLarge { value, largest: largest(@bits()) } }
   if value == held { return [] }
@@ -185,6 +195,9 @@ fn DurableLayout.move(self, first: [u8], second: [u8], value: u64) -> List<Step>
   spec before = Blocks { first, second }
   claim succeeds and @can_follow(before, result) and @value_of(before.after(result)) == value
   claim if succeeds and before.is_sound() { @survives_cuts(before, result, value) }
+  claim succeeds and @reserve(before.after(result)) == @writes() - 1
+  claim succeeds and @erases_in_turn(before, result)
+  claim if succeeds and has_erase(result) and before.current() is none { @reserve(before) == 0 }
 
   next = @next_block(first, second)
   generation = generation_after(read_generation(next.other().of(first, second)))
@@ -349,4 +362,53 @@ internal spec fn Blocks.can_leave(self, steps: [Step], at: Int, torn: Blocks) ->
   from = @after(steps[..at])
   to = from.after_step(steps[at])
   is_partway(from.first, torn.first, to.first) and is_partway(from.second, torn.second, to.second)
+}
+
+// How many writes a change of value counts as, unless it's the first in a block.
+pub spec fn DurableLayout.cost(self, from: u64, to: u64) -> Int { @block.slot.cost(from, to) }
+
+// What `writes_left` returns.
+internal spec fn DurableLayout.reserve(self, blocks: Blocks) -> Int {
+  if blocks.current() is some(current) { return @block.reserve(blocks.cells(current)) }
+  if @is_erased(blocks.first) or @is_erased(blocks.second) { @writes() } else { 0 }
+}
+
+internal spec fn has_erase(steps: [Step]) -> Bool {
+  any step in steps { step is :erase(_) }
+}
+
+// An update takes no more than its cost from the reserve, and only erases if that's short. One that
+// erases, or is the first of all, counts as a single write in a new block.
+internal spec fn DurableLayout.spends_fairly(
+  self,
+  before: Blocks,
+  steps: [Step],
+  value: u64,
+) -> Bool {
+  cost = if before.current() is none { Int(value != 0) } else { @cost(@value_of(before), value) }
+  left = @reserve(before.after(steps))
+  is_first = has_erase(steps) or (before.current() is none and steps.size > 0)
+  left >= @reserve(before) - cost
+    and (not has_erase(steps) or @reserve(before) < cost)
+    and (not is_first or left == @writes() - 1)
+}
+
+// An erase passes the turn to the other block, and nothing else moves it.
+internal spec fn DurableLayout.erases_in_turn(self, before: Blocks, steps: [Step]) -> Bool {
+  after = before.after(steps)
+  if not has_erase(steps) {
+    return @turn(before) is none or @turn(after) == @turn(before)
+  }
+
+  every step in steps {
+    if step is :erase(block) {
+      @turn(before) != block.other() and @turn(after) == block.other()
+    }
+  }
+}
+
+// The block that the next move has to erase, if that's settled.
+internal spec fn DurableLayout.turn(self, blocks: Blocks) -> Block? {
+  current = try blocks.current()
+  if @is_erased(blocks.cells(current.other())) { none } else { current.other() }
 }

@@ -6,7 +6,7 @@ part proved_durable
 import ./arrangement { digit_cells, header_cells }
 import ./bitmap { is_erased, is_partway, same_cells }
 import ./durable { Blocks }
-import ./writeonce { DurableLayout, Layout, Step, Width, Writes, set_bits }
+import ./writeonce { Block, DurableLayout, Layout, Step, Width, Writes, set_bits }
 import ./register
 import ./flag_set
 

@@ -31,6 +31,92 @@ pub fn survive_all(layout: DurableLayout, take device: Device, attempts: [Attemp
   true
 }
 
+// Whatever the blocks hold, no series of values meets an erase before it has gone past the writes
+// that `writes_left` promised.
+pub fn store_without_erasing(layout: DurableLayout, take device: Device, values: [u64]) -> Bool {
+  require device.first.size == layout.block_bytes(), device.second.size == device.first.size
+  require every value in values { value <= bitmap.largest(layout.bits()) }
+
+  spec start = layout.read(old device.first, old device.second)
+  spec promised = layout.writes_left(old device.first, old device.second)
+  claim if writes_from(layout, start, values) <= promised { succeeds and result }
+
+  for at, value in values {
+    invariant layout.takes(device.first, device.second)
+    invariant layout.value(device.first, device.second) == (values[..at].last() else start)
+    invariant layout.reserve(device.blocks()) >= promised - writes_from(layout, start, values[..at])
+
+    proof later_writes_only_add(layout, start, values, at + 1)
+    if device.store(layout, value) is not none { return false }
+  }
+
+  true
+}
+
+// Erased blocks promise all of the guaranteed writes. Their first change needs no erase. It's one
+// write, whatever its value, and so is any update that erases.
+pub fn first_write_counts_once(layout: DurableLayout, take device: Device, value: u64) -> Bool {
+  require device.first.size == layout.block_bytes(), device.second.size == device.first.size
+  require value <= bitmap.largest(layout.bits())
+  claim succeeds and result
+
+  is_new = device.first == layout.erased() and device.second == layout.erased() and value != 0
+  if is_new and layout.writes_left(device.first, device.second) != layout.writes() { return false }
+  has_erased = device.store(layout, value) is not none
+  is_counted_once = layout.writes_left(device.first, device.second) == layout.writes() - 1
+  if is_new { is_counted_once and not has_erased } else { is_counted_once or not has_erased }
+}
+
+// Whatever the blocks hold at first, neither is erased twice in a row unless there's a cut.
+pub fn erase_in_turn(layout: DurableLayout, take device: Device, values: [u64]) -> Bool {
+  require device.first.size == layout.block_bytes(), device.second.size == device.first.size
+  require every value in values { value <= bitmap.largest(layout.bits()) }
+  claim succeeds and result
+
+  var last: Block? = none
+  for value in values {
+    invariant layout.takes(device.first, device.second)
+    invariant last is none or (layout.turn(device.blocks()) is some(next) and last != next)
+
+    erased = device.store(layout, value) else continue
+    if last == erased { return false }
+    last = erased
+  }
+
+  true
+}
+
+// Makes a whole update of any blocks as a user would, and returns the block that it erased.
+pub fn Device.store(edit self, layout: DurableLayout, value: u64) -> Block? {
+  require @first.size == layout.block_bytes(), @second.size == @first.size
+  require value <= bitmap.largest(layout.bits())
+  claim succeeds and layout.takes(@first, @second) and layout.read(@first, @second) == value
+
+  spec before = (old self).blocks()
+  spec cost = layout.cost(layout.value_of(before), value)
+  claim layout.reserve(@blocks()) >= layout.reserve(before) - cost
+  claim if succeeds and result is some(block) {
+    layout.reserve(before) < cost
+      and layout.reserve(@blocks()) == layout.writes() - 1
+      and (layout.turn(before) else block) == block
+      and (layout.turn(@blocks()) else block) != block
+  } else {
+    layout.turn(before) is none or layout.turn(@blocks()) == layout.turn(before)
+  }
+
+  claim if layout.is_erased(old @first) and layout.is_erased(old @second) and value != 0 {
+    succeeds and result is none and layout.reserve(@blocks()) == layout.writes() - 1
+  }
+
+  steps = layout.update(@first, @second, value)
+  @carry_out(steps)
+  for step in steps {
+    if step is :erase(block) { return block }
+  }
+
+  none
+}
+
 fn Device.make(edit self, layout: DurableLayout, attempt: Attempt) {
   proved require layout.takes(@first, @second), @blocks().is_sound()
   require attempt.value <= bitmap.largest(layout.bits()), attempt.landed.size == @first.size
@@ -100,4 +186,21 @@ spec fn Device.blocks(self) -> Blocks { Blocks { first: @first, second: @second 
 
 spec fn is_sized(step: Step, bytes: Int) -> Bool {
   if step is :set(_, mask) { mask.size == bytes } else { true }
+}
+
+// How many writes it counts as to store these values in turn.
+spec fn writes_from(layout: DurableLayout, start: u64, values: [u64]) -> Int {
+  last = values.last() else return 0
+  earlier = values[..values.size - 1]
+  writes_from(layout, start, earlier) + layout.cost(earlier.last() else start, last)
+}
+
+proof fn later_writes_only_add(layout: DurableLayout, start: u64, values: [u64], count: Int) {
+  require 0 <= count <= values.size, start < 1 << layout.bits()
+  require every value in values { value <= bitmap.largest(layout.bits()) }
+  claim writes_from(layout, start, values[..count]) <= writes_from(layout, start, values)
+
+  if count < values.size {
+    later_writes_only_add(layout, start, values[..values.size - 1], count)
+  }
 }

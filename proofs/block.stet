@@ -65,6 +65,8 @@ proof fn slot_is_prepared(
   }
 
   claim layout.prepares(write, cells, slot, value)
+  claim layout.slot.reserve(layout.slot_in(write.prepared(cells), slot))
+    == layout.slot.reserve(if update is :set(mask) { with_bits(seen, mask) } else { seen })
 
   held = layout.slot_in(cells, slot)
   writeonce.same_layout(layout.slot, seen, held, value)
@@ -136,11 +138,13 @@ proof fn mark_commits(
   require layout.is_erased(cells), layout.prepares(write, cells, 0, value)
   require write.commit.size == cells.size
   require every at in 0..cells.size * 8 { cell(write.commit, at) == (at == generation) }
+  require layout.slot.reserve(layout.slot_in(write.prepared(cells), 0)) >= layout.slot.writes() - 1
   claim layout.starts(write, cells, value, generation)
 
   (prepared, committed) = (write.prepared(cells), write.committed(cells))
   bitmap.mask_sets_its_cells(prepared, write.commit)
   bitmap.erased_run(cells, generations, layout.header_cells())
+  writeonce.erased_layout(layout.slot, layout.slot_in(cells, 1))
   one_slot_changed(layout, cells, prepared, 0)
   header_changed(layout, prepared, committed)
   bitmap.same_clear_cells(prepared, committed, generations, layout.header_cells())
@@ -161,6 +165,9 @@ proof fn tally_commits(layout: BlockLayout, write: Write, cells: [u8], counted: 
   }
 
   claim layout.continues(write, cells, value)
+  claim layout.clear_tally(write.committed(cells)) == layout.clear_tally(cells) - 1
+  claim layout.idle(write.committed(cells)) == layout.live(cells)
+  claim layout.live(write.committed(cells)) == layout.slot_in(write.prepared(cells), idle)
 
   (prepared, committed) = (write.prepared(cells), write.committed(cells))
   bitmap.mask_sets_its_cells(prepared, write.commit)
@@ -174,4 +181,41 @@ proof fn tally_commits(layout: BlockLayout, write: Write, cells: [u8], counted: 
   prove every torn: [u8] { layout.is_all_or_nothing(write, cells, torn) } by {
     one_cell_decides(layout, write, cells, torn, idle, at)
   }
+}
+
+// Going straight to a value takes the idle slot no more writes than going by the live slot's.
+proof fn catching_up_costs_no_more(layout: BlockLayout, idle: [u8], live: [u8], value: u64) {
+  spec slot = layout.slot
+  spec from = slot.value(idle)
+  spec via = slot.value(live)
+
+  require value <= largest(slot.bits())
+
+  claim slot.cost(from, value) <= slot.cost(from, via) + slot.cost(via, value)
+  claim slot.cost(from, via) >= 0 and (value == via or slot.cost(via, value) >= 1)
+
+  writeonce.value_fits(slot, idle)
+  writeonce.value_fits(slot, live)
+  flips_add_up(from, via, value)
+}
+
+proof fn flips_add_up(a: u64, b: u64, c: u64) {
+  claim (a ^ c).count_ones() <= (a ^ b).count_ones() + (b ^ c).count_ones()
+}
+
+// The idle slot has become `written`, so the live one is idle now.
+proof fn slots_take_turns(layout: BlockLayout, idle: [u8], live: [u8], written: [u8]) {
+  spec slot = layout.slot
+  spec value = slot.value(written)
+  spec used = if is_erased(idle, slot.cells()) { 1 } else { slot.cost(slot.value(idle), value) }
+
+  require slot.reserve(written) >= slot.reserve(idle) - used
+
+  claim if value != slot.value(live) {
+    layout.reserve_in_slots(live, written)
+      >= layout.reserve_in_slots(idle, live) - slot.cost(slot.value(live), value)
+  }
+
+  writeonce.value_fits(slot, written)
+  catching_up_costs_no_more(layout, idle, live, value)
 }

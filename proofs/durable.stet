@@ -153,6 +153,8 @@ proof fn stay_works(
   require layout.block.continues(write, before.cells(current), value)
   claim layout.can_follow(before, steps) and layout.value_of(before.after(steps)) == value
   claim if before.is_sound() { layout.survives_cuts(before, steps, value) }
+  claim before.after(steps) == before.with_cells(current, write.committed(before.cells(current)))
+  claim before.after(steps).current() == current and not has_erase(steps)
 
   write_works(layout, before, steps, write, current, value)
   if before.is_sound() { write_survives(layout, before, steps, write, current, value) }
@@ -185,6 +187,9 @@ proof fn move_works(
 
   claim layout.can_follow(before, steps) and layout.value_of(before.after(steps)) == value
   claim if before.is_sound() { layout.survives_cuts(before, steps, value) }
+  claim before.after(steps).current() == next
+  claim before.after(steps).cells(next.other()) == before.cells(next.other())
+  claim layout.reserve(before.after(steps)) == layout.writes() - 1
 
   if layout.block.is_erased(before.cells(next)) {
     write_works(layout, before, steps, write, next, value)

@@ -11,7 +11,7 @@ internal proof fn erased_layout(layout: Layout, cells: [u8]) {
   }
 }
 
-proof fn value_fits(layout: Layout, cells: [u8]) {
+internal proof fn value_fits(layout: Layout, cells: [u8]) {
   claim layout.value(cells) <= largest(layout.bits())
 
   match layout.code {
