@@ -10,6 +10,8 @@ import ./arrangement { generation_of, marks_set }
 import ./bitmap { Width, Writes, largest, max_writes }
 import ./bitmap { is_partway, with_bits }
 import ./block { BlockLayout, Generation, Write, generations, read_generation }
+import ./flag_set
+import ./register
 import ./writeonce { Kind, TooLarge, WrongSize }
 
 // One of the two blocks, in the order that calls are given them. `Int(block)` is 0 or 1.
@@ -75,19 +77,40 @@ pub fn DurableLayout.flag_set(flags: Width, writes: Writes) -> DurableLayout {
 // take fewer bytes than that, and its calls need exactly `block_bytes()`.
 pub fn DurableLayout.fitting(kind: Kind, bits: Width, block_bytes: Size) -> DurableLayout
     fails TooSmall {
+  spec least = bytes_for(kind, bits, 1)
+  claim if least > block_bytes {
+    fails TooSmall(small) and small.needed == least and small.given == block_bytes
+  } else {
+    succeeds and result.block_bytes() <= block_bytes
+  }
+
+  // It's the layout for its own number of writes, and no larger number fits.
+  claim if succeeds { result == layout_for(kind, bits, result.writes()) }
+  claim if succeeds {
+    every more in result.writes() + 1..=max_writes { bytes_for(kind, bits, more) > block_bytes }
+  }
+
   needed = BlockLayout(kind, bits, 1).bytes()
   if needed > block_bytes { fail TooSmall { needed, given: block_bytes } }
 
   // More writes never take fewer bytes, so a binary search finds the most that fit. Each one takes
   // at least a cell.
   var fits: Writes = 1, too_many = min(block_bytes * 8, max_writes) + 1
+  proof if too_many <= max_writes { each_write_takes_a_cell(kind, bits, too_many) }
   while too_many - fits > 1 {
+    invariant fits < too_many <= max_writes + 1 and bytes_for(kind, bits, fits) <= block_bytes
+    invariant too_many > max_writes or bytes_for(kind, bits, too_many) > block_bytes
+
     writes = (fits + too_many) / 2
     if BlockLayout(kind, bits, writes).bytes() <= block_bytes {
       fits = writes
     } else {
       too_many = writes
     }
+  }
+
+  prove every more in too_many..=max_writes { bytes_for(kind, bits, more) > block_bytes } by {
+    more_writes_take_more_bytes(kind, bits, too_many, more)
   }
 
   DurableLayout { block: BlockLayout(kind, bits, fits) }
@@ -260,6 +283,24 @@ fn DurableLayout.check_sizes(self, first: [u8], second: [u8]) fails WrongSize {
 }
 
 // The claims are written in terms of these definitions, which are never compiled.
+
+pub spec fn layout_for(kind: Kind, bits: Width, writes: Writes) -> DurableLayout {
+  claim result.block_bytes() == bytes_for(kind, bits, writes)
+
+  match kind {
+    :register => DurableLayout.register(bits, writes)
+    :counter => DurableLayout.counter(bits, writes)
+    :flag_set => DurableLayout.flag_set(bits, writes)
+  }
+}
+
+pub spec fn bytes_for(kind: Kind, bits: Int, writes: Int) -> Int {
+  match kind {
+    :register => arrangement.durable_register_bytes(bits, writes)
+    :counter => arrangement.durable_counter_bytes(bits, writes)
+    :flag_set => arrangement.durable_flag_set_bytes(bits, writes)
+  }
+}
 
 // Both blocks are the layout's size.
 pub spec fn DurableLayout.takes(self, first: [u8], second: [u8]) -> Bool {

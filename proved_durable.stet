@@ -86,6 +86,20 @@ pub fn erase_in_turn(layout: DurableLayout, take device: Device, values: [u64]) 
   true
 }
 
+// A block never takes more than three times the ordinary layout's bytes, plus two.
+pub proof fn blocks_are_small(bits: Width, writes: Writes) {
+  claim DurableLayout.register(bits, writes).block_bytes()
+    <= 3 * Layout.register(bits, writes).bytes() + 2
+  claim DurableLayout.counter(bits, writes).block_bytes()
+    <= 3 * Layout.counter(bits, writes).bytes() + 2
+  claim DurableLayout.flag_set(bits, writes).block_bytes()
+    <= 3 * Layout.flag_set(bits, writes).bytes() + 2
+
+  register.more_writes_take_more_cells(bits, writes.ceil_div(2), writes)
+  register.each_write_takes_a_cell(bits, writes)
+  flag_set.each_write_takes_a_cell(bits, writes)
+}
+
 // Makes a whole update of any blocks as a user would, and returns the block that it erased.
 pub fn Device.store(edit self, layout: DurableLayout, value: u64) -> Block? {
   require @first.size == layout.block_bytes(), @second.size == @first.size

@@ -211,3 +211,18 @@ proof fn move_works(
     }
   }
 }
+
+proof fn each_write_takes_a_cell(kind: Kind, bits: Width, writes: Writes) {
+  claim bytes_for(kind, bits, writes) * 8 >= writes
+
+  register.each_write_takes_a_cell(bits, writes.ceil_div(2))
+  flag_set.each_write_takes_a_cell(bits, writes)
+}
+
+proof fn more_writes_take_more_bytes(kind: Kind, bits: Width, fewer: Writes, more: Writes) {
+  require fewer <= more
+  claim bytes_for(kind, bits, fewer) <= bytes_for(kind, bits, more)
+
+  register.more_writes_take_more_cells(bits, fewer.ceil_div(2), more.ceil_div(2))
+  flag_set.more_writes_take_more_cells(bits, fewer, more)
+}

@@ -253,3 +253,23 @@ pub proof fn best_pool(bits: Width, writes: Writes, blocks: Size, tally: Size) {
   longer_tallies_lose(bits, writes, writes, max(writes, tally))
   shortest_is_best(bits, writes, max(writes, tally))
 }
+
+proof fn pool_is_sure_of_the_writes(bits: Width, writes: Writes, tally: Size) {
+  spec blocks = block_count(bits, writes, tally)
+  claim 0 <= blocks < writes and 1 + blocks + tally * max(blocks - (bits - 1), 0) >= writes
+}
+
+pub proof fn each_write_takes_a_cell(bits: Width, writes: Writes) {
+  claim flag_set_cells(bits, writes) >= writes
+
+  pool_is_sure_of_the_writes(bits, writes, tally_cells(bits, writes))
+}
+
+pub proof fn more_writes_take_more_cells(bits: Width, fewer: Writes, more: Writes) {
+  require fewer <= more
+  claim flag_set_cells(bits, fewer) <= flag_set_cells(bits, more)
+
+  tally = tally_cells(bits, more)
+  pool_is_sure_of_the_writes(bits, more, tally)
+  best_pool(bits, fewer, block_count(bits, more, tally), tally)
+}

@@ -262,3 +262,29 @@ pub proof fn narrow_digits_are_copies(bits: Int, writes: Writes) {
     no_first_digit_is_better(bits, writes, min(bits, max_width), 1)
   }
 }
+
+pub proof fn each_write_takes_a_cell(bits: Int, writes: Writes) {
+  require bits >= 1
+  claim register_cells(bits, writes) >= writes
+
+  width = first_width(bits, writes)
+  first_digit_is_best(bits, writes, min(bits, max_width))
+  prove arrangement.digit_cells(width, writes) >= writes by { cases width }
+  if width < bits { each_write_takes_a_cell(bits - width, writes) }
+}
+
+pub proof fn more_writes_take_more_cells(bits: Int, fewer: Writes, more: Writes) {
+  require bits >= 0, fewer <= more
+  claim register_cells(bits, fewer) <= register_cells(bits, more)
+
+  if bits > 0 {
+    width = first_width(bits, more)
+    first_digit_is_best(bits, more, min(bits, max_width))
+    no_first_digit_is_better(bits, fewer, min(bits, max_width), width)
+    prove arrangement.digit_cells(width, fewer) <= arrangement.digit_cells(width, more) by {
+      cases width
+    }
+
+    more_writes_take_more_cells(bits - width, fewer, more)
+  }
+}
