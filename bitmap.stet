@@ -54,7 +54,7 @@ pub fn count_clear(cells: [u8], from: Int, to: Int) -> Size {
 // Whether the first `size` cells are all clear.
 pub fn are_clear(cells: [u8], size: Size) -> Bool {
   require size <= cells.size * 8
-  claim result == is_erased(cells, size) by { all_are_counted(cells, size) }
+  claim result == is_erased(cells, size)
 
   count_clear(cells, 0, size) == size
 }

@@ -41,7 +41,7 @@ pub fn BlockLayout.bytes(self) -> Size { @header_bytes() + 2 * @slot.bytes() }
 // Returns none unless just one cell of the mark is set. A block with no generation holds no value.
 pub fn read_generation(cells: [u8]) -> Generation? {
   require cells.size > 0
-  claim result == generation_of(cells) by { unfold arrangement.number_at(cells, 0, generations) 4 }
+  claim result == generation_of(cells)
 
   match read_number(cells, 0, generations) {
     0b001 => 0

@@ -42,7 +42,6 @@ pub fn store_without_erasing(layout: DurableLayout, take device: Device, values:
   claim if writes_from(layout, start, values) <= promised { succeeds and result }
 
   for at, value in values {
-    invariant layout.takes(device.first, device.second)
     invariant layout.value(device.first, device.second) == (values[..at].last() else start)
     invariant layout.reserve(device.blocks()) >= promised - writes_from(layout, start, values[..at])
 
@@ -75,7 +74,6 @@ pub fn erase_in_turn(layout: DurableLayout, take device: Device, values: [u64]) 
 
   var last: Block? = none
   for value in values {
-    invariant layout.takes(device.first, device.second)
     invariant last is none or (layout.turn(device.blocks()) is some(next) and last != next)
 
     erased = device.store(layout, value) else continue
@@ -154,11 +152,7 @@ fn Device.carry_out(edit self, steps: [Step]) {
   claim @first.size == old @first.size and @second.size == @first.size
   claim @blocks() == (old self).blocks().after(steps)
 
-  for at, step in steps {
-    invariant @blocks() == (old self).blocks().after(steps[..at])
-
-    @finish(step)
-  }
+  for step in steps { @finish(step) }
 }
 
 fn Device.finish(edit self, step: Step) {

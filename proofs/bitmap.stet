@@ -73,13 +73,6 @@ pub proof fn no_byte_loses_a_bit(before: [u8], after: [u8]) {
   claim every at in 0..before.size { before[at] & ~after[at] == 0 }
 }
 
-proof fn all_are_counted(cells: [u8], size: Int) {
-  require size >= 0
-  claim (clear_cells(cells, 0, size) == size) == is_erased(cells, size)
-
-  if size > 0 { all_are_counted(cells, size - 1) }
-}
-
 pub proof fn mask_sets_its_cells(cells: [u8], mask: [u8]) {
   require mask.size == cells.size
   claim every at in 0..cells.size * 8 {
@@ -103,18 +96,6 @@ pub spec fn last_change(before: [u8], after: [u8], from: Int, to: Int) -> Int {
   last_change(before, after, from, to - 1)
 }
 
-proof fn setting_leaves_fewer(before: [u8], after: [u8], from: Int, to: Int) {
-  require every at in from..to { cell(after, at) or not cell(before, at) }
-  claim clear_cells(after, from, to) <= clear_cells(before, from, to)
-  claim if clear_cells(after, from, to) == clear_cells(before, from, to) {
-    same_cells(before, after, from, to)
-  }
-
-  decreases to - from
-
-  if from < to { setting_leaves_fewer(before, after, from, to - 1) }
-}
-
 pub proof fn one_cell_was_set(before: [u8], after: [u8], from: Int, to: Int) {
   require only_sets(before, after, from, to)
   require clear_cells(after, from, to) == clear_cells(before, from, to) - 1
@@ -124,9 +105,5 @@ pub proof fn one_cell_was_set(before: [u8], after: [u8], from: Int, to: Int) {
 
   decreases to - from
 
-  if cell(before, to - 1) == cell(after, to - 1) {
-    one_cell_was_set(before, after, from, to - 1)
-  } else {
-    setting_leaves_fewer(before, after, from, to - 1)
-  }
+  if cell(before, to - 1) == cell(after, to - 1) { one_cell_was_set(before, after, from, to - 1) }
 }

@@ -33,9 +33,6 @@ proof fn slot_is_set(layout: BlockLayout, cells: [u8], slot: Slot, mask: [u8], w
 
   start = layout.slot_start(slot) * 8
   prove every at in 0..wide.size * 8 { cell(wide, at) == cell(mask, at - start) }
-  prove every at in start..start + mask.size * 8 {
-    cell(cells, at) == cell(layout.slot_in(cells, slot), at - start)
-  }
 
   bitmap.mask_sets_its_cells(cells, wide)
 }
@@ -72,8 +69,6 @@ proof fn slot_is_prepared(
   writeonce.same_layout(layout.slot, seen, held, value)
   if update is :set(mask) and write.prepare is some(wide) {
     slot_is_set(layout, cells, slot, mask, wide)
-    bitmap.mask_sets_its_cells(seen, mask)
-    bitmap.mask_sets_its_cells(held, mask)
     writeonce.same_layout(layout.slot, with_bits(seen, mask), with_bits(held, mask), value)
   }
 }
@@ -83,7 +78,6 @@ proof fn one_slot_changed(layout: BlockLayout, before: [u8], after: [u8], slot: 
   claim same_mark(before, after) and layout.clear_tally(before) == layout.clear_tally(after)
   claim layout.slot_in(before, 1 - slot) == layout.slot_in(after, 1 - slot)
 
-  bitmap.same_clear_cells(before, after, generations, layout.header_cells())
   bitmap.same_bytes(before, after, layout.slot_start(1 - slot), layout.slot_end(1 - slot))
 }
 
@@ -113,18 +107,12 @@ proof fn one_cell_decides(
 
   claim layout.is_all_or_nothing(write, cells, torn)
 
-  one_slot_changed(layout, cells, prepared, slot)
   if is_partway(cells, torn, prepared) {
     one_slot_changed(layout, cells, torn, slot)
-    prove layout.reads_alike(cells, torn)
   } else if is_partway(prepared, torn, committed) {
-    if cell(torn, at) == cell(prepared, at) {
-      bitmap.same_bytes(prepared, torn, 0, cells.size)
-      prove torn == prepared
-    } else {
-      bitmap.same_bytes(committed, torn, 0, cells.size)
-      prove torn == committed
-    }
+    // With a single cell, there's nothing in between.
+    same = if cell(torn, at) == cell(prepared, at) { prepared } else { committed }
+    bitmap.same_bytes(same, torn, 0, cells.size)
   }
 }
 
@@ -196,11 +184,6 @@ proof fn catching_up_costs_no_more(layout: BlockLayout, idle: [u8], live: [u8], 
 
   writeonce.value_fits(slot, idle)
   writeonce.value_fits(slot, live)
-  flips_add_up(from, via, value)
-}
-
-proof fn flips_add_up(a: u64, b: u64, c: u64) {
-  claim (a ^ c).count_ones() <= (a ^ b).count_ones() + (b ^ c).count_ones()
 }
 
 // The idle slot has become `written`, so the live one is idle now.

@@ -26,7 +26,6 @@ proof fn write_works(
   claim before.after(steps) == before.with_cells(target, write.committed(before.cells(target)))
 
   prove before.after(steps[..0]) == before
-  prove before.after(steps[..1]) == before.after_step(steps[0])
 }
 
 // A cut of a write leaves the other block alone, and its own reads as before the write or after it.
@@ -55,8 +54,6 @@ proof fn cut_write(
     other = before.cells(target.other())
     bitmap.same_bytes(other, torn.cells(target.other()), 0, other.size)
     prove torn.cells(target.other()) == other
-    prove is_partway(cells, torn.cells(target), write.prepared(cells))
-      or is_partway(write.prepared(cells), torn.cells(target), write.committed(cells))
     prove layout.block.reads_alike(cells, torn.cells(target))
       or layout.block.reads_alike(write.committed(cells), torn.cells(target))
   }
@@ -135,7 +132,6 @@ proof fn erase_survives(
       } else {
         first_step_comes_first(before, steps, at)
         prove layout.survives_cut(erased, steps[1..], at - 1, torn, value)
-        prove erased.can_leave(steps[1..], at - 1, torn)
       }
     }
   }
@@ -170,7 +166,7 @@ proof fn move_works(
   value: u64,
 ) {
   require layout.takes(before.first, before.second), before.current() != next
-  require before.first.size <= 1 << 48
+  require before.first.size <= 1 << 48  // The `every` below only covers lists that code can hold.
   require if generation_of(before.cells(next.other())) is some(last) {
     generation == (last + 1) % generations
   }
@@ -198,11 +194,6 @@ proof fn move_works(
     erased = before.after_step(steps[0])
     prove layout.block.is_erased(erased.cells(next))
     write_works(layout, erased, steps[1..], write, next, value)
-    prove every at in 1..steps.size {
-      before.after(steps[..at]) == erased.after(steps[1..][..at - 1])
-    } by {
-      first_step_comes_first(before, steps, at)
-    }
 
     first_step_comes_first(before, steps, steps.size)
     if before.is_sound() {

@@ -270,6 +270,5 @@ pub proof fn more_writes_take_more_cells(bits: Width, fewer: Writes, more: Write
   claim flag_set_cells(bits, fewer) <= flag_set_cells(bits, more)
 
   tally = tally_cells(bits, more)
-  pool_is_sure_of_the_writes(bits, more, tally)
   best_pool(bits, fewer, block_count(bits, more, tally), tally)
 }

@@ -269,7 +269,6 @@ pub proof fn each_write_takes_a_cell(bits: Int, writes: Writes) {
 
   width = first_width(bits, writes)
   first_digit_is_best(bits, writes, min(bits, max_width))
-  prove arrangement.digit_cells(width, writes) >= writes by { cases width }
   if width < bits { each_write_takes_a_cell(bits - width, writes) }
 }
 
@@ -281,9 +280,6 @@ pub proof fn more_writes_take_more_cells(bits: Int, fewer: Writes, more: Writes)
     width = first_width(bits, more)
     first_digit_is_best(bits, more, min(bits, max_width))
     no_first_digit_is_better(bits, fewer, min(bits, max_width), width)
-    prove arrangement.digit_cells(width, fewer) <= arrangement.digit_cells(width, more) by {
-      cases width
-    }
 
     more_writes_take_more_cells(bits - width, fewer, more)
   }
