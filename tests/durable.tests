@@ -1,7 +1,8 @@
 import random
-import writeonce { Block, DurableLayout, Kind, TooLarge, Width, WrongSize }
+import writeonce { Block, DurableLayout, Kind, TooLarge, Width, WrongSize, set_bits }
 import ./device { Blocks, cut_at_random, durable_of, erased_blocks, erases_in, every_cut }
 import ./device { cost_of, finish, left_in, value_in }
+import ./rules { layout_of }
 
 type FewWrites = Int where 1 <= it <= 40
 
@@ -145,17 +146,27 @@ test "a value survives one cut after another" (bits: Width, writes: FewWrites, s
   }
 }
 
-test "spare bits are ignored, and never set" (values: List<u8>) {
-  // The header and the slots are seven cells each, so every byte's top bit is spare.
-  layout = durable_of(each(Kind.counter, Kind.register), 3, 5)
-  expect layout.block_bytes() == 3
+// A block's header and each of its two slots are padded to a whole byte.
+fn spare_bits(kind: Kind, bits: Width, writes: FewWrites) -> List<u8> {
+  slot = layout_of(kind, bits, if kind == :register { writes.ceil_div(2) } else { writes }).cells()
+  [writes + 2, slot, slot].flat_map(cells => {
+    List.filled_by(cells.ceil_div(8), at => u8.wrap(0xff << min(cells - 8 * at, 8)))
+  })
+}
+
+test "spare bits are ignored, and never set" (bits: Width, writes: FewWrites, numbers: List<u64>) {
+  layout = durable_of(each(Kind.all), bits, writes)
+  spare = spare_bits(layout.kind(), bits, writes)
   var blocks = erased_blocks(layout)
-  for value in values {
-    dirty = blocks.map(cells => cells.map(byte => byte | 0x80))
+  for number in numbers {
+    value = number & (u64.max_value() >> (64 - bits))
+    var dirty = copy blocks
+    for edit cells in dirty { set_bits(edit cells, spare) }
+
     expect value_in(layout, dirty) == value_in(layout, blocks)
     expect left_in(layout, dirty) == left_in(layout, blocks)
-    expect layout.update(dirty[0], dirty[1], value % 8) == finish(layout, edit blocks, value % 8)
-    expect blocks.all(cells => cells.all(byte => byte < 0x80))
+    expect layout.update(dirty[0], dirty[1], value) == finish(layout, edit blocks, value)
+    for at, mask in spare { expect (blocks[0][at] | blocks[1][at]) & mask == 0 }
   }
 }
 
