@@ -1,5 +1,5 @@
 # writeonce
-Some storage lets a bit be set cheaply, but cleared only by erasing a whole block. This package keeps registers, counters and flag sets in such cells, using codes in which many patterns stand for the same value, so most updates just set more bits. It touches no device. You pass it the cells as they are, and it returns the bits to set or says that an erase is due.
+Some storage lets a bit be set cheaply, but cleared only by erasing a whole block. This package keeps registers, counters and flag sets in such cells, using codes in which many patterns stand for the same value, so most updates just set more bits. It touches no device. You pass it the cells as they are, and it returns the bits to set or says that an erase is due. For a value that has to survive a power cut, see Durable layouts below.
 
 Add it to a project with `stet add DIR local/writeonce`, where DIR is this folder.
 
@@ -63,14 +63,71 @@ The guarantee is for the worst series of values. That 100-write register took 26
 
 A call fails with `WrongSize` unless it's given exactly `bytes()` bytes, and `update` fails with `TooLarge` if the value doesn't fit. `read`, `update` and `writes_left` take time in proportion to the layout's size, and a flag set's `update` takes that time for each flag that changes. Updating that 239-byte register takes about 4 µs.
 
+## Durable layouts
+A `DurableLayout` keeps its value through a power cut. It uses two blocks of equal size, which your device erases separately. Pass both to each call, always in the same order. Nothing else has to be remembered across a restart, and reading never needs a repair first.
+
+```
+import local/writeonce { DurableLayout, set_bits }
+
+fn main() {
+  // A boot count that's sure to take 1,000 writes between erases, in two blocks of 384 bytes.
+  layout = DurableLayout.counter(bits: 32, writes: 1000)
+  var blocks = [layout.erased(), layout.erased()]  // These stand in for the blocks on your device.
+
+  for _ in 0..3 {
+    boots = layout.read(blocks[0], blocks[1]) + 1
+
+    // Finish each step before you start the next.
+    for step in layout.update(blocks[0], blocks[1], boots) {
+      match step {
+        :set(block, mask) => set_bits(edit blocks[Int(block)], mask)
+        :erase(block) => blocks[Int(block)] = layout.erased()
+      }
+    }
+
+    left = layout.writes_left(blocks[0], blocks[1])
+    Console.print("boot {layout.read(blocks[0], blocks[1])}, with {left} writes left")
+  }
+}
+```
+
+The power may fail between steps or during one, leaving any subset of a mask's bits set, or any subset of a block's bits erased. The blocks then read as the value from just before that update, or as its new one. Forget the remaining steps. The next update can be to any value, and may be cut too. This relies on two things:
+- **Cells read steadily after a cut.** A half-set or half-erased cell may read as either 0 or 1, but has to keep reading that way.
+- **Both blocks began erased.** Blocks that hold anything else, such as another program's leftovers, read as some value and can be updated, but aren't sure to survive a cut.
+
+| Call | What it returns |
+|-|-|
+| `DurableLayout.register(bits, writes)`, `.counter(bits, writes)`, `.flag_set(flags, writes)` | A layout that guarantees that many writes |
+| `DurableLayout.fitting(kind, bits, block_bytes)` | The layout for the most writes that fit in a block, up to 2^44. If not even one fits, it fails with `TooSmall`, which has the bytes `needed` |
+| `update(first, second, value)` | At most four steps, of which at most one is an erase, or none if the blocks already read as the value. A step's block is `:first` or `:second` |
+| `read(first, second)` | The value. Two erased blocks read as 0 |
+| `writes_left(first, second)` | How many more writes are sure to need no erase, if none of them is cut |
+| `block_bytes()` | The size of each block. Pass exactly this many bytes, even if you gave `fitting` more |
+| `writes()`, `bits()`, `kind()` | The guarantee, and what the layout holds |
+| `erased()` | One block of zeros |
+
+Writes count as they do under Layouts, and an update that erases is the first write after that erase. A cut may use up room, and can leave a counter's `writes_left` at 0 until its next update. Only erase a block when a step says to, or you may lose the value. Calls fail as an ordinary layout's do, for the first block's size, then the second's, and then the value.
+
+| Bytes in each block for | 10 writes | 100 writes | 1,000 writes |
+|-|-:|-:|-:|
+| A 32-bit register | 32 | 267 | 1,662 |
+| A 32-bit counter | 14 | 47 | 384 |
+| 16 flags | 18 | 89 | 514 |
+
+A block has two slots, each an ordinary layout, and a tally that says which is live. An update writes the idle slot, and then sets one cell of the tally. That needs room in both, so a block takes at most `writes()` updates. When there's no room, the update erases the other block, unless it's erased already, writes the value there, and sets one cell to mark it as the newer.
+
 ## On a real device
 - **Read cells with the layout that wrote them.** The cells don't record it, and even a different `writes` can arrange them differently. `WrongSize` only catches a layout with another number of bytes.
-- **An update that's cut short by a power failure can leave a third value,** and an erase loses the value until you write it again. Every pattern reads as some value, so damage isn't detected, though later updates still work.
-- **A cell that won't set is asked for again.** So limit the passes of a loop like the one above, or a worn device will keep it going forever.
+- **In an ordinary layout, an update that's cut short by a power failure can leave a third value,** and an erase loses the value until you write it again. Use a durable one where that matters.
+- **Every pattern reads as some value,** so damage isn't detected, though later updates still work.
+- **A cell that won't set is asked for again.** So limit the passes of a loop like the first example's, or a worn device will keep it going forever. If a durable update's step doesn't take, treat that as a cut, and drop the steps after it.
 - **If your device erases to ones,** as flash does, invert the bytes that you read and the mask that you program. It has to allow programming a byte more than once, which flash with ECC often doesn't.
 
 ## What's proved
-These hold for all three kinds of layout, at every size, and whatever the cells contain unless they say otherwise. The claims are in writeonce.stet and proved.stet.
+These hold for all three kinds of layout, at every size, and whatever the cells contain unless they say otherwise.
+
+### Ordinary layouts
+The claims are in writeonce.stet and proved.stet.
 
 **Updates**
 - An update never clears a bit, and its mask has only cells of the layout that were clear.
@@ -93,6 +150,19 @@ These hold for all three kinds of layout, at every size, and whatever the cells 
 - Calls fail only for cells of the wrong size or a value that's too large, and always do then. If both are wrong, `update` fails with `WrongSize`.
 - No pattern of cells can make a call panic, short of running out of memory, and `update` always ends.
 
+### Durable layouts
+The claims are in durable.stet and proved_durable.stet.
+- Erased blocks read as 0. Starting from them, wherever an update is cut, and whatever cuts came before, the blocks read as the value that they had just before it, or as its new value.
+- A finished update reads as exactly the new value. Each mask has only cells that are clear when its turn comes, and no spare bits.
+- An update has at most four steps, and at most one erase. It has no steps exactly when the blocks already read as the value.
+- If no more cuts follow, no series of values meets an erase before it has gone past `writes_left` writes.
+- Erased blocks have `writes()` left, which is what you asked for. Their first change needs no erase and leaves one fewer than that, whatever its value. Any update that erases leaves the same number.
+- Without cuts, neither block is erased twice in a row.
+- A block's size, and the value that each pair of blocks reads as, are the ones that arrangement.stet defines.
+- A block takes at most three times the ordinary layout's bytes, plus two.
+- `fitting` gives the same layout as asking for its number of writes. That layout fits, and none for more writes does. It fails exactly when one write doesn't fit, and gives the bytes for one.
+- The other calls fail only for a block of the wrong size or a value that's too large, and always do then, in the order given above. No blocks can make a call panic, short of running out of memory, and `update` always ends.
+
 ## What's checked at run time
 A width or a number of writes that's out of range, or a mask of the wrong size for `set_bits`, panics. For numbers from outside, use `Width.of(n)` and `Writes.of(n)`, and check `bytes()` before you call `erased()`, since the largest layouts take terabytes.
 
@@ -100,4 +170,7 @@ A width or a number of writes that's out of range, or a mask of the wrong size f
 - That the arrangement is still the first version's. A proof can't notice arrangement.stet being changed along with the code, so tests/stored.tests reads 28 stored examples, and has checksums of what every width reads at ten numbers of writes, up to 1,000.
 - Which cells an update picks when there's a choice, and that the spare bits don't affect that. It's compared with a plain model for up to 70 writes, from erased and damaged cells until they're worn out.
 - The exact numbers from `writes()` and `writes_left`. They're proved never to promise too much, but could promise too little. In ten small layouts, they're compared with a search of every series of values. They're exact there, except that a partly used register's `writes_left` can be too low.
-- The wording of the failures, and this page's table of sizes. The timing above was measured by hand.
+- That the durable arrangement is still its first version's. tests/stored_durable.tests reads 18 stored pairs of blocks, and has checksums of what every width reads at six numbers of writes.
+- That a durable block's spare bits don't affect `writes_left` or an update's steps, and that no mask is empty.
+- That a durable layout's `writes_left` counts down by exactly one for each single write. It can promise too little, as after a cut, or while the second block is still erased.
+- The wording of the failures, and this page's examples and tables of sizes, which show a durable 32-bit register beating plain copies. The timing above was measured by hand.
