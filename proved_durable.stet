@@ -16,6 +16,7 @@ pub fn survive_all(layout: DurableLayout, take device: Device, attempts: [Attemp
     attempt.value <= bitmap.largest(layout.bits()) and attempt.landed.size == layout.block_bytes()
   }
 
+  claim never panics
   claim succeeds and result
 
   if layout.read(device.first, device.second) != 0 { return false }
@@ -102,6 +103,7 @@ pub proof fn blocks_are_small(bits: Width, writes: Writes) {
 pub fn Device.store(edit self, layout: DurableLayout, value: u64) -> Block? {
   require @first.size == layout.block_bytes(), @second.size == @first.size
   require value <= bitmap.largest(layout.bits())
+  claim never panics
   claim succeeds and layout.takes(@first, @second) and layout.read(@first, @second) == value
 
   spec before = (old self).blocks()
