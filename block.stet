@@ -102,6 +102,13 @@ pub fn BlockLayout.is_blank(self, cells: [u8]) -> Bool {
     and bitmap.are_clear(@slot_cells(cells, 1), @slot.cells())
 }
 
+// The single cell that gives a block a generation.
+pub fn BlockLayout.mark_mask(self, generation: Generation) -> List<u8> {
+  var mask = List.filled(@bytes(), u8(0))
+  set_cell(edit mask, generation)
+  mask
+}
+
 // The masks to set in a block, in this order.
 pub data Write {
   prepare: List<u8>?,  // Cells that nothing reads yet, or none if they already hold the value.
@@ -115,8 +122,7 @@ pub fn BlockLayout.first_write(self, value: u64, generation: Generation) -> Writ
     if @is_erased(cells) { @starts(result, cells, value, generation) }
   }
 
-  var commit = List.filled(@bytes(), u8(0))
-  set_cell(edit commit, generation)
+  commit = @mark_mask(generation)
 
   // An erased slot takes any value, and needs no mask for 0.
   erased = @slot.erased()

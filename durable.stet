@@ -210,6 +210,37 @@ pub fn DurableLayout.update(self, first: [u8], second: [u8], value: u64) -> List
   @move(first, second, value)
 }
 
+// Works out the steps of an update to 0 that leaves both blocks erased. If one is cut short, the
+// blocks read as the old value or 0, and may hold earlier values until a reset is finished.
+pub fn DurableLayout.reset(self, first: [u8], second: [u8]) -> List<Step> fails WrongSize {
+  @check_sizes(first, second)
+  if current_block(first, second) is some(current) {
+    return @hand_over_and_erase(first, second, current)
+  }
+
+  var steps = List<Step>()
+  if not @block.is_blank(first) { steps.push(:erase(:first)) }
+  if not @block.is_blank(second) { steps.push(:erase(:second)) }
+  steps
+}
+
+// A cut erase of the current block could leave any value. So the other block takes over first, with
+// nothing in it but a mark. That reads as 0, however its own erase is cut.
+fn DurableLayout.hand_over_and_erase(
+  self,
+  first: [u8],
+  second: [u8],
+  current: Block,
+) -> List<Step> {
+  require first.size == @block_bytes(), second.size == first.size
+
+  next = current.other()
+  mark = @block.mark_mask(generation_after(read_generation(current.of(first, second))))
+  var steps: List<Step> = [:set(next, mark), :erase(current), :erase(next)]
+  if not @block.is_blank(next.of(first, second)) { steps.insert(0, :erase(next)) }
+  steps
+}
+
 // The steps that start the next block with a value.
 fn DurableLayout.move(self, first: [u8], second: [u8], value: u64) -> List<Step> {
   require first.size == @block_bytes(), second.size == first.size, value <= largest(@bits())

@@ -3,6 +3,7 @@
 
 import random
 import writeonce { DurableLayout, Kind, Step, Width, Writes, set_bits }
+import ./rules { layout_of }
 
 // The first block and the second.
 pub type Blocks = List<List<u8>>
@@ -21,6 +22,16 @@ pub fn value_in(layout: DurableLayout, blocks: Blocks) -> u64 { layout.read(bloc
 
 pub fn left_in(layout: DurableLayout, blocks: Blocks) -> Int {
   layout.writes_left(blocks[0], blocks[1])
+}
+
+// A block's header and each of its two slots are padded to a whole byte.
+pub fn spare_bits(layout: DurableLayout) -> List<u8> {
+  writes = layout.writes()
+  slot_writes = if layout.kind() == :register { writes.ceil_div(2) } else { writes }
+  slot = layout_of(layout.kind(), layout.bits(), slot_writes).cells()
+  [writes + 2, slot, slot].flat_map(cells => {
+    List.filled_by(cells.ceil_div(8), at => u8.wrap(0xff << min(cells - 8 * at, 8)))
+  })
 }
 
 // How many writes a change counts as, unless it's the first after an erase.
@@ -42,14 +53,7 @@ pub fn finish(layout: DurableLayout, edit blocks: Blocks, value: u64) -> List<St
   steps = layout.update(blocks[0], blocks[1], value)
   expect steps.size <= 4 and erases_in(steps) <= 1
   expect steps.is_empty() == (value_in(layout, blocks) == value)
-  for step in steps {
-    if step is :set(block, mask) {
-      expect mask.any(bits => bits != 0)
-      for at, bits in mask { expect bits & blocks[Int(block)][at] == 0 }
-    }
-
-    carry_out(edit blocks, step)
-  }
+  for step in steps { carry_out(edit blocks, step) }
 
   expect value_in(layout, blocks) == value
   expect left_in(layout, blocks) >= left - cost
@@ -58,6 +62,27 @@ pub fn finish(layout: DurableLayout, edit blocks: Blocks, value: u64) -> List<St
   }
 
   steps
+}
+
+// Makes a whole reset, and returns its steps. Along the way it checks every rule that is about one
+// finished reset.
+pub fn finish_reset(layout: DurableLayout, edit blocks: Blocks) -> List<Step> {
+  steps = layout.reset(blocks[0], blocks[1])
+  expect steps.size <= 4
+  expect steps.is_empty() == blocks.all(cells => is_erased(layout, cells))
+  for step in steps {
+    if step is :erase(block) { expect not is_erased(layout, blocks[Int(block)]) }
+    carry_out(edit blocks, step)
+  }
+
+  expect blocks.all(cells => is_erased(layout, cells))
+  expect value_in(layout, blocks) == 0 and left_in(layout, blocks) == layout.writes()
+  steps
+}
+
+fn is_erased(layout: DurableLayout, cells: [u8]) -> Bool {
+  spare = spare_bits(layout)
+  every at, byte in cells { byte & ~spare[at] == 0 }
 }
 
 // Returns every state that an update can leave: before each step, and with every subset of the bits
@@ -97,9 +122,14 @@ pub fn cut_at_random(layout: DurableLayout, edit blocks: Blocks, value: u64, edi
   expect [before, value].has(value_in(layout, blocks))
 }
 
+// Checks that a mask has some cells, and only clear ones.
 fn carry_out(edit blocks: Blocks, step: Step) {
   match step {
-    :set(block, mask) => set_bits(edit blocks[Int(block)], mask)
+    :set(block, mask) => {
+      expect mask.any(bits => bits != 0)
+      for at, bits in mask { expect bits & blocks[Int(block)][at] == 0 }
+      set_bits(edit blocks[Int(block)], mask)
+    }
     :erase(block) => blocks[Int(block)].fill(0)
   }
 }

@@ -1,8 +1,9 @@
 import random
 import writeonce { Block, DurableLayout, Kind, TooLarge, Width, WrongSize, set_bits }
-import ./device { Blocks, cut_at_random, durable_of, erased_blocks, erases_in, every_cut }
+import ./device {
+  Blocks, cut_at_random, durable_of, erased_blocks, erases_in, every_cut, spare_bits,
+}
 import ./device { cost_of, finish, left_in, value_in }
-import ./rules { layout_of }
 
 type FewWrites = Int where 1 <= it <= 40
 
@@ -146,17 +147,9 @@ test "a value survives one cut after another" (bits: Width, writes: FewWrites, s
   }
 }
 
-// A block's header and each of its two slots are padded to a whole byte.
-fn spare_bits(kind: Kind, bits: Width, writes: FewWrites) -> List<u8> {
-  slot = layout_of(kind, bits, if kind == :register { writes.ceil_div(2) } else { writes }).cells()
-  [writes + 2, slot, slot].flat_map(cells => {
-    List.filled_by(cells.ceil_div(8), at => u8.wrap(0xff << min(cells - 8 * at, 8)))
-  })
-}
-
 test "spare bits are ignored, and never set" (bits: Width, writes: FewWrites, numbers: List<u64>) {
   layout = durable_of(each(Kind.all), bits, writes)
-  spare = spare_bits(layout.kind(), bits, writes)
+  spare = spare_bits(layout)
   var blocks = erased_blocks(layout)
   for number in numbers {
     value = number & (u64.max_value() >> (64 - bits))

@@ -1,0 +1,95 @@
+import random
+import writeonce { DurableLayout, Kind, Step, Width, WrongSize }
+import ./device { Blocks, durable_of, erased_blocks, erases_in, finish, finish_reset }
+import ./device { left_in, spare_bits, value_in }
+
+type FewWrites = Int where 1 <= it <= 40
+
+test "a reset leaves a register as new, and new blocks need none" {
+  layout = DurableLayout.register(bits: 8, writes: 10)
+  var blocks = erased_blocks(layout)
+  expect finish_reset(layout, edit blocks).is_empty()
+  for value in [u64(200), 17, 255] { _ = finish(layout, edit blocks, value) }
+
+  _ = finish_reset(layout, edit blocks)
+  expect blocks == List.filled(2, List.filled(10, u8(0)))
+  expect value_in(layout, blocks) == 0 and left_in(layout, blocks) == 10
+  expect finish_reset(layout, edit blocks).is_empty()
+}
+
+test "after a reset, updates take the same steps as on a new device" {
+  layout = DurableLayout.register(bits: 32, writes: 100)
+  var blocks = erased_blocks(layout), first_time = List<List<Step>>()
+  for value in 1..=250 { first_time.push(finish(layout, edit blocks, u64(value))) }
+
+  _ = finish_reset(layout, edit blocks)
+  expect blocks == erased_blocks(layout)
+  for value in 1..=200 {
+    steps = finish(layout, edit blocks, u64(value))
+    expect steps == first_time[value - 1] and erases_in(steps) == 0
+  }
+
+  expect finish(layout, edit blocks, 201).has(:erase(:first))
+}
+
+test "flags that read 0 still need a reset" {
+  layout = DurableLayout.flag_set(flags: 16, writes: 100)
+  var blocks = erased_blocks(layout)
+  for value in [u64(260), 0] { _ = finish(layout, edit blocks, value) }
+
+  expect value_in(layout, blocks) == 0 and finish(layout, edit blocks, 0).is_empty()
+  expect not finish_reset(layout, edit blocks).is_empty()
+  expect blocks == erased_blocks(layout)
+}
+
+test "a counter's guarantee starts afresh after a reset" {
+  layout = DurableLayout.counter(bits: 32, writes: 1000)
+  var blocks = erased_blocks(layout)
+  for value in 1..=1500 { _ = finish(layout, edit blocks, u64(value)) }
+
+  _ = finish_reset(layout, edit blocks)
+  expect value_in(layout, blocks) == 0 and left_in(layout, blocks) == 1000
+  expect erases_in(finish(layout, edit blocks, 7)) == 0
+  expect value_in(layout, blocks) == 7 and left_in(layout, blocks) == 999
+}
+
+test "a reset clears blocks with every bit set" {
+  layout = DurableLayout.register(bits: 8, writes: 10)
+  var blocks: Blocks = List.filled(2, List.filled(10, u8(0xff)))
+  _ = finish_reset(layout, edit blocks)
+  expect blocks == erased_blocks(layout)
+}
+
+test "blocks with only spare bits set need no reset" {
+  cells: List<u8> = [0, 240, 0, 0, 0, 0, 0, 0, 0, 0]
+  expect DurableLayout.register(bits: 8, writes: 10).reset(cells, cells).is_empty()
+}
+
+test "a reset checks the first block's size, and then the second's" {
+  layout = DurableLayout.register(bits: 8, writes: 10)
+  expect layout.reset([u8(0); 9], [u8(0); 11]) fails WrongSize { expected: 10, given: 9 }
+  expect layout.reset([u8(0); 10], [u8(0); 11]) fails WrongSize { expected: 10, given: 11 }
+}
+
+type Leftovers = nothing | only_spare_bits | one_bit | noise
+
+test "a reset clears blocks that hold anything" (
+  bits: Width,
+  writes: FewWrites,
+  leftovers: [Leftovers; 2],
+  seed: u64,
+) {
+  layout = durable_of(each(Kind.all), bits, writes)
+  var rng = random.new(seed), blocks = erased_blocks(layout)
+  for at in 0..2 {
+    match leftovers[at] {
+      :nothing => {}
+      :only_spare_bits => blocks[at] = spare_bits(layout)
+      :one_bit => blocks[at][rng.below(layout.block_bytes())] = u8(1) << rng.below(8)
+      :noise => blocks[at] = rng.bytes(layout.block_bytes())
+    }
+  }
+
+  _ = finish_reset(layout, edit blocks)
+  expect finish_reset(layout, edit blocks).is_empty()
+}
