@@ -88,8 +88,16 @@ fn is_erased(layout: DurableLayout, cells: [u8]) -> Bool {
 // Returns every state that an update can leave: before each step, and with every subset of the bits
 // that it changes. It checks that each reads as the old value or the new one.
 pub fn every_cut(layout: DurableLayout, blocks: Blocks, value: u64) -> List<Blocks> {
+  every_cut_of(layout, blocks, layout.update(blocks[0], blocks[1], value), value)
+}
+
+pub fn every_cut_of_reset(layout: DurableLayout, blocks: Blocks) -> List<Blocks> {
+  every_cut_of(layout, blocks, layout.reset(blocks[0], blocks[1]), 0)
+}
+
+fn every_cut_of(layout: DurableLayout, blocks: Blocks, steps: [Step], value: u64) -> List<Blocks> {
   var cuts: List<Blocks> = [blocks], done = copy blocks
-  for step in layout.update(blocks[0], blocks[1], value) {
+  for step in steps {
     var subsets: List<Blocks> = [done]
     for bit in bits_changed(done, step) {
       subsets.append(subsets.map(subset => flipped(subset, bit)))
@@ -107,8 +115,21 @@ pub fn every_cut(layout: DurableLayout, blocks: Blocks, value: u64) -> List<Bloc
 
 // Cuts an update during one of its steps, and makes the same check.
 pub fn cut_at_random(layout: DurableLayout, edit blocks: Blocks, value: u64, edit rng: random.Rng) {
+  cut_steps(layout, edit blocks, layout.update(blocks[0], blocks[1], value), value, edit rng)
+}
+
+pub fn cut_reset_at_random(layout: DurableLayout, edit blocks: Blocks, edit rng: random.Rng) {
+  cut_steps(layout, edit blocks, layout.reset(blocks[0], blocks[1]), 0, edit rng)
+}
+
+fn cut_steps(
+  layout: DurableLayout,
+  edit blocks: Blocks,
+  steps: [Step],
+  value: u64,
+  edit rng: random.Rng,
+) {
   before = value_in(layout, blocks)
-  steps = layout.update(blocks[0], blocks[1], value)
   if steps.is_empty() { return }
   finished = rng.below(steps.size)
   for step in steps[..finished] { carry_out(edit blocks, step) }

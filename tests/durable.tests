@@ -1,9 +1,7 @@
 import random
 import writeonce { Block, DurableLayout, Kind, TooLarge, Width, WrongSize, set_bits }
-import ./device {
-  Blocks, cut_at_random, durable_of, erased_blocks, erases_in, every_cut, spare_bits,
-}
-import ./device { cost_of, finish, left_in, value_in }
+import ./device { Blocks, cut_at_random, durable_of, erased_blocks, erases_in, every_cut }
+import ./device { cost_of, every_cut_of_reset, finish, finish_reset, left_in, spare_bits, value_in }
 
 type FewWrites = Int where 1 <= it <= 40
 
@@ -200,22 +198,26 @@ test "a counter promises nothing while a cut has left its idle slot ahead" {
   expect left_in(layout, blocks) == 997
 }
 
-// From erased blocks, this follows every update and every cut of it, until it finds no new state.
-// `finish` and `every_cut` check the rules in each.
+// From erased blocks, this follows every update and reset, and every cut of them, until it finds no
+// new state. The device's functions check the rules in each.
 test "the rules hold in every state that a small layout can reach" {
   set_time_limit(120s)
   (bits, writes) = each((1, 1), (1, 3), (2, 1), (2, 2))
   layout = durable_of(each(Kind.all), bits, writes)
   var waiting: List<Blocks> = [erased_blocks(layout)], seen = Set.of(waiting)
   while waiting.pop() is some(blocks) {
+    var cleared = copy blocks, cuts = every_cut_of_reset(layout, blocks)
+    _ = finish_reset(layout, edit cleared)
     for value in 0..1 << bits {
       var next = copy blocks
       _ = finish(layout, edit next, u64(value))
-      for cut in every_cut(layout, blocks, u64(value)) {
-        if not seen.has(cut) {
-          seen.add(cut)
-          waiting.push(cut)
-        }
+      cuts.append(every_cut(layout, blocks, u64(value)))
+    }
+
+    for cut in cuts {
+      if not seen.has(cut) {
+        seen.add(cut)
+        waiting.push(cut)
       }
     }
   }

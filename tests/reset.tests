@@ -1,7 +1,9 @@
 import random
 import writeonce { DurableLayout, Kind, Step, Width, WrongSize }
 import ./device { Blocks, durable_of, erased_blocks, erases_in, finish, finish_reset }
-import ./device { left_in, spare_bits, value_in }
+import ./device {
+  cut_at_random, cut_reset_at_random, every_cut_of_reset, left_in, spare_bits, value_in,
+}
 
 type FewWrites = Int where 1 <= it <= 40
 
@@ -92,4 +94,40 @@ test "a reset clears blocks that hold anything" (
 
   _ = finish_reset(layout, edit blocks)
   expect finish_reset(layout, edit blocks).is_empty()
+}
+
+test "a cut reset never brings back an earlier door code, and the next one finishes the job" {
+  layout = DurableLayout.register(bits: 16, writes: 2)
+  var blocks = erased_blocks(layout)
+
+  // These take the value through each slot, each block and each generation.
+  for code in [u64(4821), 1030, 9, 2080, 513, 4100, 66, 8200] {
+    _ = finish(layout, edit blocks, code)
+    cuts = every_cut_of_reset(layout, blocks)
+    expect Set.of(cuts.map(cut => value_in(layout, cut))) == Set.of([code, 0])
+    for cut in cuts {
+      var next = copy cut
+      _ = finish_reset(layout, edit next)
+      expect next == erased_blocks(layout)
+    }
+  }
+}
+
+test "a value survives any mix of cut updates and cut resets" (
+  bits: Width,
+  writes: FewWrites,
+  seed: u64,
+) {
+  layout = durable_of(each(Kind.all), bits, writes)
+  var rng = random.new(seed), blocks = erased_blocks(layout)
+  for _ in 0..100 {
+    number = if rng.below(2) == 0 { rng.next() } else { value_in(layout, blocks) +% 1 }
+    value = number & (u64.max_value() >> (64 - bits))
+    match rng.below(16) {
+      0 => _ = finish_reset(layout, edit blocks)
+      1..=4 => cut_reset_at_random(layout, edit blocks, edit rng)
+      5..=8 => cut_at_random(layout, edit blocks, value, edit rng)
+      else => _ = finish(layout, edit blocks, value)
+    }
+  }
 }
