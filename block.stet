@@ -104,6 +104,8 @@ pub fn BlockLayout.is_blank(self, cells: [u8]) -> Bool {
 
 // The single cell that gives a block a generation.
 pub fn BlockLayout.mark_mask(self, generation: Generation) -> List<u8> {
+  claim @is_mark(result, generation)
+
   var mask = List.filled(@bytes(), u8(0))
   set_cell(edit mask, generation)
   mask
@@ -267,6 +269,10 @@ pub spec fn BlockLayout.can_set(self, cells: [u8], mask: [u8]) -> Bool {
   mask.size == @bytes() and every at in 0..mask.size * 8 {
     if cell(mask, at) { @is_cell(at) and not cell(cells, at) }
   }
+}
+
+pub spec fn BlockLayout.is_mark(self, mask: [u8], generation: Int) -> Bool {
+  mask.size == @bytes() and every at in 0..mask.size * 8 { cell(mask, at) == (at == generation) }
 }
 
 // The write stores the value in an erased block, and gives it a generation.

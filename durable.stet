@@ -213,6 +213,18 @@ pub fn DurableLayout.update(self, first: [u8], second: [u8], value: u64) -> List
 // Works out the steps of an update to 0 that leaves both blocks erased. If one is cut short, the
 // blocks read as the old value or 0, and may hold earlier values until a reset is finished.
 pub fn DurableLayout.reset(self, first: [u8], second: [u8]) -> List<Step> fails WrongSize {
+  spec before = Blocks { first, second }
+  claim terminates
+  claim if @takes(first, second) {
+    succeeds and result.size <= 4 and @wipes(before, result)
+  } else {
+    fails WrongSize(wrong) and @is_first_misfit(wrong, first, second)
+  }
+
+  claim if succeeds {
+    result.is_empty() == (@is_erased(first) and @is_erased(second))
+  }
+
   @check_sizes(first, second)
   if current_block(first, second) is some(current) {
     return @hand_over_and_erase(first, second, current)
@@ -221,6 +233,8 @@ pub fn DurableLayout.reset(self, first: [u8], second: [u8]) -> List<Step> fails 
   var steps = List<Step>()
   if not @block.is_blank(first) { steps.push(:erase(:first)) }
   if not @block.is_blank(second) { steps.push(:erase(:second)) }
+  prove before.after(steps[..0]) == before
+  prove @is_erased(repeated_byte(0, first.size))
   steps
 }
 
@@ -234,10 +248,17 @@ fn DurableLayout.hand_over_and_erase(
 ) -> List<Step> {
   require first.size == @block_bytes(), second.size == first.size
 
+  spec before = Blocks { first, second }
+  proved require before.current() == current
+  claim 1 <= result.size <= 4 and @wipes(before, result)
+
   next = current.other()
-  mark = @block.mark_mask(generation_after(read_generation(current.of(first, second))))
+  generation = generation_after(read_generation(current.of(first, second)))
+  mark = @block.mark_mask(generation)
+  spec planned = mark
   var steps: List<Step> = [:set(next, mark), :erase(current), :erase(next)]
   if not @block.is_blank(next.of(first, second)) { steps.insert(0, :erase(next)) }
+  proof hand_over_wipes(self, before, steps, current, planned, generation)
   steps
 }
 
@@ -384,6 +405,17 @@ internal spec fn DurableLayout.can_follow(self, blocks: Blocks, steps: [Step]) -
   every at, step in steps {
     if step is :set(block, mask) { @block.can_set(blocks.after(steps[..at]).cells(block), mask) }
   }
+}
+
+// The steps leave both blocks erased, and none of them erases a block that's erased by then.
+internal spec fn DurableLayout.wipes(self, before: Blocks, steps: [Step]) -> Bool {
+  after = before.after(steps)
+  @can_follow(before, steps)
+    and @is_erased(after.first)
+    and @is_erased(after.second)
+    and every at, step in steps {
+      if step is :erase(block) { not @is_erased(before.after(steps[..at]).cells(block)) }
+    }
 }
 
 // The block that holds the value.

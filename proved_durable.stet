@@ -85,6 +85,19 @@ pub fn erase_in_turn(layout: DurableLayout, take device: Device, values: [u64]) 
   true
 }
 
+// Whatever the blocks held, a finished reset leaves them as new: they read as 0, promise all of the
+// guaranteed writes, and need no further reset.
+pub fn reset_to_new(layout: DurableLayout, take device: Device) -> Bool {
+  require device.first.size == layout.block_bytes(), device.second.size == device.first.size
+  claim never panics
+  claim succeeds and result
+
+  device.carry_out(layout.reset(device.first, device.second))
+  layout.read(device.first, device.second) == 0
+    and layout.writes_left(device.first, device.second) == layout.writes()
+    and layout.reset(device.first, device.second).is_empty()
+}
+
 // A block never takes more than three times the ordinary layout's bytes, plus two.
 pub proof fn blocks_are_small(bits: Width, writes: Writes) {
   claim DurableLayout.register(bits, writes).block_bytes()

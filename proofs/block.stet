@@ -141,6 +141,22 @@ proof fn mark_commits(
   }
 }
 
+pub proof fn erased_block_takes_a_mark(
+  layout: BlockLayout,
+  cells: [u8],
+  mark: [u8],
+  generation: Generation,
+) {
+  require layout.is_erased(cells), layout.is_mark(mark, generation)
+  claim layout.can_set(cells, mark) and generation_of(with_bits(cells, mark)) == generation
+
+  bitmap.mask_sets_its_cells(cells, mark)
+}
+
+pub proof fn erased_block_has_no_mark(layout: BlockLayout, cells: [u8]) {
+  claim if layout.is_erased(cells) { arrangement.marks_set(cells) == 0 }
+}
+
 proof fn tally_commits(layout: BlockLayout, write: Write, cells: [u8], counted: [u8], value: u64) {
   spec idle = 1 - layout.parity(cells)
 

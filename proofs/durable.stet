@@ -203,6 +203,53 @@ proof fn move_works(
   }
 }
 
+spec fn are_hand_over_steps(steps: [Step], current: Block, mark: [u8]) -> Bool {
+  steps.size == 3
+    and sets(steps[0], current.other(), mark)
+    and steps[1] == :erase(current)
+    and steps[2] == :erase(current.other())
+}
+
+// The other block is erased first, if it needs to be.
+spec fn DurableLayout.hands_over(
+  self,
+  before: Blocks,
+  steps: [Step],
+  current: Block,
+  mark: [u8],
+) -> Bool {
+  if @is_erased(before.cells(current.other())) { return are_hand_over_steps(steps, current, mark) }
+  steps.size > 0
+    and steps[0] == :erase(current.other())
+    and are_hand_over_steps(steps[1..], current, mark)
+}
+
+proof fn hand_over_wipes(
+  layout: DurableLayout,
+  before: Blocks,
+  steps: [Step],
+  current: Block,
+  mark: [u8],
+  generation: Generation,
+) {
+  require layout.takes(before.first, before.second), before.current() == current
+  require layout.block.is_mark(mark, generation), layout.hands_over(before, steps, current, mark)
+  claim layout.wipes(before, steps)
+
+  next = current.other()
+  at = steps.size - 3
+  ready = if at == 0 { before } else { before.after_step(:erase(next)) }
+  marked = ready.after_step(steps[at])
+  prove before.after(steps[..0]) == before
+  prove before.after(steps[..at]) == ready
+  prove before.after(steps[..at + 1]) == marked
+  prove before.after(steps[..at + 2]) == marked.after_step(:erase(current))
+  prove layout.is_erased(repeated_byte(0, before.first.size))
+  block.erased_block_takes_a_mark(layout.block, ready.cells(next), mark, generation)
+  block.erased_block_has_no_mark(layout.block, marked.cells(current))
+  block.erased_block_has_no_mark(layout.block, marked.cells(next))
+}
+
 proof fn each_write_takes_a_cell(kind: Kind, bits: Width, writes: Writes) {
   claim bytes_for(kind, bits, writes) * 8 >= writes
 
