@@ -225,6 +225,8 @@ pub fn DurableLayout.reset(self, first: [u8], second: [u8]) -> List<Step> fails 
     result.is_empty() == (@is_erased(first) and @is_erased(second))
   }
 
+  claim if succeeds and before.is_sound() { @survives_cuts(before, result, 0) }
+
   @check_sizes(first, second)
   if current_block(first, second) is some(current) {
     return @hand_over_and_erase(first, second, current)
@@ -235,6 +237,7 @@ pub fn DurableLayout.reset(self, first: [u8], second: [u8]) -> List<Step> fails 
   if not @block.is_blank(second) { steps.push(:erase(:second)) }
   prove before.after(steps[..0]) == before
   prove @is_erased(repeated_byte(0, first.size))
+  proof if before.is_sound() { unmarked_erases_survive(self, before, steps) }
   steps
 }
 
@@ -251,6 +254,7 @@ fn DurableLayout.hand_over_and_erase(
   spec before = Blocks { first, second }
   proved require before.current() == current
   claim 1 <= result.size <= 4 and @wipes(before, result)
+  claim if before.is_sound() { @survives_cuts(before, result, 0) }
 
   next = current.other()
   generation = generation_after(read_generation(current.of(first, second)))
@@ -259,6 +263,10 @@ fn DurableLayout.hand_over_and_erase(
   var steps: List<Step> = [:set(next, mark), :erase(current), :erase(next)]
   if not @block.is_blank(next.of(first, second)) { steps.insert(0, :erase(next)) }
   proof hand_over_wipes(self, before, steps, current, planned, generation)
+  proof if before.is_sound() {
+    hand_over_survives(self, before, steps, current, planned, generation)
+  }
+
   steps
 }
 

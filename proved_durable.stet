@@ -4,16 +4,24 @@ part of proved
 
 pub data Device { first: List<u8>, second: List<u8> }
 
+// A reset is an update to 0.
+pub type Change = write(u64) | reset
+
+pub fn Change.value(self) -> u64 {
+  if self is :write(value) { value } else { 0 }
+}
+
 // An update whose power fails after some steps have finished. The next step only changes the bits
 // that `landed` has. If there's no next step, the update isn't cut.
-pub data Attempt { value: u64, finished: Size, landed: List<u8> }
+pub data Attempt { change: Change, finished: Size, landed: List<u8> }
 
 // Starting from erased blocks, which read as 0, every attempt leaves the value that the blocks had
 // just before it, or else its own.
 pub fn survive_all(layout: DurableLayout, take device: Device, attempts: [Attempt]) -> Bool {
   proved require layout.is_erased(device.first), layout.is_erased(device.second)
   require every attempt in attempts {
-    attempt.value <= bitmap.largest(layout.bits()) and attempt.landed.size == layout.block_bytes()
+    attempt.change.value() <= bitmap.largest(layout.bits())
+      and attempt.landed.size == layout.block_bytes()
   }
 
   claim never panics
@@ -26,7 +34,7 @@ pub fn survive_all(layout: DurableLayout, take device: Device, attempts: [Attemp
     before = layout.read(device.first, device.second)
     device.make(layout, attempt)
     after = layout.read(device.first, device.second)
-    if after != before and after != attempt.value { return false }
+    if after != before and after != attempt.change.value() { return false }
   }
 
   true
@@ -146,19 +154,24 @@ pub fn Device.store(edit self, layout: DurableLayout, value: u64) -> Block? {
 
 fn Device.make(edit self, layout: DurableLayout, attempt: Attempt) {
   proved require layout.takes(@first, @second), @blocks().is_sound()
-  require attempt.value <= bitmap.largest(layout.bits()), attempt.landed.size == @first.size
+  require attempt.change.value() <= bitmap.largest(layout.bits()),
+    attempt.landed.size == @first.size
   claim succeeds and layout.takes(@first, @second) and @blocks().is_sound()
-  claim layout.value(@first, @second) == attempt.value
+  claim layout.value(@first, @second) == attempt.change.value()
     or layout.value(@first, @second) == layout.value(old @first, old @second)
 
   spec before = @blocks()
-  steps = layout.update(@first, @second, attempt.value)
+  steps = match attempt.change {
+    :write(value) => layout.update(@first, @second, value)
+    :reset => layout.reset(@first, @second)
+  }
+
   if steps.is_empty() { return }
   last = min(attempt.finished, steps.size - 1)
   @carry_out(steps[..last])
   if last == attempt.finished { @cut(steps[last], attempt.landed) } else { @finish(steps[last]) }
   prove before.can_leave(steps, last, @blocks())
-  prove layout.survives_cut(before, steps, last, @blocks(), attempt.value)
+  prove layout.survives_cut(before, steps, last, @blocks(), attempt.change.value())
 }
 
 fn Device.carry_out(edit self, steps: [Step]) {

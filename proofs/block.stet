@@ -157,6 +157,24 @@ pub proof fn erased_block_has_no_mark(layout: BlockLayout, cells: [u8]) {
   claim if layout.is_erased(cells) { arrangement.marks_set(cells) == 0 }
 }
 
+// A block with nothing in it but a mark reads as 0, and so does all that a cut can leave of it.
+pub proof fn bare_mark_reads_zero(layout: BlockLayout, erased: [u8], cells: [u8]) {
+  require layout.is_erased(erased), cells.size == erased.size
+  require every at in generations..cells.size * 8 {
+    if cell(cells, at) { cell(erased, at) }
+  }
+
+  claim layout.value(cells) == 0
+
+  live = layout.parity(cells)
+  prove every at in 0..layout.slot.cells() { not cell(layout.live(cells), at) } by {
+    prove cell(layout.slot_in(erased, live), at) == cell(erased, layout.slot_start(live) * 8 + at)
+    prove cell(layout.slot_in(cells, live), at) == cell(cells, layout.slot_start(live) * 8 + at)
+  }
+
+  writeonce.erased_layout(layout.slot, layout.live(cells))
+}
+
 proof fn tally_commits(layout: BlockLayout, write: Write, cells: [u8], counted: [u8], value: u64) {
   spec idle = 1 - layout.parity(cells)
 

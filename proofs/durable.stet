@@ -250,6 +250,97 @@ proof fn hand_over_wipes(
   block.erased_block_has_no_mark(layout.block, marked.cells(next))
 }
 
+// The value is the old one until the other block has its mark, and 0 from then on.
+proof fn cut_hand_over(
+  layout: DurableLayout,
+  before: Blocks,
+  steps: [Step],
+  current: Block,
+  mark: [u8],
+  generation: Generation,
+  at: Int,
+  torn: Blocks,
+) {
+  spec next = current.other()
+
+  require layout.takes(before.first, before.second),
+    before.is_sound(),
+    layout.is_erased(before.cells(next))
+  require generation_of(before.cells(current)) is some(last)
+    and generation == (last + 1) % generations
+  require layout.block.is_mark(mark, generation), are_hand_over_steps(steps, current, mark)
+
+  claim layout.survives_cut(before, steps, at, torn, 0)
+
+  marked = before.after_step(steps[0])
+  block.erased_block_has_no_mark(layout.block, before.cells(next))
+  block.erased_block_takes_a_mark(layout.block, before.cells(next), mark, generation)
+  bitmap.mask_sets_its_cells(before.cells(next), mark)
+  block.bare_mark_reads_zero(layout.block, before.cells(next), marked.cells(next))
+  prove marked.is_sound() and marked.current() == next and layout.value_of(marked) == 0
+  prove before.after(steps[..0]) == before
+  prove before.after(steps[..1]) == marked
+  if before.can_leave(steps, at, torn) {
+    if at == 0 {
+      bitmap.same_bytes(before.cells(current), torn.cells(current), 0, mark.size)
+      prove torn.cells(current) == before.cells(current)
+      block.bare_mark_reads_zero(layout.block, before.cells(next), torn.cells(next))
+      prove every bit in 0..generations {
+        if arrangement.cell(torn.cells(next), bit) { bit == generation }
+      }
+    } else if at == 1 {
+      cut_erase(layout, marked, current, torn)
+    } else {
+      prove before.after(steps[..2]) == marked.after_step(:erase(current))
+      prove marks_set(torn.cells(current)) == 0
+      block.bare_mark_reads_zero(layout.block, before.cells(next), torn.cells(next))
+      prove every bit in 0..generations {
+        if arrangement.cell(torn.cells(next), bit) { bit == generation }
+      }
+    }
+  }
+}
+
+proof fn hand_over_survives(
+  layout: DurableLayout,
+  before: Blocks,
+  steps: [Step],
+  current: Block,
+  mark: [u8],
+  generation: Generation,
+) {
+  require layout.takes(before.first, before.second), before.is_sound(), before.current() == current
+  require generation_of(before.cells(current)) is some(last)
+    and generation == (last + 1) % generations
+  require layout.block.is_mark(mark, generation), layout.hands_over(before, steps, current, mark)
+  claim layout.survives_cuts(before, steps, 0)
+
+  next = current.other()
+  needs_erase = not layout.is_erased(before.cells(next))
+  ready = if needs_erase { before.after_step(:erase(next)) } else { before }
+  rest = if needs_erase { steps[1..] } else { steps }
+  prove layout.is_erased(ready.cells(next))
+  prove every at: Size, first: [u8], second: [u8] {
+    layout.survives_cut(ready, rest, at, Blocks { first, second }, 0)
+  } by {
+    cut_hand_over(layout, ready, rest, current, mark, generation, at, Blocks { first, second })
+  }
+
+  if needs_erase { erase_survives(layout, before, steps, next, 0) }
+}
+
+// Blocks with no mark read as 0, and erasing them can't make one.
+proof fn unmarked_erases_survive(layout: DurableLayout, before: Blocks, steps: [Step]) {
+  require before.is_sound(), before.current() is none, every step in steps { step is :erase(_) }
+  claim layout.survives_cuts(before, steps, 0)
+  decreases steps.size
+
+  if steps.first() is some(:erase(next)) {
+    unmarked_erases_survive(layout, before.after_step(:erase(next)), steps[1..])
+    erase_survives(layout, before, steps, next, 0)
+  }
+}
+
 proof fn each_write_takes_a_cell(kind: Kind, bits: Width, writes: Writes) {
   claim bytes_for(kind, bits, writes) * 8 >= writes
 
