@@ -166,12 +166,6 @@ pub proof fn bare_mark_reads_zero(layout: BlockLayout, erased: [u8], cells: [u8]
 
   claim layout.value(cells) == 0
 
-  live = layout.parity(cells)
-  prove every at in 0..layout.slot.cells() { not cell(layout.live(cells), at) } by {
-    prove cell(layout.slot_in(erased, live), at) == cell(erased, layout.slot_start(live) * 8 + at)
-    prove cell(layout.slot_in(cells, live), at) == cell(cells, layout.slot_start(live) * 8 + at)
-  }
-
   writeonce.erased_layout(layout.slot, layout.live(cells))
 }
 
