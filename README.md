@@ -93,13 +93,14 @@ fn main() {
 
 The power may fail between steps or during one, leaving any subset of a mask's bits set, or any subset of a block's bits erased. The blocks then read as the value from just before that update, or as its new one. Forget the remaining steps. The next update can be to any value, and may be cut too. This relies on two things:
 - **Cells read steadily after a cut.** A half-set or half-erased cell may read as either 0 or 1, but has to keep reading that way.
-- **Both blocks began erased.** Blocks that hold anything else, such as another program's leftovers, read as some value and can be updated, but aren't sure to survive a cut.
+- **Both blocks began erased.** Blocks that hold anything else, such as another program's leftovers, read as some value and can be updated, but aren't sure to survive a cut until a reset has finished.
 
 | Call | What it returns |
 |-|-|
 | `DurableLayout.register(bits, writes)`, `.counter(bits, writes)`, `.flag_set(flags, writes)` | A layout that guarantees that many writes |
 | `DurableLayout.fitting(kind, bits, block_bytes)` | The layout for the most writes that fit in a block, up to 2^44. If not even one fits, it fails with `TooSmall`, which has the bytes `needed` |
 | `update(first, second, value)` | At most four steps, of which at most one is an erase, or none if the blocks already read as the value. A step's block is `:first` or `:second` |
+| `reset(first, second)` | At most four steps that leave both blocks erased, or none if they already are. See Resetting below |
 | `read(first, second)` | The value. Two erased blocks read as 0 |
 | `writes_left(first, second)` | How many more writes are sure to need no erase, if none of them is cut |
 | `block_bytes()` | The size of each block. Pass exactly this many bytes, even if you gave `fitting` more |
@@ -115,6 +116,38 @@ Writes count as they do under Layouts, and an update that erases is the first wr
 | 16 flags | 18 | 89 | 514 |
 
 A block has two slots, each an ordinary layout, and a tally that says which is live. An update writes the idle slot, and then sets one cell of the tally. That needs room in both, so a block takes at most `writes()` updates. When there's no room, the update erases the other block, unless it's erased already, writes the value there, and sets one cell to mark it as the newer.
+
+### Resetting
+**A plain write of 0 leaves earlier values in the cells,** for anyone who dumps the device. To get rid of them, or of another program's leftovers, use `reset`. It's an update to 0 that also leaves both blocks erased.
+
+```
+import local/writeonce { DurableLayout, Step, set_bits }
+
+fn carry_out(edit blocks: [List<u8>], steps: [Step]) {
+  for step in steps {
+    match step {
+      :set(block, mask) => set_bits(edit blocks[Int(block)], mask)
+      :erase(block) => blocks[Int(block)].fill(0)
+    }
+  }
+}
+
+fn main() {
+  layout = DurableLayout.register(bits: 16, writes: 10)
+  var blocks = [layout.erased(), layout.erased()]
+
+  carry_out(edit blocks, layout.update(blocks[0], blocks[1], 4821))
+  carry_out(edit blocks, layout.update(blocks[0], blocks[1], 0))
+  Console.print("erased after writing 0: {blocks.all(cells => cells == layout.erased())}")
+
+  carry_out(edit blocks, layout.reset(blocks[0], blocks[1]))
+  Console.print("erased after a reset: {blocks.all(cells => cells == layout.erased())}")
+}
+```
+
+- **If a reset is cut, reset again.** The blocks read as the old value or 0, as with any update, but can read 0 while earlier values are still in the cells. It's finished when `reset` gives no steps.
+- **It may erase up to three times,** however many writes are left. A cut erase of the block that has the value could leave a third value, so a reset first moves 0 to the other block, and then erases both. It never erases a block that's erased by then, even if that block has spare bits set.
+- **Its erases don't count as turns.** Afterwards, the guarantee and the blocks' turns at being erased start afresh, as on a new device.
 
 ## On a real device
 - **Read cells with the layout that wrote them.** The cells don't record it, and even a different `writes` can arrange them differently. `WrongSize` only catches a layout with another number of bytes.
@@ -151,13 +184,15 @@ The claims are in writeonce.stet and proved.stet.
 - No pattern of cells can make a call panic, short of running out of memory, and `update` always ends.
 
 ### Durable layouts
-The claims are in durable.stet and proved_durable.stet.
-- Erased blocks read as 0. Starting from them, wherever an update is cut, and whatever cuts came before, the blocks read as the value that they had just before it, or as its new value.
+The claims are in durable.stet and proved_durable.stet. Here an update means a call of `update`.
+- Erased blocks read as 0. Starting from them, wherever an update or a reset is cut, and whatever cuts came before, the blocks read as the value that they had just before it, or as its new value.
 - A finished update reads as exactly the new value. Each mask has only cells that are clear when its turn comes, and no spare bits.
 - An update has at most four steps, and at most one erase. It has no steps exactly when the blocks already read as the value.
 - If no more cuts follow, no series of values meets an erase before it has gone past `writes_left` writes.
 - Erased blocks have `writes()` left, which is what you asked for. Their first change needs no erase and leaves one fewer than that, whatever its value. Any update that erases leaves the same number.
-- Without cuts, neither block is erased twice in a row.
+- Without cuts or resets, neither block is erased twice in a row.
+- A finished reset leaves both blocks erased, so they read as 0 and have `writes()` left.
+- A reset has at most four steps, and none exactly when both blocks are erased already, whatever their spare bits hold. It never erases a block that's erased by then, and sets only clear cells.
 - A block's size, and the value that each pair of blocks reads as, are the ones that arrangement.stet defines.
 - A block takes at most three times the ordinary layout's bytes, plus two.
 - `fitting` gives the same layout as asking for its number of writes. That layout fits, and none for more writes does. It fails exactly when one write doesn't fit, and gives the bytes for one.
@@ -172,5 +207,6 @@ A width or a number of writes that's out of range, or a mask of the wrong size f
 - The exact numbers from `writes()` and `writes_left`. They're proved never to promise too much, but could promise too little. In ten small layouts, they're compared with a search of every series of values. They're exact there, except that a partly used register's `writes_left` can be too low.
 - That the durable arrangement is still its first version's. tests/stored_durable.tests reads 18 stored pairs of blocks, and has checksums of what every width reads at six numbers of writes.
 - That a durable block's spare bits don't affect `writes_left` or an update's steps, and that no mask is empty.
+- That a reset erases at most three times, and that updates after it take the same steps as on a new device.
 - That a durable layout's `writes_left` counts down by exactly one for each single write. It can promise too little, as after a cut, or while the second block is still erased.
 - The wording of the failures, and this page's examples and tables of sizes, which show a durable 32-bit register beating plain copies. The timing above was measured by hand.

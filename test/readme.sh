@@ -29,3 +29,9 @@ boot 1, with 999 writes left
 boot 2, with 998 writes left
 boot 3, with 997 writes left
 END
+
+run_example 3
+diff - printed <<END
+erased after writing 0: false
+erased after a reset: true
+END

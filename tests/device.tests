@@ -68,7 +68,7 @@ pub fn finish(layout: DurableLayout, edit blocks: Blocks, value: u64) -> List<St
 // finished reset.
 pub fn finish_reset(layout: DurableLayout, edit blocks: Blocks) -> List<Step> {
   steps = layout.reset(blocks[0], blocks[1])
-  expect steps.size <= 4
+  expect steps.size <= 4 and erases_in(steps) <= 3
   expect steps.is_empty() == blocks.all(cells => is_erased(layout, cells))
   for step in steps {
     if step is :erase(block) { expect not is_erased(layout, blocks[Int(block)]) }
