@@ -166,8 +166,8 @@ The claims are in writeonce.stet and proved.stet.
 - An update never clears a bit, and its mask has only cells of the layout that were clear.
 - Once the mask's bits are set, the cells read as exactly the new value.
 - `update` returns `:unchanged` exactly when the cells already read as the value.
-- It returns `:erase_due` exactly when there's no room, as described under Layouts, even if `writes_left` is 0. That doesn't say that no other pattern could have held the value.
-- An update lowers `writes_left` by no more than the writes that it counts as, and only demands an erase if fewer than that are left.
+- It returns `:erase_due` exactly when there's no room, as described under Layouts, so an update that has room is made even if `writes_left` is 0. A cleverer search might find room where this one doesn't.
+- An update that counts as n writes lowers `writes_left` by at most n, and only demands an erase if fewer than n are left.
 - Starting from erased cells, no series of values meets an erase before it has gone past `writes()` writes, and `writes()` is at least what you asked for.
 - Erased cells read as 0 and take any value that fits.
 
@@ -177,26 +177,39 @@ The claims are in writeonce.stet and proved.stet.
 
 **Sizes**
 - A layout takes no more cells than plain copies would, and `bytes()` is the fewest bytes that hold them.
-- No other split into digits of up to 46 bits makes a smaller register, and no other pool that's sure of the writes makes a smaller flag set. That compares layouts of these codes only. Other codes may need fewer cells.
+- For the same writes, no other split into digits of up to 46 bits makes a smaller register, and no other size of pool or tally makes a smaller flag set. That goes by this package's codes, and its own count of the writes that each is sure to take. Other codes may need fewer cells.
 
 **Failures**
 - Calls fail only for cells of the wrong size or a value that's too large, and always do then. If both are wrong, `update` fails with `WrongSize`.
 - No pattern of cells can make a call panic, short of running out of memory, and `update` always ends.
 
 ### Durable layouts
-The claims are in durable.stet and proved_durable.stet. Here an update means a call of `update`.
-- Erased blocks read as 0. Starting from them, wherever an update or a reset is cut, and whatever cuts came before, the blocks read as the value that they had just before it, or as its new value.
+The claims are in durable.stet and proved_durable.stet. Here a reset doesn't count as an update, and a block counts as erased whatever its spare bits hold.
+
+**Power cuts**
+- If both blocks began erased, a cut update or reset leaves the value from just before it, or its new value, whatever cuts came before.
+- That proof assumes that steps are made in order, that cells read steadily, and that a cut changes only bits that its step would have changed. So it doesn't cover a device whose cut erase can set a cell, or disturb the other block.
+
+**Updates**
 - A finished update reads as exactly the new value. Each mask has only cells that are clear when its turn comes, and no spare bits.
 - An update has at most four steps, and at most one erase. It has no steps exactly when the blocks already read as the value.
-- If no more cuts follow, no series of values meets an erase before it has gone past `writes_left` writes.
-- Erased blocks have `writes()` left, which is what you asked for. Their first change needs no erase and leaves one fewer than that, whatever its value. Any update that erases leaves the same number.
+- If no more cuts follow, the next `writes_left` writes need no erase. Writes count as they do under Layouts.
+- Erased blocks read as 0 and have `writes()` left, which is what you asked for. Their first change needs no erase.
+- That first change leaves `writes() - 1` writes, whatever its value, and so does any update that erases.
 - Without cuts or resets, neither block is erased twice in a row.
-- A finished reset leaves both blocks erased, so they read as 0 and have `writes()` left.
-- A reset has at most four steps, and none exactly when both blocks are erased already, whatever their spare bits hold. It never erases a block that's erased by then, and sets only clear cells.
+
+**Resets**
+- A finished reset leaves both blocks erased, so they read as 0 and have `writes()` left. That covers the `block_bytes()` that you pass, and not the rest of a larger block on your device.
+- A reset has at most four steps, and none exactly when both blocks are erased already. It never erases a block that's erased by then, and sets only clear cells.
+
+**Stored cells and sizes**
 - A block's size, and the value that each pair of blocks reads as, are the ones that arrangement.stet defines.
 - A block takes at most three times the ordinary layout's bytes, plus two.
-- `fitting` gives the same layout as asking for its number of writes. That layout fits, and none for more writes does. It fails exactly when one write doesn't fit, and gives the bytes for one.
-- The other calls fail only for a block of the wrong size or a value that's too large, and always do then, in the order given above. No blocks can make a call panic, short of running out of memory, and `update` always ends.
+- `fitting` gives the same layout as asking for the most writes that fit, up to 2^44. It fails exactly when one write doesn't fit, and gives the bytes for one.
+
+**Failures**
+- The other calls fail only for a block of the wrong size or a value that's too large, and always do then. They check the first block, then the second, and then the value.
+- No pattern of cells can make a call panic, short of running out of memory, and `update` and `reset` always end.
 
 ## What's checked at run time
 A width or a number of writes that's out of range, or a mask of the wrong size for `set_bits`, panics. For numbers from outside, use `Width.of(n)` and `Writes.of(n)`, and check `bytes()` before you call `erased()`, since the largest layouts take terabytes.
@@ -207,6 +220,7 @@ A width or a number of writes that's out of range, or a mask of the wrong size f
 - The exact numbers from `writes()` and `writes_left`. They're proved never to promise too much, but could promise too little. In ten small layouts, they're compared with a search of every series of values. They're exact there, except that a partly used register's `writes_left` can be too low.
 - That the durable arrangement is still its first version's. tests/stored_durable.tests reads 18 stored pairs of blocks, and has checksums of what every width reads at six numbers of writes.
 - That a durable block's spare bits don't affect `writes_left` or an update's steps, and that no mask is empty.
+- That a durable update uses an erased block without erasing it again.
 - That a reset erases at most three times, and that updates after it take the same steps as on a new device.
-- That a durable layout's `writes_left` counts down by exactly one for each single write. It can promise too little, as after a cut, or while the second block is still erased.
+- That a durable layout's `writes_left` counts down by exactly one, as long as each update is a single write and none is cut. It can promise too little, as after a cut, or while the second block is still erased. After an update that counts as several writes, the next may leave it the same, or even raise it.
 - The wording of the failures, and this page's examples and tables of sizes, which show a durable 32-bit register beating plain copies. The timing above was measured by hand.
