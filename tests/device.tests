@@ -144,7 +144,7 @@ fn cut_steps(
 }
 
 // Checks that a mask has some cells, and only clear ones.
-fn carry_out(edit blocks: Blocks, step: Step) {
+pub fn carry_out(edit blocks: Blocks, step: Step) {
   match step {
     :set(block, mask) => {
       expect mask.any(bits => bits != 0)

@@ -1,0 +1,100 @@
+// A caller may stop between two steps, and ask for the same update or reset again.
+
+import writeonce { DurableLayout, Kind, Step }
+import ./device { Blocks, carry_out, durable_of, erased_blocks, erases_in, every_cut, finish }
+import ./device { left_in, value_in }
+
+const register = DurableLayout.register(bits: 16, writes: 10)
+
+fn write_each(layout: DurableLayout, edit blocks: Blocks, from: Int, to: Int) {
+  for value in from..=to { _ = finish(layout, edit blocks, u64(value)) }
+}
+
+// Makes only the first step that it's given, and asks again until there's none. It returns the
+// steps that it made.
+fn step_by_step<E>(edit blocks: Blocks, ask: fn([u8], [u8]) -> List<Step> fails E) -> List<Step> {
+  var made = List<Step>()
+  while ask(blocks[0], blocks[1]) is [step, ..] {
+    expect made.size < 4
+    carry_out(edit blocks, step)
+    made.push(step)
+  }
+
+  made
+}
+
+test "a reset that's stopped after each try's first erase is finished by the second try" {
+  var blocks = erased_blocks(register), erases = 0
+  _ = finish(register, edit blocks, 4821)
+  for _ in 0..2 {
+    for step in register.reset(blocks[0], blocks[1]) {
+      carry_out(edit blocks, step)
+      if step is :erase(_) {
+        erases += 1
+        break
+      }
+    }
+  }
+
+  expect erases == 2 and blocks == erased_blocks(register)
+  expect register.reset(blocks[0], blocks[1]).is_empty()
+}
+
+test "a reset of one used block takes three steps, one at a time" {
+  var blocks = erased_blocks(register)
+  _ = finish(register, edit blocks, 4821)
+  steps = step_by_step(edit blocks, (first, second) => register.reset(first, second))
+  expect steps.size == 3 and blocks == erased_blocks(register)
+}
+
+test "a reset of two used blocks takes four steps, one at a time" {
+  var blocks = erased_blocks(register)
+  write_each(register, edit blocks, 1, 20)
+  steps = step_by_step(edit blocks, (first, second) => {
+    expect register.read(first, second) is 20 | 0
+    register.reset(first, second)
+  })
+
+  expect steps.size == 4 and erases_in(steps) == 3 and blocks == erased_blocks(register)
+}
+
+test "a first write needs no erase, one step at a time" {
+  var blocks = erased_blocks(register)
+  steps = step_by_step(edit blocks, (first, second) => register.update(first, second, 4821))
+  expect steps.size == 2 and erases_in(steps) == 0 and blocks[1] == register.erased()
+  expect value_in(register, blocks) == 4821 and left_in(register, blocks) == 9
+}
+
+test "a value moves to the other block and back, one step at a time" {
+  layout = durable_of(each(Kind.register, Kind.counter), each(16, 32), 10)
+  var blocks = erased_blocks(layout)
+  write_each(layout, edit blocks, 1, 10)
+  there = step_by_step(edit blocks, (first, second) => layout.update(first, second, 11))
+  expect there.size == 2 and erases_in(there) == 0
+
+  write_each(layout, edit blocks, 12, 20)
+  back = step_by_step(edit blocks, (first, second) => layout.update(first, second, 21))
+  expect back.size == 3 and back[0] is :erase(_) and erases_in(back) == 1
+  expect value_in(layout, blocks) == 21 and left_in(layout, blocks) == 9
+}
+
+test "a value whose move was given up doesn't come back" {
+  var blocks = erased_blocks(register)
+  write_each(register, edit blocks, 1, 10)
+  carry_out(edit blocks, register.update(blocks[0], blocks[1], 11)[0])
+  expect value_in(register, blocks) == 10 and finish(register, edit blocks, 10).is_empty()
+  expect every_cut(register, blocks, 12).all(cut => value_in(register, cut) is 10 | 12)
+
+  _ = finish(register, edit blocks, 12)
+  expect value_in(register, blocks) == 12 and left_in(register, blocks) == 9
+}
+
+test "blocks with every bit set take the same steps one at a time as all at once" {
+  full: Blocks = List.filled(2, List.filled(register.block_bytes(), u8(0xff)))
+  var cleared = copy full, written = copy full
+  reset = step_by_step(edit cleared, (first, second) => register.reset(first, second))
+  expect reset == register.reset(full[0], full[1]) and cleared == erased_blocks(register)
+
+  update = step_by_step(edit written, (first, second) => register.update(first, second, 4821))
+  expect update == register.update(full[0], full[1], 4821) and value_in(register, written) == 4821
+}
