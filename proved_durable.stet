@@ -106,6 +106,55 @@ pub fn reset_to_new(layout: DurableLayout, take device: Device) -> Bool {
     and layout.reset(device.first, device.second).is_empty()
 }
 
+// Whatever the blocks hold, asking for the same update or reset after any of its steps gives
+// exactly the steps that were left.
+pub fn ask_after_each_step(layout: DurableLayout, take device: Device, change: Change) -> Bool {
+  require device.first.size == layout.block_bytes(), device.second.size == device.first.size
+  require change.value() <= bitmap.largest(layout.bits())
+  claim never panics
+  claim succeeds and result
+
+  steps = device.ask(layout, change)
+  for at, step in steps {
+    device.finish(step)
+    if device.ask(layout, change) != steps[at + 1..] { return false }
+  }
+
+  true
+}
+
+// Starting from erased blocks, and after any attempts, a reset that's cut during a step next gives
+// no more steps than were unfinished, counting that one.
+pub fn cut_reset_loses_no_ground(
+  layout: DurableLayout,
+  take device: Device,
+  attempts: [Attempt],
+  finished: Size,
+  landed: [u8],
+) -> Bool {
+  proved require layout.is_erased(device.first), layout.is_erased(device.second)
+  require landed.size == layout.block_bytes()
+  require every attempt in attempts {
+    attempt.change.value() <= bitmap.largest(layout.bits())
+      and attempt.landed.size == layout.block_bytes()
+  }
+
+  claim never panics
+  claim succeeds and result
+
+  for attempt in attempts {
+    invariant layout.takes(device.first, device.second) and device.blocks().is_sound()
+
+    device.make(layout, attempt)
+  }
+
+  steps = layout.reset(device.first, device.second)
+  if finished >= steps.size { return true }
+  device.carry_out(steps[..finished])
+  device.cut(steps[finished], landed)
+  layout.reset(device.first, device.second).size <= steps.size - finished
+}
+
 // A block never takes more than three times the ordinary layout's bytes, plus two.
 pub proof fn blocks_are_small(bits: Width, writes: Writes) {
   claim DurableLayout.register(bits, writes).block_bytes()
@@ -161,17 +210,20 @@ fn Device.make(edit self, layout: DurableLayout, attempt: Attempt) {
     or layout.value(@first, @second) == layout.value(old @first, old @second)
 
   spec before = @blocks()
-  steps = match attempt.change {
-    :write(value) => layout.update(@first, @second, value)
-    :reset => layout.reset(@first, @second)
-  }
-
+  steps = @ask(layout, attempt.change)
   if steps.is_empty() { return }
   last = min(attempt.finished, steps.size - 1)
   @carry_out(steps[..last])
   if last == attempt.finished { @cut(steps[last], attempt.landed) } else { @finish(steps[last]) }
   prove before.can_leave(steps, last, @blocks())
   prove layout.survives_cut(before, steps, last, @blocks(), attempt.change.value())
+}
+
+fn Device.ask(self, layout: DurableLayout, change: Change) -> List<Step> {
+  match change {
+    :write(value) => layout.update(@first, @second, value)
+    :reset => layout.reset(@first, @second)
+  }
 }
 
 fn Device.carry_out(edit self, steps: [Step]) {

@@ -53,7 +53,10 @@ pub fn finish(layout: DurableLayout, edit blocks: Blocks, value: u64) -> List<St
   steps = layout.update(blocks[0], blocks[1], value)
   expect steps.size <= 4 and erases_in(steps) <= 1
   expect steps.is_empty() == (value_in(layout, blocks) == value)
-  for step in steps { carry_out(edit blocks, step) }
+  for at, step in steps {
+    carry_out(edit blocks, step)
+    expect layout.update(blocks[0], blocks[1], value) == steps[at + 1..]
+  }
 
   expect value_in(layout, blocks) == value
   expect left_in(layout, blocks) >= left - cost
@@ -70,9 +73,10 @@ pub fn finish_reset(layout: DurableLayout, edit blocks: Blocks) -> List<Step> {
   steps = layout.reset(blocks[0], blocks[1])
   expect steps.size <= 4 and erases_in(steps) <= 3
   expect steps.is_empty() == blocks.all(cells => is_erased(layout, cells))
-  for step in steps {
+  for at, step in steps {
     if step is :erase(block) { expect not is_erased(layout, blocks[Int(block)]) }
     carry_out(edit blocks, step)
+    expect layout.reset(blocks[0], blocks[1]) == steps[at + 1..]
   }
 
   expect blocks.all(cells => is_erased(layout, cells))
@@ -131,7 +135,12 @@ fn cut_steps(
 ) {
   before = value_in(layout, blocks)
   if steps.is_empty() { return }
-  finished = rng.below(steps.size)
+  cut_after(edit blocks, steps, rng.below(steps.size), edit rng)
+  expect [before, value].has(value_in(layout, blocks))
+}
+
+// Finishes some steps, and makes a random part of the next.
+pub fn cut_after(edit blocks: Blocks, steps: [Step], finished: Int, edit rng: random.Rng) {
   for step in steps[..finished] { carry_out(edit blocks, step) }
 
   // From none of the step's bits to all of them.
@@ -139,8 +148,6 @@ fn cut_steps(
   for bit in bits_changed(blocks, steps[finished]) {
     if rng.below(4) < quarters { blocks = flipped(blocks, bit) }
   }
-
-  expect [before, value].has(value_in(layout, blocks))
 }
 
 // Checks that a mask has some cells, and only clear ones.

@@ -1,6 +1,6 @@
 import random
 import writeonce { DurableLayout, Kind, Step, Width, WrongSize }
-import ./device { Blocks, durable_of, erased_blocks, erases_in, finish, finish_reset }
+import ./device { Blocks, cut_after, durable_of, erased_blocks, erases_in, finish, finish_reset }
 import ./device {
   cut_at_random, cut_reset_at_random, every_cut_of_reset, left_in, spare_bits, value_in,
 }
@@ -110,6 +110,28 @@ test "a cut reset never brings back an earlier door code, and the next one finis
       _ = finish_reset(layout, edit next)
       expect next == erased_blocks(layout)
     }
+  }
+}
+
+test "a cut during a reset's step never adds to the steps that were unfinished" (
+  bits: Width,
+  writes: FewWrites,
+  numbers: List<u64>,
+  seed: u64,
+) {
+  layout = durable_of(each(Kind.all), bits, writes)
+  var rng = random.new(seed), blocks = erased_blocks(layout)
+  for number in numbers {
+    cut_at_random(layout, edit blocks, number >> (64 - bits), edit rng)
+  }
+
+  _ = finish(layout, edit blocks, rng.next() >> (64 - bits))
+  for _ in 0..8 {
+    steps = layout.reset(blocks[0], blocks[1])
+    if steps.is_empty() { break }
+    finished = rng.below(steps.size)
+    cut_after(edit blocks, steps, finished, edit rng)
+    expect layout.reset(blocks[0], blocks[1]).size <= steps.size - finished
   }
 }
 
