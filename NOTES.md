@@ -22,6 +22,8 @@ For durable layouts, where a reset is an update to 0 but isn't a write:
 13. Sizing by bytes gives the same layout as asking for the largest number of writes that fits.
 14. After a finished reset, both blocks are erased, whatever they held before. The guarantee and the turns then start afresh, as on a new device.
 15. A reset never erases a block that's already erased by then. It takes no steps exactly when both are erased already.
+16. After a stop between steps, asking for the same update or reset gives exactly the steps that were left, whatever the blocks held.
+17. If the blocks began erased, a reset that's cut during a step next gives no more steps than were unfinished, counting that one.
 
 ## Other rules
 - The same arguments must always give the same arrangement of cells, ordinary or durable, since stored cells outlive a version of the package. That includes how sizing breaks ties. arrangement.stet defines it, and neither the meaning of that file's definitions nor the answers in tests/stored* may change.
@@ -30,4 +32,5 @@ For durable layouts, where a reset is an update to 0 but isn't a write:
 - An update is all or nothing. If part of a value doesn't fit, no bits are returned.
 - If the cells are the wrong size and the value is too large as well, the failure is `WrongSize`. If both blocks are the wrong size, it gives the first one's.
 - No step of a durable update has an empty mask.
+- If neither block has a value, and an update has to erase the second while the first holds an unfinished write, it begins by setting one cell of the first. That cancels the write, which could otherwise cost the first block its turn at being erased (rule 9). No other update takes four steps.
 - A durable layout's `writes_left` counts one block, even while the other is erased.

@@ -4,7 +4,7 @@
 //
 // A write goes to the idle slot, which nothing reads, and then sets one cell of the tally. A single
 // cell is either set or not, so the value changes all at once. The first write after an erase goes
-// to slot 0, and its single cell is in the mark.
+// to slot 0, and its single cell is in the mark. Until that's set, what the slot holds is a draft.
 
 part proofs/block
 
@@ -97,19 +97,44 @@ pub fn BlockLayout.is_blank(self, cells: [u8]) -> Bool {
   require cells.size == @bytes()
   claim result == @is_erased(cells)
 
-  bitmap.are_clear(cells, @header_cells())
-    and bitmap.are_clear(@slot_cells(cells, 0), @slot.cells())
-    and bitmap.are_clear(@slot_cells(cells, 1), @slot.cells())
+  bitmap.are_clear(cells, @header_cells()) and @is_slot_blank(cells, 0) and @is_slot_blank(cells, 1)
+}
+
+// Whether every cell outside the mark is clear, as in the block that a reset hands over to.
+pub fn BlockLayout.has_only_mark(self, cells: [u8]) -> Bool {
+  require cells.size == @bytes()
+  claim result == @is_bare(cells)
+
+  @tally_room(cells) == @writes - 1 and @is_slot_blank(cells, 0) and @is_slot_blank(cells, 1)
+}
+
+// Whether every cell outside slot 0 is clear, as it is until a block's first write is committed.
+pub fn BlockLayout.has_only_draft(self, cells: [u8]) -> Bool {
+  require cells.size == @bytes()
+  claim result == @is_draft(cells)
+
+  bitmap.are_clear(cells, @header_cells()) and @is_slot_blank(cells, 1)
+}
+
+// Whether a block can take the value as its first write, with no erase. It can if it's erased, or
+// if that write only lacks its commit.
+pub fn BlockLayout.can_start(self, cells: [u8], value: u64) -> Bool {
+  require cells.size == @bytes()
+  claim succeeds and result == @is_ready(cells, value)
+
+  if not @has_only_draft(cells) { return false }
+  if @is_slot_blank(cells, 0) { return true }
+
+  // Leftovers may read as the value too, but with less room than one write would have left.
+  draft = @slot_cells(cells, 0)
+  @slot.read(draft) == value and @slot.writes_left(draft) >= @slot.writes() - 1
 }
 
 // The single cell that gives a block a generation.
-pub fn BlockLayout.mark_mask(self, generation: Generation) -> List<u8> {
-  claim @is_mark(result, generation)
+pub fn BlockLayout.mark_mask(self, generation: Generation) -> List<u8> { @one_cell(generation) }
 
-  var mask = List.filled(@bytes(), u8(0))
-  set_cell(edit mask, generation)
-  mask
-}
+// A single cell that stops a draft from being taken up, so that its block has to be erased.
+pub fn BlockLayout.cancel_mask(self) -> List<u8> { @one_cell(@slot_start(1) * 8) }
 
 // The masks to set in a block, in this order.
 pub data Write {
@@ -117,26 +142,18 @@ pub data Write {
   commit: List<u8>,    // The single cell that makes them count.
 }
 
-// Works out the first write to an erased block.
-pub fn BlockLayout.first_write(self, value: u64, generation: Generation) -> Write {
-  require value <= largest(@slot.bits())
-  claim succeeds and every cells: [u8] {
-    if @is_erased(cells) { @starts(result, cells, value, generation) }
-  }
+// Works out a block's first write, or what's left of it.
+pub fn BlockLayout.first_write(self, cells: [u8], value: u64, generation: Generation) -> Write {
+  require cells.size == @bytes(), value <= largest(@slot.bits())
+  proved require @is_ready(cells, value)
+  claim succeeds and @starts(result, cells, value, generation)
 
-  commit = @mark_mask(generation)
-
-  // An erased slot takes any value, and needs no mask for 0.
-  erased = @slot.erased()
-  update = @slot.update(erased, value)
-  write = Write { prepare: if update is :set(mask) { @slot_mask(0, mask) } else { none }, commit }
-  prove every cells: [u8] {
-    if @is_erased(cells) { @starts(write, cells, value, generation) }
-  } by {
-    slot_is_prepared(self, write, cells, 0, erased, update, value)
-    mark_commits(self, write, cells, value, generation)
-  }
-
+  // The slot either has the value already, or is erased and takes any.
+  update = @slot.update(@slot_cells(cells, 0), value)
+  prepare: List<u8>? = if update is :set(mask) { @slot_mask(0, mask) } else { none }
+  write = Write { prepare, commit: @mark_mask(generation) }
+  proof slot_is_prepared(self, write, cells, 0, update, value)
+  proof mark_commits(self, write, cells, value, generation)
   write
 }
 
@@ -169,7 +186,7 @@ pub fn BlockLayout.next_write(self, cells: [u8], value: u64) -> Write? {
   var counted = copy cells
   set_first_clear(edit counted, generations, @header_cells(), 1)
   write = Write { prepare, commit: newly_set(cells, counted) }
-  proof slot_is_prepared(self, write, cells, idle, @slot_in(cells, idle), update, value)
+  proof slot_is_prepared(self, write, cells, idle, update, value)
   proof tally_commits(self, write, cells, counted, value)
   proof slots_take_turns(self, @idle(cells), @live(cells), @live(write.committed(cells)))
   write
@@ -204,6 +221,21 @@ fn BlockLayout.slot_cells(self, cells: [u8], slot: Slot) -> [u8] {
   require cells.size == @bytes()
 
   cells[@slot_start(slot)..@slot_end(slot)]
+}
+
+fn BlockLayout.is_slot_blank(self, cells: [u8], slot: Slot) -> Bool {
+  require cells.size == @bytes()
+
+  bitmap.are_clear(@slot_cells(cells, slot), @slot.cells())
+}
+
+fn BlockLayout.one_cell(self, at: Size) -> List<u8> {
+  require at < @bytes() * 8
+  claim @is_one_cell(result, at)
+
+  var mask = List.filled(@bytes(), u8(0))
+  set_cell(edit mask, at)
+  mask
 }
 
 // Widens a slot's mask to the whole block.
@@ -255,6 +287,37 @@ pub spec fn BlockLayout.is_erased(self, cells: [u8]) -> Bool {
     and is_erased(@slot_in(cells, 1), @slot.cells())
 }
 
+// What `has_only_mark` returns.
+pub spec fn BlockLayout.is_bare(self, cells: [u8]) -> Bool {
+  opaque
+
+  cells.size == @bytes()
+    and (every at in generations..@header_cells() { not cell(cells, at) })
+    and is_erased(@slot_in(cells, 0), @slot.cells())
+    and is_erased(@slot_in(cells, 1), @slot.cells())
+}
+
+// What `has_only_draft` returns.
+pub spec fn BlockLayout.is_draft(self, cells: [u8]) -> Bool {
+  opaque
+
+  cells.size == @bytes()
+    and is_erased(cells, @header_cells())
+    and is_erased(@slot_in(cells, 1), @slot.cells())
+}
+
+// What `can_start` returns.
+pub spec fn BlockLayout.is_ready(self, cells: [u8], value: u64) -> Bool {
+  opaque
+
+  claim not result or @is_draft(cells)
+  claim result or not @is_erased(cells)
+
+  draft = @slot_in(cells, 0)
+  has_value = @slot.value(draft) == value and @slot.reserve(draft) >= @slot.writes() - 1
+  @is_draft(cells) and (is_erased(draft, @slot.cells()) or has_value)
+}
+
 // Whether a bit is a cell of the header or of a slot. The others are spare.
 pub spec fn BlockLayout.is_cell(self, at: Int) -> Bool {
   0 <= at < @header_cells()
@@ -271,11 +334,11 @@ pub spec fn BlockLayout.can_set(self, cells: [u8], mask: [u8]) -> Bool {
   }
 }
 
-pub spec fn BlockLayout.is_mark(self, mask: [u8], generation: Int) -> Bool {
-  mask.size == @bytes() and every at in 0..mask.size * 8 { cell(mask, at) == (at == generation) }
+pub spec fn BlockLayout.is_one_cell(self, mask: [u8], only: Int) -> Bool {
+  mask.size == @bytes() and every at in 0..mask.size * 8 { cell(mask, at) == (at == only) }
 }
 
-// The write stores the value in an erased block, and gives it a generation.
+// The write stores the value as a block's first, and gives it a generation.
 pub spec fn BlockLayout.starts(
   self,
   write: Write,

@@ -3,6 +3,9 @@
 // The value is in the current block, which is the one with the newer generation. Updates go there
 // until it has no room. Then the value moves: the other block is erased, given the value, and only
 // then marked with the next generation. A move never touches the current block.
+//
+// A caller may stop between two steps and ask again, so each call has to recognize what its own
+// earlier steps left: a block with the value but no mark, or in a reset one with only a mark.
 
 part proofs/durable
 
@@ -178,12 +181,13 @@ pub fn DurableLayout.update(self, first: [u8], second: [u8], value: u64) -> List
 
   // Writing the same value again takes no steps.
   claim if succeeds { result.is_empty() == (value == @value(first, second)) }
+
+  spec before = Blocks { first, second }
   claim if succeeds {
-    result.size <= 3 and result.count(step => step is :erase(_)) <= 1
+    result.size <= @most_steps(before) and result.count(step => step is :erase(_)) <= 1
   }
 
   // A mask has only clear cells, and after the last step the blocks read as the value.
-  spec before = Blocks { first, second }
   claim if succeeds {
     @can_follow(before, result) and @value_of(before.after(result)) == value
   }
@@ -228,13 +232,16 @@ pub fn DurableLayout.reset(self, first: [u8], second: [u8]) -> List<Step> fails 
   claim if succeeds and before.is_sound() { @survives_cuts(before, result, 0) }
 
   @check_sizes(first, second)
-  if current_block(first, second) is some(current) {
-    return @hand_over_and_erase(first, second, current)
+  current = current_block(first, second)
+  if current is some(holder) and not @block.has_only_mark(holder.of(first, second)) {
+    return @hand_over_and_erase(first, second, holder)
   }
 
+  // A block that has already taken over goes last, or the other's value could come back.
+  last = current else :second
   var steps = List<Step>()
-  if not @block.is_blank(first) { steps.push(:erase(:first)) }
-  if not @block.is_blank(second) { steps.push(:erase(:second)) }
+  if not @block.is_blank(last.other().of(first, second)) { steps.push(:erase(last.other())) }
+  if not @block.is_blank(last.of(first, second)) { steps.push(:erase(last)) }
   prove before.after(steps[..0]) == before
   prove @is_erased(repeated_byte(0, first.size))
   proof if before.is_sound() { unmarked_erases_survive(self, before, steps) }
@@ -273,21 +280,30 @@ fn DurableLayout.hand_over_and_erase(
 // The steps that start the next block with a value.
 fn DurableLayout.move(self, first: [u8], second: [u8], value: u64) -> List<Step> {
   require first.size == @block_bytes(), second.size == first.size, value <= largest(@bits())
-  claim succeeds and 1 <= result.size <= 3 and result.count(step => step is :erase(_)) <= 1
 
   spec before = Blocks { first, second }
+  claim succeeds and 1 <= result.size <= @most_steps(before)
+  claim succeeds and result.count(step => step is :erase(_)) <= 1
   claim succeeds and @can_follow(before, result) and @value_of(before.after(result)) == value
   claim if succeeds and before.is_sound() { @survives_cuts(before, result, value) }
   claim succeeds and @reserve(before.after(result)) == @writes() - 1
   claim succeeds and @erases_in_turn(before, result)
   claim if succeeds and has_erase(result) and before.current() is none { @reserve(before) == 0 }
 
-  next = @next_block(first, second)
-  generation = generation_after(read_generation(next.other().of(first, second)))
-  write = @block.first_write(value, generation)
+  next = @next_block(first, second, value)
+  (cells, other) = (next.of(first, second), next.other().of(first, second))
+  generation = generation_after(read_generation(other))
+  needs_erase = not @block.can_start(cells, value)
+  write = @block.first_write(if needs_erase { @erased() } else { cells }, value, generation)
   spec planned = write
   var steps = steps_for(write, next)
-  if not @block.is_blank(next.of(first, second)) { steps.insert(0, :erase(next)) }
+  if needs_erase { steps.insert(0, :erase(next)) }
+
+  // The other block's erase comes next, and it would miss that turn if a move took up its draft.
+  if needs_erase and @block.has_only_draft(other) {
+    steps.insert(0, :set(next.other(), @block.cancel_mask()))
+  }
+
   proof move_works(self, before, steps, planned, next, generation, value)
   steps
 }
@@ -316,12 +332,12 @@ fn current_block(first: [u8], second: [u8]) -> Block? {
   }
 }
 
-// The block that the value would move to. If either would do, an erased one saves an erase.
-fn DurableLayout.next_block(self, first: [u8], second: [u8]) -> Block {
+// The block that the value would move to. If either would do, it avoids an erase if it can.
+fn DurableLayout.next_block(self, first: [u8], second: [u8], value: u64) -> Block {
   require first.size == @block_bytes(), second.size == first.size
 
   if current_block(first, second) is some(current) { return current.other() }
-  if @block.is_blank(first) { :first } else { :second }
+  if @block.can_start(first, value) { :first } else { :second }
 }
 
 fn generation_after(generation: Generation?) -> Generation {
@@ -485,6 +501,12 @@ internal spec fn DurableLayout.reserve(self, blocks: Blocks) -> Int {
   if @is_erased(blocks.first) or @is_erased(blocks.second) { @writes() } else { 0 }
 }
 
+// An update only takes a fourth step if both blocks are used, and neither has a value.
+spec fn DurableLayout.most_steps(self, blocks: Blocks) -> Int {
+  is_used = not @is_erased(blocks.first) and not @is_erased(blocks.second)
+  if is_used and blocks.current() is none { 4 } else { 3 }
+}
+
 internal spec fn has_erase(steps: [Step]) -> Bool {
   any step in steps { step is :erase(_) }
 }
@@ -522,5 +544,5 @@ internal spec fn DurableLayout.erases_in_turn(self, before: Blocks, steps: [Step
 // The block that the next move has to erase, if that's settled.
 internal spec fn DurableLayout.turn(self, blocks: Blocks) -> Block? {
   current = try blocks.current()
-  if @is_erased(blocks.cells(current.other())) { none } else { current.other() }
+  if @block.is_draft(blocks.cells(current.other())) { none } else { current.other() }
 }

@@ -37,18 +37,17 @@ proof fn slot_is_set(layout: BlockLayout, cells: [u8], slot: Slot, mask: [u8], w
   bitmap.mask_sets_its_cells(cells, wide)
 }
 
-// `seen` is what the ordinary update was given, which may differ from the slot in its spare bits.
 proof fn slot_is_prepared(
   layout: BlockLayout,
   write: Write,
   cells: [u8],
   slot: Slot,
-  seen: [u8],
   update: Update,
   value: u64,
 ) {
-  require cells.size == layout.bytes(), seen.size == layout.slot.bytes()
-  require same_cells(seen, layout.slot_in(cells, slot), 0, layout.slot.cells())
+  spec seen = layout.slot_in(cells, slot)
+
+  require cells.size == layout.bytes()
   require if update is :set(mask) {
     mask.size == seen.size
       and (every at in 0..mask.size * 8 {
@@ -65,11 +64,8 @@ proof fn slot_is_prepared(
   claim layout.slot.reserve(layout.slot_in(write.prepared(cells), slot))
     == layout.slot.reserve(if update is :set(mask) { with_bits(seen, mask) } else { seen })
 
-  held = layout.slot_in(cells, slot)
-  writeonce.same_layout(layout.slot, seen, held, value)
   if update is :set(mask) and write.prepare is some(wide) {
     slot_is_set(layout, cells, slot, mask, wide)
-    writeonce.same_layout(layout.slot, with_bits(seen, mask), with_bits(held, mask), value)
   }
 }
 
@@ -147,7 +143,7 @@ pub proof fn erased_block_takes_a_mark(
   mark: [u8],
   generation: Generation,
 ) {
-  require layout.is_erased(cells), layout.is_mark(mark, generation)
+  require layout.is_erased(cells), layout.is_one_cell(mark, generation)
   claim layout.can_set(cells, mark) and generation_of(with_bits(cells, mark)) == generation
 
   bitmap.mask_sets_its_cells(cells, mark)

@@ -233,7 +233,8 @@ proof fn hand_over_wipes(
   generation: Generation,
 ) {
   require layout.takes(before.first, before.second), before.current() == current
-  require layout.block.is_mark(mark, generation), layout.hands_over(before, steps, current, mark)
+  require layout.block.is_one_cell(mark, generation),
+    layout.hands_over(before, steps, current, mark)
   claim layout.wipes(before, steps)
 
   next = current.other()
@@ -268,7 +269,7 @@ proof fn cut_hand_over(
     layout.is_erased(before.cells(next))
   require generation_of(before.cells(current)) is some(last)
     and generation == (last + 1) % generations
-  require layout.block.is_mark(mark, generation), are_hand_over_steps(steps, current, mark)
+  require layout.block.is_one_cell(mark, generation), are_hand_over_steps(steps, current, mark)
 
   claim layout.survives_cut(before, steps, at, torn, 0)
 
@@ -312,7 +313,8 @@ proof fn hand_over_survives(
   require layout.takes(before.first, before.second), before.is_sound(), before.current() == current
   require generation_of(before.cells(current)) is some(last)
     and generation == (last + 1) % generations
-  require layout.block.is_mark(mark, generation), layout.hands_over(before, steps, current, mark)
+  require layout.block.is_one_cell(mark, generation),
+    layout.hands_over(before, steps, current, mark)
   claim layout.survives_cuts(before, steps, 0)
 
   next = current.other()

@@ -1,8 +1,9 @@
 // A caller may stop between two steps, and ask for the same update or reset again.
 
+import random
 import writeonce { DurableLayout, Kind, Step }
 import ./device { Blocks, carry_out, durable_of, erased_blocks, erases_in, every_cut, finish }
-import ./device { left_in, value_in }
+import ./device { finish_reset, left_in, value_in }
 
 const register = DurableLayout.register(bits: 16, writes: 10)
 
@@ -97,4 +98,59 @@ test "blocks with every bit set take the same steps one at a time as all at once
 
   update = step_by_step(edit written, (first, second) => register.update(first, second, 4821))
   expect update == register.update(full[0], full[1], 4821) and value_in(register, written) == 4821
+}
+
+test "a write that was left unfinished doesn't make the other block take two erases in a row" {
+  layout = durable_of(each(Kind.all), 8, 1)
+  var blocks = erased_blocks(layout), erases = List<Step>()
+  for value in [u64(1), 2] {
+    carry_out(edit blocks, layout.update(blocks[0], blocks[1], value)[0])
+  }
+
+  // The first block still holds all of a write of 1 but its mark.
+  for value in [u64(3), 1, 2] {
+    erases.append(finish(layout, edit blocks, value).filter(step => step is :erase(_)))
+  }
+
+  expect erases == [:erase(:second), :erase(:first), :erase(:second)]
+}
+
+test "leftovers that read as the value, but have no room, aren't taken for an unfinished write" {
+  layout = DurableLayout.counter(bits: 8, writes: 9)
+
+  // Each block's first slot holds 1, and a full tally of 8.
+  var blocks: Blocks = List.filled(2, [0, 0, 1, 0xff, 0, 0])
+  expect erases_in(finish(layout, edit blocks, 9)) == 1 and left_in(layout, blocks) == 8
+}
+
+// Noise all over a block hardly ever looks like an unfinished step, so each part has its own.
+type Part = clear | one_cell | noise
+
+test "asking again gives the steps that were left, whatever each part of the blocks holds" (
+  parts: [[Part; 3]; 2],
+  seed: u64,
+) {
+  // A block is a byte for the header, and one for each slot.
+  layout = durable_of(each(Kind.all), 2, each(1..=3))
+  var rng = random.new(seed), blocks = erased_blocks(layout), last_erase: Step? = none
+  for block, kinds in parts {
+    for at, part in kinds {
+      blocks[block][at] = match part {
+        :clear => 0
+        :one_cell => u8(1) << rng.below(4)
+        :noise => u8.wrap(rng.next())
+      }
+    }
+  }
+
+  // The device's functions ask again after each step.
+  for _ in 0..12 {
+    var cleared = copy blocks
+    _ = finish_reset(layout, edit cleared)
+    for step in finish(layout, edit blocks, u64(rng.below(4))) {
+      if step is not :erase(_) { continue }
+      expect last_erase != step
+      last_erase = step
+    }
+  }
 }
