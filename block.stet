@@ -105,6 +105,7 @@ pub fn BlockLayout.has_only_mark(self, cells: [u8]) -> Bool {
   require cells.size == @bytes()
   claim result == @is_bare(cells)
 
+  proof bitmap.all_are_clear(cells, generations, @header_cells())
   @tally_room(cells) == @writes - 1 and @is_slot_blank(cells, 0) and @is_slot_blank(cells, 1)
 }
 
@@ -149,6 +150,8 @@ pub fn BlockLayout.first_write(self, cells: [u8], value: u64, generation: Genera
   claim succeeds and @starts(result, cells, value, generation)
 
   // The slot either has the value already, or is erased and takes any.
+  spec draft = @slot_in(cells, 0)
+  proof if is_erased(draft, @slot.cells()) { writeonce.erased_layout(@slot, draft) }
   update = @slot.update(@slot_cells(cells, 0), value)
   prepare: List<u8>? = if update is :set(mask) { @slot_mask(0, mask) } else { none }
   write = Write { prepare, commit: @mark_mask(generation) }
@@ -229,8 +232,8 @@ fn BlockLayout.is_slot_blank(self, cells: [u8], slot: Slot) -> Bool {
   bitmap.are_clear(@slot_cells(cells, slot), @slot.cells())
 }
 
-fn BlockLayout.one_cell(self, at: Size) -> List<u8> {
-  require at < @bytes() * 8
+fn BlockLayout.one_cell(self, at: Int) -> List<u8> {
+  require 0 <= at < @bytes() * 8
   claim @is_one_cell(result, at)
 
   var mask = List.filled(@bytes(), u8(0))

@@ -244,7 +244,7 @@ pub fn DurableLayout.reset(self, first: [u8], second: [u8]) -> List<Step> fails 
   if not @block.is_blank(last.of(first, second)) { steps.push(:erase(last)) }
   prove before.after(steps[..0]) == before
   prove @is_erased(repeated_byte(0, first.size))
-  proof if before.is_sound() { unmarked_erases_survive(self, before, steps) }
+  proof if before.is_sound() { erases_survive(self, before, steps) }
   steps
 }
 
@@ -300,8 +300,18 @@ fn DurableLayout.move(self, first: [u8], second: [u8], value: u64) -> List<Step>
   if needs_erase { steps.insert(0, :erase(next)) }
 
   // The other block's erase comes next, and it would miss that turn if a move took up its draft.
+  proof block.draft_has_no_mark(@block, other)
   if needs_erase and @block.has_only_draft(other) {
-    steps.insert(0, :set(next.other(), @block.cancel_mask()))
+    cancel = @block.cancel_mask()
+    spec mask = cancel
+    spec canceled = before.with_cells(next.other(), with_bits(other, mask))
+    proof block.draft_is_canceled(@block, other, mask)
+    proof move_works(self, canceled, steps, planned, next, generation, value)
+    spec rest = steps
+    steps.insert(0, :set(next.other(), cancel))
+    prove steps[1..] == rest
+    proof cancel_works(self, before, steps, next.other(), mask, value)
+    return steps
   }
 
   proof move_works(self, before, steps, planned, next, generation, value)

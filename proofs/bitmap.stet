@@ -60,6 +60,14 @@ pub proof fn erased_run(cells: [u8], from: Int, to: Int) {
   if from < to { erased_run(cells, from, to - 1) }
 }
 
+pub proof fn all_are_clear(cells: [u8], from: Int, to: Int) {
+  require from <= to
+  claim (clear_cells(cells, from, to) == to - from) == every at in from..to { not cell(cells, at) }
+  decreases to - from
+
+  if from < to { all_are_clear(cells, from, to - 1) }
+}
+
 pub proof fn xor_in_any_order(a: u64, b: u64, c: u64) { claim (a ^ b) ^ c == (a ^ c) ^ b by bits }
 
 pub proof fn xor_fits(a: u64, b: u64, width: Width) {

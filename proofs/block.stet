@@ -119,7 +119,7 @@ proof fn mark_commits(
   value: u64,
   generation: Generation,
 ) {
-  require layout.is_erased(cells), layout.prepares(write, cells, 0, value)
+  require layout.is_draft(cells), layout.prepares(write, cells, 0, value)
   require write.commit.size == cells.size
   require every at in 0..cells.size * 8 { cell(write.commit, at) == (at == generation) }
   require layout.slot.reserve(layout.slot_in(write.prepared(cells), 0)) >= layout.slot.writes() - 1
@@ -153,14 +153,31 @@ pub proof fn erased_block_has_no_mark(layout: BlockLayout, cells: [u8]) {
   claim if layout.is_erased(cells) { arrangement.marks_set(cells) == 0 }
 }
 
+pub proof fn draft_has_no_mark(layout: BlockLayout, cells: [u8]) {
+  claim if layout.is_draft(cells) { arrangement.marks_set(cells) == 0 }
+}
+
+pub proof fn draft_is_canceled(layout: BlockLayout, cells: [u8], mask: [u8]) {
+  require layout.is_draft(cells), mask == layout.cancel_mask()
+  claim layout.can_set(cells, mask) and not layout.is_draft(with_bits(cells, mask))
+  claim arrangement.marks_set(with_bits(cells, mask)) == 0
+
+  bitmap.mask_sets_its_cells(cells, mask)
+  prove cell(layout.slot_in(cells, 1), 0) == cell(cells, layout.slot_start(1) * 8)
+  prove cell(layout.slot_in(with_bits(cells, mask), 1), 0)
+}
+
 // A block with nothing in it but a mark reads as 0, and so does all that a cut can leave of it.
-pub proof fn bare_mark_reads_zero(layout: BlockLayout, erased: [u8], cells: [u8]) {
-  require layout.is_erased(erased), cells.size == erased.size
+pub proof fn bare_mark_reads_zero(layout: BlockLayout, bare: [u8], cells: [u8]) {
+  require layout.is_erased(bare) or layout.is_bare(bare), cells.size == bare.size
   require every at in generations..cells.size * 8 {
-    if cell(cells, at) { cell(erased, at) }
+    if cell(cells, at) { cell(bare, at) }
   }
 
-  claim layout.value(cells) == 0
+  claim layout.is_bare(cells) and layout.value(cells) == 0
+
+  prove layout.is_bare(bare)
+  prove layout.is_bare(cells)
 
   writeonce.erased_layout(layout.slot, layout.live(cells))
 }

@@ -166,19 +166,18 @@ proof fn move_works(
   value: u64,
 ) {
   require layout.takes(before.first, before.second), before.current() != next
-  require before.first.size <= 1 << 48  // The `every` below only covers lists that code can hold.
   require if generation_of(before.cells(next.other())) is some(last) {
     generation == (last + 1) % generations
   }
 
-  require every cells: [u8] {
-    if layout.block.is_erased(cells) { layout.block.starts(write, cells, value, generation) }
-  }
-
-  require if layout.block.is_erased(before.cells(next)) {
-    are_steps_for(steps, write, next)
+  require if layout.block.is_ready(before.cells(next), value) {
+    layout.block.starts(write, before.cells(next), value, generation)
+      and are_steps_for(steps, write, next)
   } else {
-    steps.size > 0 and steps[0] == :erase(next) and are_steps_for(steps[1..], write, next)
+    layout.block.starts(write, repeated_byte(0, before.first.size), value, generation)
+      and steps.size > 0
+      and steps[0] == :erase(next)
+      and are_steps_for(steps[1..], write, next)
   }
 
   claim layout.can_follow(before, steps) and layout.value_of(before.after(steps)) == value
@@ -187,18 +186,66 @@ proof fn move_works(
   claim before.after(steps).cells(next.other()) == before.cells(next.other())
   claim layout.reserve(before.after(steps)) == layout.writes() - 1
 
-  if layout.block.is_erased(before.cells(next)) {
+  if layout.block.is_ready(before.cells(next), value) {
     write_works(layout, before, steps, write, next, value)
     if before.is_sound() { write_survives(layout, before, steps, write, next, value) }
   } else {
     erased = before.after_step(steps[0])
-    prove layout.block.is_erased(erased.cells(next))
     write_works(layout, erased, steps[1..], write, next, value)
 
     first_step_comes_first(before, steps, steps.size)
     if before.is_sound() {
       write_survives(layout, erased, steps[1..], write, next, value)
       erase_survives(layout, before, steps, next, value)
+    }
+  }
+}
+
+// Nothing reads a block with no mark, so any steps can follow a mask that leaves it with none.
+proof fn cancel_works(
+  layout: DurableLayout,
+  before: Blocks,
+  steps: [Step],
+  target: Block,
+  mask: [u8],
+  value: u64,
+) {
+  spec canceled = before.with_cells(target, with_bits(before.cells(target), mask))
+
+  require steps.size > 0,
+    sets(steps[0], target, mask),
+    layout.block.can_set(before.cells(target), mask)
+  require marks_set(before.cells(target)) == 0, marks_set(canceled.cells(target)) == 0
+  require layout.can_follow(canceled, steps[1..])
+  require if canceled.is_sound() { layout.survives_cuts(canceled, steps[1..], value) }
+
+  claim layout.can_follow(before, steps) and before.after(steps) == canceled.after(steps[1..])
+  claim if before.is_sound() { layout.survives_cuts(before, steps, value) }
+
+  prove before.after_step(steps[0]) == canceled
+  first_step_comes_first(before, steps, steps.size)
+  prove every at in 1..steps.size {
+    before.after(steps[..at]) == canceled.after(steps[1..][..at - 1])
+  } by {
+    first_step_comes_first(before, steps, at)
+  }
+
+  if before.is_sound() {
+    prove every at: Size, first: [u8], second: [u8] {
+      layout.survives_cut(before, steps, at, Blocks { first, second }, value)
+    } by {
+      torn = Blocks { first, second }
+      if before.can_leave(steps, at, torn) {
+        if at == 0 {
+          other = before.cells(target.other())
+          bitmap.same_bytes(other, torn.cells(target.other()), 0, other.size)
+          prove torn.cells(target.other()) == other
+          prove marks_set(torn.cells(target)) == 0
+        } else {
+          first_step_comes_first(before, steps, at)
+          prove layout.survives_cut(canceled, steps[1..], at - 1, torn, value)
+        }
+      }
     }
   }
 }
@@ -340,6 +387,54 @@ proof fn unmarked_erases_survive(layout: DurableLayout, before: Blocks, steps: [
   if steps.first() is some(:erase(next)) {
     unmarked_erases_survive(layout, before.after_step(:erase(next)), steps[1..])
     erase_survives(layout, before, steps, next, 0)
+  }
+}
+
+// A block that has only a mark reads as 0 through its own erase, once the other has no mark.
+proof fn last_erase_survives(layout: DurableLayout, before: Blocks, steps: [Step], last: Block) {
+  require before.is_sound(), layout.block.is_bare(before.cells(last))
+  require marks_set(before.cells(last.other())) == 0, steps.size == 1, steps[0] == :erase(last)
+  claim layout.survives_cuts(before, steps, 0)
+
+  prove every at: Size, first: [u8], second: [u8] {
+    layout.survives_cut(before, steps, at, Blocks { first, second }, 0)
+  } by {
+    torn = Blocks { first, second }
+    if before.can_leave(steps, at, torn) {
+      prove before.after(steps[..at]) == before
+      prove marks_set(torn.cells(last.other())) == 0
+      block.bare_mark_reads_zero(layout.block, before.cells(last), torn.cells(last))
+      prove every bit in 0..generations {
+        if arrangement.cell(torn.cells(last), bit) { arrangement.cell(before.cells(last), bit) }
+      }
+    }
+  }
+}
+
+// The steps of a reset that has nothing to hand over.
+proof fn erases_survive(layout: DurableLayout, before: Blocks, steps: [Step]) {
+  require before.is_sound(), every step in steps { step is :erase(_) }
+  require if before.current() is some(last) {
+    layout.block.is_bare(before.cells(last))
+      and if layout.is_erased(before.cells(last.other())) {
+        steps == [:erase(last)]
+      } else {
+        steps == [:erase(last.other()), :erase(last)]
+      }
+  }
+
+  claim layout.survives_cuts(before, steps, 0)
+
+  match before.current() {
+    none => unmarked_erases_survive(layout, before, steps)
+    some(last) if steps.size == 1 => {
+      block.erased_block_has_no_mark(layout.block, before.cells(last.other()))
+      last_erase_survives(layout, before, steps, last)
+    }
+    some(last) => {
+      last_erase_survives(layout, before.after_step(steps[0]), steps[1..], last)
+      erase_survives(layout, before, steps, last.other(), 0)
+    }
   }
 }
 
