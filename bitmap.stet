@@ -65,11 +65,15 @@ pub fn set_first_clear(edit cells: [u8], from: Int, to: Int, count: Size) {
   proved require count <= clear_cells(cells, from, to)
   claim only_sets(old cells, cells, from, to)
   claim clear_cells(cells, from, to) == clear_cells(old cells, from, to) - count
+  claim every at in from..to {
+    cell(cells, at) == cell(old cells, at) or every earlier in from..at { cell(cells, earlier) }
+  }
 
   var left = count, at = from
   while left > 0 {
     invariant from <= at <= to and left >= 0 and clear_cells(cells, from, at) == 0
     invariant clear_cells(cells, from, to) == clear_cells(old cells, from, to) - (count - left)
+    invariant only_sets(old cells, cells, from, at) and every done in from..at { cell(cells, done) }
     decreases to - at
 
     if at % 8 == 0 and at + 8 <= to and cells[at / 8] == 0xff {

@@ -148,6 +148,7 @@ pub fn BlockLayout.first_write(self, cells: [u8], value: u64, generation: Genera
   require cells.size == @bytes(), value <= largest(@slot.bits())
   proved require @is_ready(cells, value)
   claim succeeds and @starts(result, cells, value, generation)
+  claim succeeds and @is_first_write(result, cells, value, generation)
 
   // The slot either has the value already, or is erased and takes any.
   spec draft = @slot_in(cells, 0)
@@ -165,6 +166,7 @@ pub fn BlockLayout.first_write(self, cells: [u8], value: u64, generation: Genera
 pub fn BlockLayout.next_write(self, cells: [u8], value: u64) -> Write? {
   require cells.size == @bytes(), value <= largest(@slot.bits())
   claim succeeds and if result is some(write) { @continues(write, cells, value) }
+  claim succeeds and @is_next_write(result, cells, value)
 
   // A write takes no more than its cost from the reserve, and is only refused if that's short.
   spec cost = @slot.cost(@value(cells), value)

@@ -7,7 +7,7 @@
 // A caller may stop between two steps and ask again, so each call has to recognize what its own
 // earlier steps left: a block with the value but no mark, or in a reset one with only a mark.
 
-part proofs/durable
+part proofs/durable, proofs/asking_again
 
 import ./arrangement { generation_of, marks_set }
 import ./bitmap { Width, Writes, largest, max_writes }

@@ -116,8 +116,19 @@ pub fn ask_after_each_step(layout: DurableLayout, take device: Device, change: C
 
   steps = device.ask(layout, change)
   for at, step in steps {
+    invariant layout.takes(device.first, device.second)
+      and device.ask(layout, change) == steps[at..]
+
+    spec before = device.blocks()
     device.finish(step)
-    if device.ask(layout, change) != steps[at + 1..] { return false }
+    rest = device.ask(layout, change)
+    proof if change is :write(value) {
+      durable.update_resumes(layout, before, device.blocks(), value, steps[at..], rest)
+    } else {
+      durable.reset_resumes(layout, before, device.blocks(), steps[at..], rest)
+    }
+
+    if rest != steps[at + 1..] { return false }
   }
 
   true

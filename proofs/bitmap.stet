@@ -109,9 +109,23 @@ pub proof fn one_cell_was_set(before: [u8], after: [u8], from: Int, to: Int) {
   require clear_cells(after, from, to) == clear_cells(before, from, to) - 1
 
   spec at = last_change(before, after, from, to)
-  claim only_sets(before, after, at, at + 1)
+  claim only_sets(before, after, at, at + 1) and cell(before, at) != cell(after, at)
 
   decreases to - from
 
   if cell(before, to - 1) == cell(after, to - 1) { one_cell_was_set(before, after, from, to - 1) }
+}
+
+// It's `to` if there's none.
+pub spec fn first_clear(cells: [u8], from: Int, to: Int) -> Int {
+  decreases to - from
+  claim from <= result <= max(from, to) and (result >= to or not cell(cells, result))
+  claim every at in from..result { cell(cells, at) }
+
+  if from >= to or not cell(cells, from) { from } else { first_clear(cells, from + 1, to) }
+}
+
+pub proof fn same_first_clear(a: [u8], b: [u8], from: Int, to: Int) {
+  require same_cells(a, b, from, to)
+  claim first_clear(a, from, to) == first_clear(b, from, to)
 }

@@ -188,12 +188,26 @@ proof fn tally_commits(layout: BlockLayout, write: Write, cells: [u8], counted: 
   require cells.size == layout.bytes(), layout.prepares(write, cells, idle, value)
   require only_sets(cells, counted, generations, layout.header_cells())
   require layout.clear_tally(counted) == layout.clear_tally(cells) - 1
+  require every at in generations..layout.header_cells() {
+    cell(counted, at) == cell(cells, at)
+      or every earlier in generations..at { cell(counted, earlier) }
+  }
+
   require write.commit.size == cells.size
   require every at in 0..cells.size * 8 {
     cell(write.commit, at) == (cell(counted, at) and not cell(cells, at))
   }
 
   claim layout.continues(write, cells, value)
+  claim layout.is_one_cell(
+    write.commit,
+    bitmap.first_clear(cells, generations, layout.header_cells()),
+  ) by {
+    changed = bitmap.last_change(cells, counted, generations, layout.header_cells())
+    bitmap.one_cell_was_set(cells, counted, generations, layout.header_cells())
+    prove changed == bitmap.first_clear(cells, generations, layout.header_cells())
+  }
+
   claim layout.clear_tally(write.committed(cells)) == layout.clear_tally(cells) - 1
   claim layout.idle(write.committed(cells)) == layout.live(cells)
   claim layout.live(write.committed(cells)) == layout.slot_in(write.prepared(cells), idle)
@@ -242,4 +256,76 @@ proof fn slots_take_turns(layout: BlockLayout, idle: [u8], live: [u8], written: 
 
   writeonce.value_fits(slot, written)
   catching_up_costs_no_more(layout, idle, live, value)
+}
+
+// What asking again relies on: a write only has a mask for a slot that lacks the value, and its
+// commit doesn't depend on that slot.
+
+pub spec fn BlockLayout.is_first_write(
+  self,
+  write: Write,
+  cells: [u8],
+  value: u64,
+  generation: Int,
+) -> Bool {
+  @prepares(write, cells, 0, value)
+    and (write.prepare is none) == (@slot.value(@slot_in(cells, 0)) == value)
+    and @is_one_cell(write.commit, generation)
+    and @slot.reserve(@slot_in(write.prepared(cells), 0)) >= @slot.writes() - 1
+}
+
+pub spec fn BlockLayout.is_next_write(self, answer: Write?, cells: [u8], value: u64) -> Bool {
+  is_prepared = @slot.value(@idle(cells)) == value
+  write = answer else return @clear_tally(cells) == 0 or not is_prepared
+  @clear_tally(cells) > 0
+    and @prepares(write, cells, 1 - @parity(cells), value)
+    and (write.prepare is none) == is_prepared
+    and @is_one_cell(write.commit, bitmap.first_clear(cells, generations, @header_cells()))
+}
+
+pub proof fn first_write_resumes(
+  layout: BlockLayout,
+  write: Write,
+  rest: Write,
+  cells: [u8],
+  value: u64,
+  generation: Int,
+) {
+  spec prepared = write.prepared(cells)
+
+  require layout.is_ready(cells, value), layout.is_first_write(write, cells, value, generation)
+
+  claim layout.is_ready(prepared, value)
+  claim if layout.is_first_write(rest, prepared, value, generation) {
+    rest.prepare is none and rest.commit == write.commit
+  }
+
+  one_slot_changed(layout, cells, prepared, 0)
+  prove layout.is_draft(prepared)
+  if layout.is_one_cell(rest.commit, generation) {
+    bitmap.same_bytes(write.commit, rest.commit, 0, cells.size)
+  }
+}
+
+pub proof fn next_write_resumes(
+  layout: BlockLayout,
+  write: Write,
+  answer: Write?,
+  cells: [u8],
+  value: u64,
+) {
+  spec prepared = write.prepared(cells)
+
+  require cells.size == layout.bytes(), layout.is_next_write(write, cells, value)
+
+  claim same_mark(cells, prepared) and layout.value(prepared) == layout.value(cells)
+  claim if layout.is_next_write(answer, prepared, value) {
+    answer is some(rest) and rest.prepare is none and rest.commit == write.commit
+  }
+
+  one_slot_changed(layout, cells, prepared, 1 - layout.parity(cells))
+  bitmap.same_first_clear(cells, prepared, generations, layout.header_cells())
+  if layout.is_next_write(answer, prepared, value) and answer is some(rest) {
+    bitmap.same_bytes(write.commit, rest.commit, 0, cells.size)
+  }
 }

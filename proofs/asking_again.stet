@@ -1,0 +1,98 @@
+// Shows that after an update's or a reset's first step, asking again gives all the others.
+
+part of durable
+
+internal proof fn reset_resumes(
+  layout: DurableLayout,
+  before: Blocks,
+  after: Blocks,
+  steps: [Step],
+  rest: [Step],
+) {
+  require layout.takes(before.first, before.second), before.first.size <= 1 << 48
+  require steps == layout.reset(before.first, before.second), steps.size > 0
+  require after == before.after_step(steps[0]), rest == layout.reset(after.first, after.second)
+  claim rest == steps[1..]
+
+  prove layout.is_erased(repeated_byte(0, before.first.size))
+
+  block.erased_block_has_no_mark(layout.block, before.first)
+  block.erased_block_has_no_mark(layout.block, before.second)
+  if steps[0] is :set(next, mark) {
+    generation = generation_after(read_generation(before.cells(next.other())))
+    block.erased_block_takes_a_mark(layout.block, before.cells(next), mark, generation)
+    bitmap.mask_sets_its_cells(before.cells(next), mark)
+    block.bare_mark_reads_zero(layout.block, before.cells(next), after.cells(next))
+    prove after.current() == next
+  }
+}
+
+internal proof fn update_resumes(
+  layout: DurableLayout,
+  before: Blocks,
+  after: Blocks,
+  value: u64,
+  steps: [Step],
+  rest: [Step],
+) {
+  require layout.takes(before.first, before.second), before.first.size <= 1 << 48
+  require value <= largest(layout.bits())
+  require steps == layout.update(before.first, before.second, value), steps.size > 0
+  require after == before.after_step(steps[0]),
+    rest == layout.update(after.first, after.second, value)
+  claim rest == steps[1..]
+
+  if steps.size == 1 {
+    prove before.after(steps) == after
+  } else if before.current() is some(current)
+      and layout.block.next_write(before.cells(current), value) is some(write) {
+    prove are_steps_for(steps, write, current)
+    block.next_write_resumes(
+      layout.block,
+      write,
+      layout.block.next_write(after.cells(current), value),
+      before.cells(current),
+      value,
+    )
+  } else {
+    prove steps == layout.move(before.first, before.second, value)
+    move_resumes(layout, before, after, value, steps)
+    prove rest == layout.move(after.first, after.second, value)
+  }
+}
+
+proof fn move_resumes(
+  layout: DurableLayout,
+  before: Blocks,
+  after: Blocks,
+  value: u64,
+  steps: [Step],
+) {
+  require layout.takes(before.first, before.second), before.first.size <= 1 << 48
+  require value <= largest(layout.bits())
+  require steps == layout.move(before.first, before.second, value), steps.size > 1
+  require after == before.after_step(steps[0])
+  claim after.current() == before.current()
+  claim if before.current() is some(current) { after.cells(current) == before.cells(current) }
+  claim layout.move(after.first, after.second, value) == steps[1..]
+
+  next = layout.next_block(before.first, before.second, value)
+  (cells, other) = (before.cells(next), before.cells(next.other()))
+  generation = generation_after(read_generation(other))
+  block.draft_has_no_mark(layout.block, other)
+  if layout.block.is_ready(cells, value) {
+    write = layout.block.first_write(cells, value, generation)
+    prove are_steps_for(steps, write, next)
+    block.first_write_resumes(layout.block, write, write, cells, value, generation)
+    block.draft_has_no_mark(layout.block, cells)
+    block.draft_has_no_mark(layout.block, after.cells(next))
+    rest = layout.block.first_write(after.cells(next), value, generation)
+    block.first_write_resumes(layout.block, write, rest, cells, value, generation)
+  } else if layout.block.is_draft(other) {
+    block.draft_is_canceled(layout.block, other, layout.block.cancel_mask())
+  } else {
+    prove after.cells(next) == layout.erased()
+  }
+
+  prove layout.next_block(after.first, after.second, value) == next
+}
