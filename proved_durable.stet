@@ -161,8 +161,10 @@ pub fn cut_reset_loses_no_ground(
 
   steps = layout.reset(device.first, device.second)
   if finished >= steps.size { return true }
+  spec before = device.blocks()
   device.carry_out(steps[..finished])
   device.cut(steps[finished], landed)
+  proof durable.cut_reset_adds_no_step(layout, before, steps, finished, device.blocks())
   layout.reset(device.first, device.second).size <= steps.size - finished
 }
 

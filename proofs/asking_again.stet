@@ -27,6 +27,95 @@ internal proof fn reset_resumes(
   }
 }
 
+spec fn DurableLayout.reset_size(self, blocks: Blocks) -> Int {
+  if blocks.current() is some(current) and not @block.is_bare(blocks.cells(current)) {
+    return 3 + Int(not @is_erased(blocks.cells(current.other())))
+  }
+
+  Int(not @is_erased(blocks.first)) + Int(not @is_erased(blocks.second))
+}
+
+proof fn reset_has_its_size(layout: DurableLayout, blocks: Blocks) {
+  require layout.takes(blocks.first, blocks.second), blocks.first.size <= 1 << 48
+  claim layout.reset(blocks.first, blocks.second).size == layout.reset_size(blocks)
+}
+
+proof fn cut_first_step_adds_none(
+  layout: DurableLayout,
+  before: Blocks,
+  steps: [Step],
+  torn: Blocks,
+) {
+  require layout.takes(before.first, before.second), before.first.size <= 1 << 48, before.is_sound()
+  require steps == layout.reset(before.first, before.second), before.can_leave(steps, 0, torn)
+  claim layout.reset_size(torn) <= layout.reset_size(before)
+
+  target = match steps[0] {
+    :set(block, _) | :erase(block) => block
+  }
+
+  (cells, other) = (before.cells(target), before.cells(target.other()))
+  prove before.after(steps[..0]) == before
+  bitmap.same_bytes(other, torn.cells(target.other()), 0, other.size)
+  prove torn.cells(target.other()) == other
+  block.erased_block_has_no_mark(layout.block, cells)
+  block.erased_block_has_no_mark(layout.block, other)
+  if steps[0] is :set(_, mark) {
+    generation = generation_after(read_generation(other))
+    prove layout.block.is_one_cell(mark, generation)
+      and layout.is_erased(cells)
+      and before.current() == target.other()
+    bitmap.mask_sets_its_cells(cells, mark)
+    if arrangement.cell(torn.cells(target), generation) {
+      block.bare_mark_reads_zero(layout.block, cells, torn.cells(target))
+      prove every bit in 0..generations {
+        arrangement.cell(torn.cells(target), bit) == (bit == generation)
+      }
+
+      prove torn.current() == target
+    } else {
+      bitmap.same_bytes(cells, torn.cells(target), 0, cells.size)
+      prove torn.cells(target) == cells
+    }
+  } else {
+    prove every bit in 0..cells.size * 8 {
+      if arrangement.cell(torn.cells(target), bit) { arrangement.cell(cells, bit) }
+    }
+
+    if layout.block.is_bare(cells) {
+      block.bare_mark_reads_zero(layout.block, cells, torn.cells(target))
+    }
+
+    prove torn.current() == before.current() or torn.current() is none
+  }
+}
+
+internal proof fn cut_reset_adds_no_step(
+  layout: DurableLayout,
+  before: Blocks,
+  steps: [Step],
+  at: Size,
+  torn: Blocks,
+) {
+  require layout.takes(before.first, before.second), before.first.size <= 1 << 48, before.is_sound()
+  require steps == layout.reset(before.first, before.second), before.can_leave(steps, at, torn)
+  claim layout.reset(torn.first, torn.second).size <= steps.size - at
+  decreases at
+
+  if at == 0 {
+    cut_first_step_adds_none(layout, before, steps, torn)
+    reset_has_its_size(layout, before)
+    reset_has_its_size(layout, torn)
+  } else {
+    after = before.after_step(steps[0])
+    prove before.can_leave(steps, 0, after)
+    prove layout.survives_cut(before, steps, 0, after, 0)
+    reset_resumes(layout, before, after, steps, layout.reset(after.first, after.second))
+    first_step_comes_first(before, steps, at)
+    cut_reset_adds_no_step(layout, after, steps[1..], at - 1, torn)
+  }
+}
+
 internal proof fn update_resumes(
   layout: DurableLayout,
   before: Blocks,
