@@ -28,6 +28,7 @@ For durable layouts, where a reset is an update to 0 but isn't a write:
 ## Other rules
 - The same arguments must always give the same arrangement of cells, ordinary or durable, since stored cells outlive a version of the package. That includes how sizing breaks ties. arrangement.stet defines it, and neither the meaning of that file's definitions nor the answers in tests/stored* may change.
 - Cell n is bit n % 8 of byte n / 8, counting from the lowest. Spare bits are never read or set. They're in an ordinary layout's last byte, and in the last byte of each of a durable block's three parts.
+- A program that says `must not panic` can be released with any of the package's calls in it. The gate doesn't check that, so run slow/no_panic.sh after changing code or claims.
 - An erase is only due when the code finds no room, so updates go on past the guarantee for as long as they fit. README.md says what room each code looks for.
 - An update is all or nothing. If part of a value doesn't fit, no bits are returned.
 - If the cells are the wrong size and the value is too large as well, the failure is `WrongSize`. If both blocks are the wrong size, it gives the first one's.

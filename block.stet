@@ -146,9 +146,11 @@ pub data Write {
 // Works out a block's first write, or what's left of it.
 pub fn BlockLayout.first_write(self, cells: [u8], value: u64, generation: Generation) -> Write {
   require cells.size == @bytes(), value <= largest(@slot.bits())
-  proved require @is_ready(cells, value)
-  claim succeeds and @starts(result, cells, value, generation)
-  claim succeeds and @is_first_write(result, cells, value, generation)
+  claim succeeds
+    and if @is_ready(cells, value) {
+      @starts(result, cells, value, generation)
+        and @is_first_write(result, cells, value, generation)
+    }
 
   // The slot either has the value already, or is erased and takes any.
   spec draft = @slot_in(cells, 0)
@@ -156,8 +158,11 @@ pub fn BlockLayout.first_write(self, cells: [u8], value: u64, generation: Genera
   update = @slot.update(@slot_cells(cells, 0), value)
   prepare: List<u8>? = if update is :set(mask) { @slot_mask(0, mask) } else { none }
   write = Write { prepare, commit: @mark_mask(generation) }
-  proof slot_is_prepared(self, write, cells, 0, update, value)
-  proof mark_commits(self, write, cells, value, generation)
+  proof if @is_ready(cells, value) {
+    slot_is_prepared(self, write, cells, 0, update, value)
+    mark_commits(self, write, cells, value, generation)
+  }
+
   write
 }
 

@@ -91,7 +91,10 @@ pub fn Group.apply(self, edit cells: [u8], change: u64) -> Bool {
 
 fn Group.set_label(self, edit cells: [u8], label: Int) {
   require @end() <= cells.size * 8, 1 <= label <= group_size(@width)
-  proved require not cell(cells, @position(label))
+
+  // This can't call `position`. Another program's proof would only assume that the call returns,
+  // which isn't enough if that program must not panic.
+  proved require not cell(cells, @start + label - 1)
   claim only_sets(old cells, cells, @position(label), @position(label) + 1)
   claim @value(cells) == @value(old cells) ^ u64(label)
   claim @used(cells) == @used(old cells) + 1

@@ -1,5 +1,6 @@
 #!/bin/sh
-# Releases a program that adds this package, and says that it must not panic.
+# Releases programs that add this package, and say that they must not panic. Run it from the top of
+# the package.
 set -eu
 
 package=$(pwd)
