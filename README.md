@@ -117,6 +117,9 @@ Writes count as they do under Layouts, and an update that erases is the first wr
 
 A block has two slots, each an ordinary layout, and a tally that says which is live. An update writes the idle slot, and then sets one cell of the tally. That needs room in both, so a block takes at most `writes()` updates. When there's no room, the update erases the other block, unless it's erased already, writes the value there, and sets one cell to mark it as the newer.
 
+### Asking again
+If you stop between two steps and ask for the same update or reset, you get exactly the steps that were left. So you can also make just the first step of each call, until there's none. A cut during a step, or asking for a different value, may cost an erase. But if the blocks began erased, a reset that's cut during a step next gives no more steps than were unfinished, counting that one.
+
 ### Resetting
 **A plain write of 0 leaves earlier values in the cells,** for anyone who dumps the device. To get rid of them, or of another program's leftovers, use `reset`. It's an update to 0 that also leaves both blocks erased.
 
@@ -189,6 +192,10 @@ The claims are in durable.stet and proved_durable.stet. Here a reset doesn't cou
 **Power cuts**
 - If both blocks began erased, a cut update or reset leaves the value from just before it, or its new value, whatever cuts came before.
 - That proof assumes that steps are made in order, that cells read steadily, and that a cut changes only bits that its step would have changed. So it doesn't cover a device whose cut erase can set a cell, or disturb the other block.
+
+**Asking again**
+- After any step of an update or a reset, asking for the same one gives exactly the steps that were left.
+- If both blocks began erased, a reset that's cut during a step next gives no more steps than were unfinished, counting that one, whatever cuts came before. That assumes the same of the device as the proof above.
 
 **Updates**
 - A finished update reads as exactly the new value. Each mask has only cells that are clear when its turn comes, and no spare bits.
