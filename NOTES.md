@@ -1,7 +1,7 @@
 # Notes
 
 ## Open questions
-None.
+- Should a reset go on past an erase that didn't take? The ticket says to drop the remaining steps, so README.md does too. But a cell that won't erase in the idle block then keeps the value in the other block, at every retry. Going on would remove it, though a cut meanwhile could leave any value.
 
 ## Rules that must always hold
 1. An update never clears a bit, except by a durable layout's erase step.
@@ -24,6 +24,7 @@ For durable layouts, where a reset is an update to 0 but isn't a write:
 15. A reset never erases a block that's already erased by then. It takes no steps exactly when both are erased already.
 16. After a stop between steps, asking for the same update or reset gives exactly the steps that were left, whatever the blocks held.
 17. If the blocks began erased, a reset that's cut during a step next gives no more steps than were unfinished, counting that one.
+18. A reset's erases alone leave both blocks erased.
 
 ## Other rules
 - The same arguments must always give the same arrangement of cells, ordinary or durable, since stored cells outlive a version of the package. That includes how sizing breaks ties. arrangement.stet defines it, and neither the meaning of that file's definitions nor the answers in tests/stored* may change.

@@ -148,7 +148,7 @@ fn main() {
 }
 ```
 
-- **If a reset is cut, reset again.** The blocks read as the old value or 0, as with any update, but can read 0 while earlier values are still in the cells. It's finished when `reset` gives no steps.
+- **If a reset is cut, reset again.** The blocks read as the old value or 0, as with any update, but can read 0 while earlier values are still in the cells. It's finished when `reset` gives no steps. If its cell won't set, make its erases anyway, as described under On a real device.
 - **It may erase up to three times,** however many writes are left. A cut erase of the block that has the value could leave a third value, so a reset first moves 0 to the other block, and then erases both. It never erases a block that's erased by then, even if that block has spare bits set.
 - **Its erases don't count as turns.** Afterwards, the guarantee and the blocks' turns at being erased start afresh, as on a new device.
 
@@ -156,7 +156,10 @@ fn main() {
 - **Read cells with the layout that wrote them.** The cells don't record it, and even a different `writes` can arrange them differently. `WrongSize` only catches a layout with another number of bytes.
 - **In an ordinary layout, an update that's cut short by a power failure can leave a third value,** and an erase loses the value until you write it again. Use a durable one where that matters.
 - **Every pattern reads as some value,** so damage isn't detected, though later updates still work.
-- **A cell that won't set is asked for again.** So limit the passes of a loop like the first example's, or a worn device will keep it going forever. If a durable update's step doesn't take, treat that as a cut, and drop the steps after it.
+- **Check each step by reading the block back,** and an ordinary layout's cells too. The package can't see the device, so no call fails for a worn cell. After a set, the mask's cells should all be set, and after an erase, every cell should be clear.
+- **If an erase didn't take, drop the remaining steps.** Do the same if an update's cell won't set. The new value isn't stored, or the reset isn't finished. If you carry on past a cell that won't erase, that write and every later one can be lost with no failure.
+- **If a reset's cell won't set, make its erases anyway,** from the steps that you already have. Asking again gives the same cell, and leaves your value on the device. The erases leave both blocks erased, but a cut meanwhile may leave any value.
+- **Limit your retries,** and report that the value wasn't stored when they run out. A cell that won't set or erase is asked for again, so a worn device would keep a loop like the first example's going forever.
 - **If your device erases to ones,** as flash does, invert the bytes that you read and the mask that you program. It has to allow programming a byte more than once, which flash with ECC often doesn't.
 
 ## What's proved
@@ -208,6 +211,7 @@ The claims are in durable.stet and proved_durable.stet. Here a reset doesn't cou
 **Resets**
 - A finished reset leaves both blocks erased, so they read as 0 and have `writes()` left. That covers the `block_bytes()` that you pass, and not the rest of a larger block on your device.
 - A reset has at most four steps, and none exactly when both blocks are erased already. It never erases a block that's erased by then, and sets only clear cells.
+- A reset has an erase for each block that isn't erased, so its erases alone leave both blocks erased.
 
 **Stored cells and sizes**
 - A block's size, and the value that each pair of blocks reads as, are the ones that arrangement.stet defines.

@@ -229,6 +229,11 @@ pub fn DurableLayout.reset(self, first: [u8], second: [u8]) -> List<Step> fails 
     result.is_empty() == (@is_erased(first) and @is_erased(second))
   }
 
+  // If its cell won't set, its erases are enough.
+  claim if succeeds {
+    every block: Block { @is_erased(before.cells(block)) or result.has(:erase(block)) }
+  }
+
   claim if succeeds and before.is_sound() { @survives_cuts(before, result, 0) }
 
   @check_sizes(first, second)

@@ -1,0 +1,33 @@
+// Follows README.md's advice for a device with a cell that won't set or won't erase.
+
+import writeonce { DurableLayout }
+import ./device { carry_out, erased_blocks, finish, value_in }
+
+test "if a reset's cell won't set, its erases still leave every byte zero" {
+  layout = DurableLayout.register(bits: 16, writes: 10)
+  var blocks = erased_blocks(layout)
+  (from, to) = each((4821, 4821), (1, 20))
+  for value in from..=to { _ = finish(layout, edit blocks, u64(value)) }
+
+  for step in layout.reset(blocks[0], blocks[1]) {
+    if step is :erase(_) { carry_out(edit blocks, step) }
+  }
+
+  expect blocks == erased_blocks(layout)
+}
+
+test "if an erase doesn't take, dropping the other steps keeps the old value, until one does" {
+  layout = DurableLayout.register(bits: 16, writes: 10)
+  var blocks = erased_blocks(layout)
+  for value in 1..=20 { _ = finish(layout, edit blocks, u64(value)) }
+
+  for value in 21..=24 {
+    step = layout.update(blocks[0], blocks[1], u64(value))[0]
+    expect step == :erase(:first)
+    carry_out(edit blocks, step)
+    blocks[0][0] = 1  // Cell 0 stays set.
+    expect value_in(layout, blocks) == 20
+  }
+
+  _ = finish(layout, edit blocks, 25)
+}
