@@ -154,6 +154,7 @@ fn main() {
 
 ## On a real device
 - **Read cells with the layout that wrote them.** The cells don't record it, and even a different `writes` can arrange them differently. `WrongSize` only catches a layout with another number of bytes.
+- **Steps, and an ordinary layout's mask, are only good for the cells that they were worked out from.** Nothing else may change those cells until the last step is finished, and a step that's still queued or cached isn't finished. If two callers both get their steps and then both make them, the cells can read as a value that neither wrote. So hold a lock from before you read the cells until the last step is on the device.
 - **In an ordinary layout, an update that's cut short by a power failure can leave a third value,** and an erase loses the value until you write it again. Use a durable one where that matters.
 - **Every pattern reads as some value,** so damage isn't detected, though later updates still work.
 - **Check each step by reading the block back,** and an ordinary layout's cells too. The package can't see the device, so no call fails for a worn cell. After a set, the mask's cells should all be set, and after an erase, every cell should be clear.

@@ -167,7 +167,8 @@ pub fn DurableLayout.writes_left(self, first: [u8], second: [u8]) -> Size fails 
 }
 
 // Works out the steps that make the blocks read as the value. Finish each before you start the
-// next. If one is cut short, drop the rest: the blocks read as the old value or the new one.
+// next, and let nothing else change the blocks until the last is finished. If one is cut short,
+// drop the rest: the blocks read as the old value or the new one.
 pub fn DurableLayout.update(self, first: [u8], second: [u8], value: u64) -> List<Step>
     fails WrongSize | TooLarge {
   claim terminates

@@ -182,7 +182,8 @@ pub fn Layout.writes_left(self, cells: [u8]) -> Size fails WrongSize {
   }
 }
 
-// Works out which bits to set so that the cells read as the value.
+// Works out which bits to set so that the cells read as the value. Nothing else may change the
+// cells until those bits are set.
 pub fn Layout.update(self, cells: [u8], value: u64) -> Update fails WrongSize | TooLarge {
   claim terminates
   claim fails == (cells.size != @bytes() or value >= 1 << @bits())
