@@ -1,4 +1,5 @@
-// Shows that after an update's or a reset's first step, asking again gives all the others.
+// Shows that after an update's or a reset's first step, asking again gives all the others, and that
+// a cut during a reset adds no steps.
 
 part of durable
 
@@ -27,6 +28,7 @@ internal proof fn reset_resumes(
   }
 }
 
+// How many steps a reset takes.
 spec fn DurableLayout.reset_size(self, blocks: Blocks) -> Int {
   if blocks.current() is some(current) and not @block.is_bare(blocks.cells(current)) {
     return 3 + Int(not @is_erased(blocks.cells(current.other())))
@@ -105,7 +107,6 @@ internal proof fn cut_reset_adds_no_step(
   if at == 0 {
     cut_first_step_adds_none(layout, before, steps, torn)
     reset_has_its_size(layout, before)
-    reset_has_its_size(layout, torn)
   } else {
     after = before.after_step(steps[0])
     prove before.can_leave(steps, 0, after)
@@ -132,6 +133,7 @@ internal proof fn update_resumes(
   claim rest == steps[1..]
 
   if steps.size == 1 {
+    // The update is finished, so the blocks already read as the value.
     prove before.after(steps) == after
   } else if before.current() is some(current)
       and layout.block.next_write(before.cells(current), value) is some(write) {
@@ -146,7 +148,6 @@ internal proof fn update_resumes(
   } else {
     prove steps == layout.move(before.first, before.second, value)
     move_resumes(layout, before, after, value, steps)
-    prove rest == layout.move(after.first, after.second, value)
   }
 }
 

@@ -124,8 +124,3 @@ pub spec fn first_clear(cells: [u8], from: Int, to: Int) -> Int {
 
   if from >= to or not cell(cells, from) { from } else { first_clear(cells, from + 1, to) }
 }
-
-pub proof fn same_first_clear(a: [u8], b: [u8], from: Int, to: Int) {
-  require same_cells(a, b, from, to)
-  claim first_clear(a, from, to) == first_clear(b, from, to)
-}

@@ -131,7 +131,6 @@ proof fn mark_commits(
   writeonce.erased_layout(layout.slot, layout.slot_in(cells, 1))
   one_slot_changed(layout, cells, prepared, 0)
   header_changed(layout, prepared, committed)
-  bitmap.same_clear_cells(prepared, committed, generations, layout.header_cells())
   prove every torn: [u8] { layout.is_all_or_nothing(write, cells, torn) } by {
     one_cell_decides(layout, write, cells, torn, 0, generation)
   }
@@ -176,7 +175,6 @@ pub proof fn bare_mark_reads_zero(layout: BlockLayout, bare: [u8], cells: [u8]) 
 
   claim layout.is_bare(cells) and layout.value(cells) == 0
 
-  prove layout.is_bare(bare)
   prove layout.is_bare(cells)
 
   writeonce.erased_layout(layout.slot, layout.live(cells))
@@ -301,7 +299,6 @@ pub proof fn first_write_resumes(
   }
 
   one_slot_changed(layout, cells, prepared, 0)
-  prove layout.is_draft(prepared)
   if layout.is_one_cell(rest.commit, generation) {
     bitmap.same_bytes(write.commit, rest.commit, 0, cells.size)
   }
@@ -324,7 +321,6 @@ pub proof fn next_write_resumes(
   }
 
   one_slot_changed(layout, cells, prepared, 1 - layout.parity(cells))
-  bitmap.same_first_clear(cells, prepared, generations, layout.header_cells())
   if layout.is_next_write(answer, prepared, value) and answer is some(rest) {
     bitmap.same_bytes(write.commit, rest.commit, 0, cells.size)
   }

@@ -223,11 +223,8 @@ proof fn cancel_works(
   claim if before.is_sound() { layout.survives_cuts(before, steps, value) }
 
   prove before.after_step(steps[0]) == canceled
-  first_step_comes_first(before, steps, steps.size)
   prove every at in 1..steps.size {
     before.after(steps[..at]) == canceled.after(steps[1..][..at - 1])
-  } by {
-    first_step_comes_first(before, steps, at)
   }
 
   if before.is_sound() {
@@ -240,7 +237,6 @@ proof fn cancel_works(
           other = before.cells(target.other())
           bitmap.same_bytes(other, torn.cells(target.other()), 0, other.size)
           prove torn.cells(target.other()) == other
-          prove marks_set(torn.cells(target)) == 0
         } else {
           first_step_comes_first(before, steps, at)
           prove layout.survives_cut(canceled, steps[1..], at - 1, torn, value)
@@ -331,11 +327,7 @@ proof fn cut_hand_over(
   if before.can_leave(steps, at, torn) {
     if at == 0 {
       bitmap.same_bytes(before.cells(current), torn.cells(current), 0, mark.size)
-      prove torn.cells(current) == before.cells(current)
       block.bare_mark_reads_zero(layout.block, before.cells(next), torn.cells(next))
-      prove every bit in 0..generations {
-        if arrangement.cell(torn.cells(next), bit) { bit == generation }
-      }
     } else if at == 1 {
       cut_erase(layout, marked, current, torn)
     } else {
@@ -402,11 +394,7 @@ proof fn last_erase_survives(layout: DurableLayout, before: Blocks, steps: [Step
     torn = Blocks { first, second }
     if before.can_leave(steps, at, torn) {
       prove before.after(steps[..at]) == before
-      prove marks_set(torn.cells(last.other())) == 0
       block.bare_mark_reads_zero(layout.block, before.cells(last), torn.cells(last))
-      prove every bit in 0..generations {
-        if arrangement.cell(torn.cells(last), bit) { arrangement.cell(before.cells(last), bit) }
-      }
     }
   }
 }
@@ -428,7 +416,7 @@ proof fn erases_survive(layout: DurableLayout, before: Blocks, steps: [Step]) {
   match before.current() {
     none => unmarked_erases_survive(layout, before, steps)
     some(last) if steps.size == 1 => {
-      block.erased_block_has_no_mark(layout.block, before.cells(last.other()))
+      // The other block is erased already.
       last_erase_survives(layout, before, steps, last)
     }
     some(last) => {
