@@ -235,5 +235,5 @@ A width or a number of writes that's out of range, or a mask of the wrong size f
 - That a durable update uses an erased block without erasing it again.
 - That a reset erases at most three times, and that updates after it take the same steps as on a new device.
 - That a durable layout's `writes_left` counts down by exactly one, as long as each update is a single write and none is cut. It can promise too little, as after a cut, or while the second block is still erased. After an update that counts as several writes, the next may leave it the same, or even raise it.
-- That a program that says `must not panic` can be released with these calls in it. slow/no_panic.sh releases one that makes every call. Its first release proves some of this package's claims again, which takes under a minute.
+- That a program that says `must not panic` can be released with these calls in it. slow/no_panic.sh releases one that makes every call.
 - The wording of the failures, and this page's examples and tables of sizes, which show a durable 32-bit register beating plain copies. The timing above was measured by hand.

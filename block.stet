@@ -132,7 +132,11 @@ pub fn BlockLayout.can_start(self, cells: [u8], value: u64) -> Bool {
 }
 
 // The single cell that gives a block a generation.
-pub fn BlockLayout.mark_mask(self, generation: Generation) -> List<u8> { @one_cell(generation) }
+pub fn BlockLayout.mark_mask(self, generation: Generation) -> List<u8> {
+  claim @is_one_cell(result, generation)
+
+  @one_cell(generation)
+}
 
 // A single cell that stops a draft from being taken up, so that its block has to be erased.
 pub fn BlockLayout.cancel_mask(self) -> List<u8> { @one_cell(@slot_start(1) * 8) }

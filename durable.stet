@@ -306,17 +306,15 @@ fn DurableLayout.move(self, first: [u8], second: [u8], value: u64) -> List<Step>
   if needs_erase { steps.insert(0, :erase(next)) }
 
   // The other block's erase comes next, and it would miss that turn if a move took up its draft.
-  proof block.draft_has_no_mark(@block, other)
   if needs_erase and @block.has_only_draft(other) {
-    cancel = @block.cancel_mask()
-    spec mask = cancel
-    spec canceled = before.with_cells(next.other(), with_bits(other, mask))
-    proof block.draft_is_canceled(@block, other, mask)
-    proof move_works(self, canceled, steps, planned, next, generation, value)
-    spec rest = steps
-    steps.insert(0, :set(next.other(), cancel))
-    prove steps[1..] == rest
-    proof cancel_works(self, before, steps, next.other(), mask, value)
+    steps.insert(0, :set(next.other(), @block.cancel_mask()))
+    proof {
+      block.draft_has_no_mark(@block, other)
+      block.draft_is_canceled(@block, other, @block.cancel_mask())
+      move_works(self, before.after_step(steps[0]), steps[1..], planned, next, generation, value)
+      cancel_works(self, before, steps, next.other(), @block.cancel_mask(), value)
+    }
+
     return steps
   }
 
