@@ -135,11 +135,18 @@ pub fn BlockLayout.can_start(self, cells: [u8], value: u64) -> Bool {
 pub fn BlockLayout.mark_mask(self, generation: Generation) -> List<u8> {
   claim @is_one_cell(result, generation)
 
-  @one_cell(generation)
+  var mask = List.filled(@bytes(), u8(0))
+  set_cell(edit mask, generation)
+  mask
 }
 
 // A single cell that stops a draft from being taken up, so that its block has to be erased.
-pub fn BlockLayout.cancel_mask(self) -> List<u8> { @one_cell(@slot_start(1) * 8) }
+pub fn BlockLayout.cancel_mask(self) -> List<u8> {
+  claim @is_one_cell(result, @slot_start(1) * 8)
+
+  start = @slot_start(1)
+  List.filled_by(@bytes(), at => if at == start { u8(1) } else { 0 })
+}
 
 // The masks to set in a block, in this order.
 pub data Write {
@@ -241,15 +248,6 @@ fn BlockLayout.is_slot_blank(self, cells: [u8], slot: Slot) -> Bool {
   require cells.size == @bytes()
 
   bitmap.are_clear(@slot_cells(cells, slot), @slot.cells())
-}
-
-fn BlockLayout.one_cell(self, at: Int) -> List<u8> {
-  require 0 <= at < @bytes() * 8
-  claim @is_one_cell(result, at)
-
-  var mask = List.filled(@bytes(), u8(0))
-  set_cell(edit mask, at)
-  mask
 }
 
 // Widens a slot's mask to the whole block.
