@@ -15,16 +15,61 @@ internal proof fn reset_resumes(
   require after == before.after_step(steps[0]), rest == layout.reset(after.first, after.second)
   claim rest == steps[1..]
 
+  reset_has_its_steps(layout, before)
+  reset_has_its_steps(layout, after)
+  reset_steps_resume(layout, before, after, steps, rest)
+}
+
+spec fn DurableLayout.are_reset_steps(self, blocks: Blocks, steps: [Step]) -> Bool {
+  last = blocks.current() else :second
+  if blocks.current() is not none and not @block.is_bare(blocks.cells(last)) {
+    return generation_of(blocks.cells(last)) is some(generation)
+      and steps.size >= 3
+      and steps[steps.size - 3] is :set(_, mark)
+      and @block.is_one_cell(mark, (generation + 1) % generations)
+      and @hands_over(blocks, steps, last, mark)
+  }
+
+  steps.size == @reset_size(blocks)
+    and (@is_erased(blocks.cells(last.other())) or steps[0] == :erase(last.other()))
+    and (@is_erased(blocks.cells(last)) or steps[steps.size - 1] == :erase(last))
+}
+
+proof fn reset_has_its_steps(layout: DurableLayout, blocks: Blocks) {
+  require layout.takes(blocks.first, blocks.second), blocks.first.size <= 1 << 48
+  claim layout.are_reset_steps(blocks, layout.reset(blocks.first, blocks.second))
+}
+
+proof fn reset_steps_resume(
+  layout: DurableLayout,
+  before: Blocks,
+  after: Blocks,
+  steps: [Step],
+  rest: [Step],
+) {
+  require layout.takes(before.first, before.second),
+    layout.are_reset_steps(before, steps),
+    steps.size > 0
+  require after == before.after_step(steps[0]), layout.are_reset_steps(after, rest)
+  claim rest == steps[1..]
+
   prove layout.is_erased(repeated_byte(0, before.first.size))
 
   block.erased_block_has_no_mark(layout.block, before.first)
   block.erased_block_has_no_mark(layout.block, before.second)
   if steps[0] is :set(next, mark) {
-    generation = generation_after(read_generation(before.cells(next.other())))
+    generation = ((generation_of(before.cells(next.other())) else 0) + 1) % generations
     block.erased_block_takes_a_mark(layout.block, before.cells(next), mark, generation)
     bitmap.mask_sets_its_cells(before.cells(next), mark)
     block.bare_mark_reads_zero(layout.block, before.cells(next), after.cells(next))
+    block.erased_block_has_no_mark(layout.block, after.cells(next))
     prove after.current() == next
+  } else if steps.size == 4 {
+    prove after.current() == before.current() and rest.size == 3
+    if steps[1] is :set(_, mark) and rest[0] is :set(_, again) {
+      bitmap.same_bytes(mark, again, 0, mark.size)
+      prove mark == again
+    }
   }
 }
 
@@ -37,19 +82,14 @@ spec fn DurableLayout.reset_size(self, blocks: Blocks) -> Int {
   Int(not @is_erased(blocks.first)) + Int(not @is_erased(blocks.second))
 }
 
-proof fn reset_has_its_size(layout: DurableLayout, blocks: Blocks) {
-  require layout.takes(blocks.first, blocks.second), blocks.first.size <= 1 << 48
-  claim layout.reset(blocks.first, blocks.second).size == layout.reset_size(blocks)
-}
-
 proof fn cut_first_step_adds_none(
   layout: DurableLayout,
   before: Blocks,
   steps: [Step],
   torn: Blocks,
 ) {
-  require layout.takes(before.first, before.second), before.first.size <= 1 << 48, before.is_sound()
-  require steps == layout.reset(before.first, before.second), before.can_leave(steps, 0, torn)
+  require layout.takes(before.first, before.second), before.is_sound()
+  require layout.are_reset_steps(before, steps), before.can_leave(steps, 0, torn)
   claim layout.reset_size(torn) <= layout.reset_size(before)
 
   target = match steps[0] {
@@ -63,7 +103,7 @@ proof fn cut_first_step_adds_none(
   block.erased_block_has_no_mark(layout.block, cells)
   block.erased_block_has_no_mark(layout.block, other)
   if steps[0] is :set(_, mark) {
-    generation = generation_after(read_generation(other))
+    generation = ((generation_of(other) else 0) + 1) % generations
     prove layout.block.is_one_cell(mark, generation)
       and layout.is_erased(cells)
       and before.current() == target.other()
@@ -105,8 +145,9 @@ internal proof fn cut_reset_adds_no_step(
   decreases at
 
   if at == 0 {
+    reset_has_its_steps(layout, before)
+    reset_has_its_steps(layout, torn)
     cut_first_step_adds_none(layout, before, steps, torn)
-    reset_has_its_size(layout, before)
   } else {
     after = before.after_step(steps[0])
     prove before.can_leave(steps, 0, after)
