@@ -15,6 +15,7 @@ internal proof fn reset_resumes(
   require after == before.after_step(steps[0]), rest == layout.reset(after.first, after.second)
   claim rest == steps[1..]
 
+  // Each call's steps follow from its blocks, so the rest of the proof needs no code.
   reset_has_its_steps(layout, before)
   reset_has_its_steps(layout, after)
   reset_steps_resume(layout, before, after, steps, rest)
@@ -68,7 +69,6 @@ proof fn reset_steps_resume(
     prove after.current() == before.current() and rest.size == 3
     if steps[1] is :set(_, mark) and rest[0] is :set(_, again) {
       bitmap.same_bytes(mark, again, 0, mark.size)
-      prove mark == again
     }
   }
 }
@@ -117,7 +117,6 @@ proof fn cut_first_step_adds_none(
       prove torn.current() == target
     } else {
       bitmap.same_bytes(cells, torn.cells(target), 0, cells.size)
-      prove torn.cells(target) == cells
     }
   } else {
     prove every bit in 0..cells.size * 8 {
@@ -145,6 +144,7 @@ internal proof fn cut_reset_adds_no_step(
   decreases at
 
   if at == 0 {
+    // Both resets take `reset_size` steps.
     reset_has_its_steps(layout, before)
     reset_has_its_steps(layout, torn)
     cut_first_step_adds_none(layout, before, steps, torn)
@@ -215,7 +215,6 @@ proof fn move_resumes(
     write = layout.block.first_write(cells, value, generation)
     prove are_steps_for(steps, write, next)
     block.first_write_resumes(layout.block, write, write, cells, value, generation)
-    block.draft_has_no_mark(layout.block, cells)
     block.draft_has_no_mark(layout.block, after.cells(next))
     rest = layout.block.first_write(after.cells(next), value, generation)
     block.first_write_resumes(layout.block, write, rest, cells, value, generation)

@@ -223,9 +223,6 @@ proof fn cancel_works(
   claim if before.is_sound() { layout.survives_cuts(before, steps, value) }
 
   prove before.after_step(steps[0]) == canceled
-  prove every at in 1..steps.size {
-    before.after(steps[..at]) == canceled.after(steps[1..][..at - 1])
-  }
 
   if before.is_sound() {
     prove every at: Size, first: [u8], second: [u8] {
