@@ -40,6 +40,12 @@ test "a refusal says what was wrong" {
     == "the layout holds values up to 7, and 9 is too large"
 }
 
+test "a layout of one byte says so in the singular" {
+  layout = Layout.register(bits: 3, writes: 2)
+  answer = ("it reads {layout.read([0, 0])}") catch wrong { "{wrong}" }
+  expect answer == "the layout takes 1 byte, not 2"
+}
+
 test "the last byte's spare bits are ignored" (noise: [u8; 2], value: u8) {
   layout = each(Layout.register(3, 4), Layout.counter(3, 9), Layout.flag_set(3, 5))
   expect 8 < layout.cells() < 16

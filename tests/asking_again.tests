@@ -3,12 +3,17 @@
 import random
 import writeonce { DurableLayout, Kind, Step }
 import ./device { Blocks, carry_out, durable_of, erased_blocks, erases_in, every_cut, finish }
-import ./device { finish_reset, left_in, value_in }
+import ./device { cells_set, finish_reset, left_in, value_in }
 
 const register = DurableLayout.register(bits: 16, writes: 10)
 
 fn write_each(layout: DurableLayout, edit blocks: Blocks, from: Int, to: Int) {
   for value in from..=to { _ = finish(layout, edit blocks, u64(value)) }
+}
+
+// Makes only the first step of a write.
+fn begin(layout: DurableLayout, edit blocks: Blocks, value: u64) {
+  carry_out(edit blocks, layout.update(blocks[0], blocks[1], value)[0])
 }
 
 // Makes only the first step that it's given, and asks again until there's none. It returns the
@@ -82,7 +87,7 @@ test "a value moves to the other block and back, one step at a time" {
 test "a value whose move was given up doesn't come back" {
   var blocks = erased_blocks(register)
   write_each(register, edit blocks, 1, 10)
-  carry_out(edit blocks, register.update(blocks[0], blocks[1], 11)[0])
+  begin(register, edit blocks, 11)
   expect value_in(register, blocks) == 10 and finish(register, edit blocks, 10).is_empty()
   expect every_cut(register, blocks, 12).all(cut => value_in(register, cut) is 10 | 12)
 
@@ -100,12 +105,37 @@ test "blocks with every bit set take the same steps one at a time as all at once
   expect update == register.update(full[0], full[1], 4821) and value_in(register, written) == 4821
 }
 
+test "an unfinished first write is erased by a reset, and passed over by another write" {
+  var blocks = erased_blocks(register)
+  begin(register, edit blocks, 4821)
+  expect value_in(register, blocks) == 0 and left_in(register, blocks) == 10
+  expect register.reset(blocks[0], blocks[1]) == [:erase(:first)]
+
+  steps = finish(register, edit blocks, 7)
+  expect steps.size == 2 and steps.all(step => step is :set(:second, _))
+  expect value_in(register, blocks) == 7 and left_in(register, blocks) == 9
+}
+
+test "after two unfinished writes, a third cancels one and erases the other" {
+  var blocks = erased_blocks(register)
+  for value in [u64(1), 2] { begin(register, edit blocks, value) }
+  expect left_in(register, blocks) == 0
+
+  steps = register.update(blocks[0], blocks[1], 3)
+  expect steps is [_, :erase(:second), :set(:second, _), :set(:second, _)]
+  expect cells_set(steps[0], :first) == 1
+  for step in steps {
+    expect value_in(register, blocks) == 0
+    carry_out(edit blocks, step)
+  }
+
+  expect value_in(register, blocks) == 3 and left_in(register, blocks) == 9
+}
+
 test "a write that was left unfinished doesn't make the other block take two erases in a row" {
   layout = durable_of(each(Kind.all), 8, 1)
   var blocks = erased_blocks(layout), erases = List<Step>()
-  for value in [u64(1), 2] {
-    carry_out(edit blocks, layout.update(blocks[0], blocks[1], value)[0])
-  }
+  for value in [u64(1), 2] { begin(layout, edit blocks, value) }
 
   // The first block still holds all of a write of 1 but its mark.
   for value in [u64(3), 1, 2] {

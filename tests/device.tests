@@ -2,7 +2,7 @@
 // using only what its users can call.
 
 import random
-import writeonce { DurableLayout, Kind, Step, Width, Writes, set_bits }
+import writeonce { Block, DurableLayout, Kind, Step, Width, Writes, set_bits }
 import ./rules { layout_of }
 
 // The first block and the second.
@@ -44,6 +44,15 @@ pub fn cost_of(layout: DurableLayout, from: u64, to: u64) -> i128 {
 }
 
 pub fn erases_in(steps: [Step]) -> Int { steps.count(step => step is :erase(_)) }
+
+// How many cells of a block a step sets.
+pub fn cells_set(step: Step, block: Block) -> Int {
+  if step is :set(target, mask) and target == block {
+    mask.sum(bits => bits.count_ones())
+  } else {
+    0
+  }
+}
 
 // Makes a whole update, and returns its steps. Along the way it checks every rule that is about one
 // finished update.

@@ -77,6 +77,25 @@ test "a counter goes round through 0 with no erase" {
   expect value_in(layout, blocks) == 703
 }
 
+test "counting down erases at about every other write, and counting up doesn't" {
+  layout = DurableLayout.counter(bits: 32, writes: 1000)
+  var down = erased_blocks(layout), up = erased_blocks(layout), erases = 0
+  for count in 1..=1000 {
+    erases += erases_in(finish(layout, edit down, u64(1001 - count)))
+    expect erases_in(finish(layout, edit up, u64(count))) == 0
+  }
+
+  expect erases == 498
+}
+
+test "if two blocks have the same generation, the first has the value" {
+  layout = DurableLayout.register(bits: 16, writes: 10)
+  var one = erased_blocks(layout), another = erased_blocks(layout)
+  _ = finish(layout, edit one, 100)
+  _ = finish(layout, edit another, 200)
+  expect layout.read(one[0], another[0]) == 100 and layout.read(another[0], one[0]) == 200
+}
+
 test "the first block's size is checked, then the second's, and then the value" {
   layout = DurableLayout.register(bits: 8, writes: 10)
   expected = layout.block_bytes()
@@ -182,6 +201,15 @@ test "without cuts, each block takes all of the writes, and counts them down" (
     erases = erases_in(finish(layout, edit blocks, value))
     expect erases == Int(made >= 2 * writes and made % writes == 0)
     expect left_in(layout, blocks) == writes - 1 - made % writes
+  }
+}
+
+test "after a change of two flags, the next write can leave as many writes as before" {
+  layout = DurableLayout.flag_set(flags: 2, writes: 10)
+  var blocks = erased_blocks(layout)
+  for (value, left) in [(u64(1), 9), (2, 7), (3, 7)] {
+    _ = finish(layout, edit blocks, value)
+    expect left_in(layout, blocks) == left
   }
 }
 

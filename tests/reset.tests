@@ -2,7 +2,7 @@ import random
 import writeonce { DurableLayout, Kind, Step, Width, WrongSize }
 import ./device { Blocks, cut_after, durable_of, erased_blocks, erases_in, finish, finish_reset }
 import ./device {
-  cut_at_random, cut_reset_at_random, every_cut_of_reset, left_in, spare_bits, value_in,
+  cells_set, cut_at_random, cut_reset_at_random, every_cut_of_reset, left_in, spare_bits, value_in,
 }
 
 type FewWrites = Int where 1 <= it <= 40
@@ -42,6 +42,17 @@ test "flags that read 0 still need a reset" {
   expect value_in(layout, blocks) == 0 and finish(layout, edit blocks, 0).is_empty()
   expect not finish_reset(layout, edit blocks).is_empty()
   expect blocks == erased_blocks(layout)
+}
+
+test "a write of 0 moves with just a mark, which leaves a reset nothing to hand over" {
+  layout = DurableLayout.register(bits: 16, writes: 10)
+  var blocks = erased_blocks(layout)
+  for value in 1..=10 { _ = finish(layout, edit blocks, u64(value)) }
+
+  steps = finish(layout, edit blocks, 0)
+  expect steps.size == 1 and cells_set(steps[0], :second) == 1
+  expect value_in(layout, blocks) == 0 and left_in(layout, blocks) == 9
+  expect finish_reset(layout, edit blocks) == [:erase(:first), :erase(:second)]
 }
 
 test "a counter's guarantee starts afresh after a reset" {

@@ -31,3 +31,22 @@ test "if an erase doesn't take, dropping the other steps keeps the old value, un
 
   _ = finish(layout, edit blocks, 25)
 }
+
+test "if a reset's erase doesn't take, its other erases remove the value, but don't finish it" {
+  layout = DurableLayout.register(bits: 16, writes: 10)
+  var blocks = erased_blocks(layout)
+  for value in 1..=20 { _ = finish(layout, edit blocks, u64(value)) }
+
+  steps = layout.reset(blocks[0], blocks[1])
+  expect steps is [:erase(_), :set(_, _), :erase(_), :erase(_)]
+  for at, step in steps {
+    if step is :erase(_) { carry_out(edit blocks, step) }
+    blocks[0][0] |= 1  // Cell 0 stays set.
+    if at == 0 { expect value_in(layout, blocks) == 20 }
+  }
+
+  var stuck = erased_blocks(layout)
+  stuck[0][0] = 1
+  expect blocks == stuck and value_in(layout, blocks) == 0
+  expect layout.reset(blocks[0], blocks[1]) == [:erase(:first)]
+}
