@@ -2,13 +2,13 @@
 
 import random
 import writeonce { DurableLayout, Kind, Step }
-import ./device { Blocks, carry_out, durable_of, erased_blocks, erases_in, every_cut, finish }
-import ./device { cells_set, finish_reset, left_in, value_in }
+import ./device { Blocks, carry_out, cells_set, durable_of, erased_blocks, erases_in, every_cut }
+import ./device { finish, left_in, value_in }
 
 const register = DurableLayout.register(bits: 16, writes: 10)
 
 fn write_each(layout: DurableLayout, edit blocks: Blocks, from: Int, to: Int) {
-  for value in from..=to { _ = finish(layout, edit blocks, u64(value)) }
+  for value in from..=to { _ = finish(layout, edit blocks, :write(u64(value))) }
 }
 
 // Makes only the first step of a write.
@@ -31,7 +31,7 @@ fn step_by_step<E>(edit blocks: Blocks, ask: fn([u8], [u8]) -> List<Step> fails 
 
 test "a reset that's stopped after each try's first erase is finished by the second try" {
   var blocks = erased_blocks(register), erases = 0
-  _ = finish(register, edit blocks, 4821)
+  _ = finish(register, edit blocks, :write(4821))
   for _ in 0..2 {
     for step in register.reset(blocks[0], blocks[1]) {
       carry_out(edit blocks, step)
@@ -48,7 +48,7 @@ test "a reset that's stopped after each try's first erase is finished by the sec
 
 test "a reset of one used block takes three steps, one at a time" {
   var blocks = erased_blocks(register)
-  _ = finish(register, edit blocks, 4821)
+  _ = finish(register, edit blocks, :write(4821))
   steps = step_by_step(edit blocks, (first, second) => register.reset(first, second))
   expect steps.size == 3 and blocks == erased_blocks(register)
 }
@@ -88,10 +88,10 @@ test "a value whose move was given up doesn't come back" {
   var blocks = erased_blocks(register)
   write_each(register, edit blocks, 1, 10)
   begin(register, edit blocks, 11)
-  expect value_in(register, blocks) == 10 and finish(register, edit blocks, 10).is_empty()
-  expect every_cut(register, blocks, 12).all(cut => value_in(register, cut) is 10 | 12)
+  expect value_in(register, blocks) == 10 and finish(register, edit blocks, :write(10)).is_empty()
+  expect every_cut(register, blocks, :write(12)).all(cut => value_in(register, cut) is 10 | 12)
 
-  _ = finish(register, edit blocks, 12)
+  _ = finish(register, edit blocks, :write(12))
   expect value_in(register, blocks) == 12 and left_in(register, blocks) == 9
 }
 
@@ -111,7 +111,7 @@ test "an unfinished first write is erased by a reset, and passed over by another
   expect value_in(register, blocks) == 0 and left_in(register, blocks) == 10
   expect register.reset(blocks[0], blocks[1]) == [:erase(:first)]
 
-  steps = finish(register, edit blocks, 7)
+  steps = finish(register, edit blocks, :write(7))
   expect steps.size == 2 and steps.all(step => step is :set(:second, _))
   expect value_in(register, blocks) == 7 and left_in(register, blocks) == 9
 }
@@ -139,7 +139,7 @@ test "a write that was left unfinished doesn't make the other block take two era
 
   // The first block still holds all of a write of 1 but its mark.
   for value in [u64(3), 1, 2] {
-    erases.append(finish(layout, edit blocks, value).filter(step => step is :erase(_)))
+    erases.append(finish(layout, edit blocks, :write(value)).filter(step => step is :erase(_)))
   }
 
   expect erases == [:erase(:second), :erase(:first), :erase(:second)]
@@ -150,7 +150,7 @@ test "leftovers that read as the value, but have no room, aren't taken for an un
 
   // Each block's first slot holds 1, and a full tally of 8.
   var blocks: Blocks = List.filled(2, [0, 0, 1, 0xff, 0, 0])
-  expect erases_in(finish(layout, edit blocks, 9)) == 1 and left_in(layout, blocks) == 8
+  expect erases_in(finish(layout, edit blocks, :write(9))) == 1 and left_in(layout, blocks) == 8
 }
 
 // Noise all over a block hardly ever looks like an unfinished step, so each part has its own.
@@ -176,8 +176,8 @@ test "asking again gives the steps that were left, whatever each part of the blo
   // The device's functions ask again after each step.
   for _ in 0..12 {
     var cleared = copy blocks
-    _ = finish_reset(layout, edit cleared)
-    for step in finish(layout, edit blocks, u64(rng.below(4))) {
+    _ = finish(layout, edit cleared, :reset)
+    for step in finish(layout, edit blocks, :write(u64(rng.below(4)))) {
       if step is not :erase(_) { continue }
       expect last_erase != step
       last_erase = step

@@ -1,5 +1,6 @@
 // Stands in for a device whose power can fail, and holds a durable layout to the rules in NOTES.md,
-// using only what its users can call.
+// using only what its users can call. `finish` makes a whole change, `every_cut` tries each way of
+// cutting one, and `cut_at_random` picks one of those ways, for layouts that have too many.
 
 import random
 import writeonce { Block, DurableLayout, Kind, Step, Width, Writes, set_bits }
@@ -7,6 +8,8 @@ import ./rules { layout_of }
 
 // The first block and the second.
 pub type Blocks = List<List<u8>>
+
+pub type Change = write(u64) | reset
 
 pub fn durable_of(kind: Kind, bits: Width, writes: Writes) -> DurableLayout {
   match kind {
@@ -54,42 +57,46 @@ pub fn cells_set(step: Step, block: Block) -> Int {
   }
 }
 
-// Makes a whole update, and returns its steps. Along the way it checks every rule that is about one
-// finished update.
-pub fn finish(layout: DurableLayout, edit blocks: Blocks, value: u64) -> List<Step> {
-  left = left_in(layout, blocks)
-  cost = cost_of(layout, value_in(layout, blocks), value)
-  steps = layout.update(blocks[0], blocks[1], value)
-  expect steps.size <= 4 and erases_in(steps) <= 1
-  expect steps.is_empty() == (value_in(layout, blocks) == value)
-  for at, step in steps {
-    carry_out(edit blocks, step)
-    expect layout.update(blocks[0], blocks[1], value) == steps[at + 1..]
+pub fn steps_of(layout: DurableLayout, blocks: Blocks, change: Change) -> List<Step> {
+  match change {
+    :write(value) => layout.update(blocks[0], blocks[1], value)
+    :reset => layout.reset(blocks[0], blocks[1])
   }
-
-  expect value_in(layout, blocks) == value
-  expect left_in(layout, blocks) >= left - cost
-  if erases_in(steps) > 0 {
-    expect left < cost and left_in(layout, blocks) == layout.writes() - 1
-  }
-
-  steps
 }
 
-// Makes a whole reset, and returns its steps. Along the way it checks every rule that is about one
-// finished reset.
-pub fn finish_reset(layout: DurableLayout, edit blocks: Blocks) -> List<Step> {
-  steps = layout.reset(blocks[0], blocks[1])
-  expect steps.size <= 4 and erases_in(steps) <= 3
-  expect steps.is_empty() == blocks.all(cells => is_erased(layout, cells))
+fn value_after(change: Change) -> u64 {
+  if change is :write(value) { value } else { 0 }
+}
+
+// Makes a whole change, and returns its steps. Along the way it checks every rule that is about one
+// finished change.
+pub fn finish(layout: DurableLayout, edit blocks: Blocks, change: Change) -> List<Step> {
+  (held, left) = (value_in(layout, blocks), left_in(layout, blocks))
+  were_erased = blocks.all(cells => is_erased(layout, cells))
+  steps = steps_of(layout, blocks, change)
   for at, step in steps {
     if step is :erase(block) { expect not is_erased(layout, blocks[Int(block)]) }
     carry_out(edit blocks, step)
-    expect layout.reset(blocks[0], blocks[1]) == steps[at + 1..]
+    expect steps_of(layout, blocks, change) == steps[at + 1..]
   }
 
-  expect blocks.all(cells => is_erased(layout, cells))
-  expect value_in(layout, blocks) == 0 and left_in(layout, blocks) == layout.writes()
+  expect steps.size <= 4 and value_in(layout, blocks) == value_after(change)
+  match change {
+    :write(value) => {
+      cost = cost_of(layout, held, value)
+      expect steps.is_empty() == (held == value) and erases_in(steps) <= 1
+      expect left_in(layout, blocks) >= left - cost
+      if erases_in(steps) > 0 {
+        expect left < cost and left_in(layout, blocks) == layout.writes() - 1
+      }
+    }
+    :reset => {
+      expect steps.is_empty() == were_erased and erases_in(steps) <= 3
+      expect blocks.all(cells => is_erased(layout, cells))
+      expect left_in(layout, blocks) == layout.writes()
+    }
+  }
+
   steps
 }
 
@@ -98,19 +105,11 @@ fn is_erased(layout: DurableLayout, cells: [u8]) -> Bool {
   every at, byte in cells { byte & ~spare[at] == 0 }
 }
 
-// Returns every state that an update can leave: before each step, and with every subset of the bits
+// Returns every state that a change can leave: before each step, and with every subset of the bits
 // that it changes. It checks that each reads as the old value or the new one.
-pub fn every_cut(layout: DurableLayout, blocks: Blocks, value: u64) -> List<Blocks> {
-  every_cut_of(layout, blocks, layout.update(blocks[0], blocks[1], value), value)
-}
-
-pub fn every_cut_of_reset(layout: DurableLayout, blocks: Blocks) -> List<Blocks> {
-  every_cut_of(layout, blocks, layout.reset(blocks[0], blocks[1]), 0)
-}
-
-fn every_cut_of(layout: DurableLayout, blocks: Blocks, steps: [Step], value: u64) -> List<Blocks> {
+pub fn every_cut(layout: DurableLayout, blocks: Blocks, change: Change) -> List<Blocks> {
   var cuts: List<Blocks> = [blocks], done = copy blocks
-  for step in steps {
+  for step in steps_of(layout, blocks, change) {
     var subsets: List<Blocks> = [done]
     for bit in bits_changed(done, step) {
       subsets.append(subsets.map(subset => flipped(subset, bit)))
@@ -121,35 +120,25 @@ fn every_cut_of(layout: DurableLayout, blocks: Blocks, steps: [Step], value: u64
   }
 
   before = value_in(layout, blocks)
-  for cut in cuts { expect [before, value].has(value_in(layout, cut)) }
+  for cut in cuts {
+    expect [before, value_after(change)].has(value_in(layout, cut))
+  }
 
   cuts
 }
 
-// Cuts an update during one of its steps, and makes the same check.
-pub fn cut_at_random(layout: DurableLayout, edit blocks: Blocks, value: u64, edit rng: random.Rng) {
-  cut_steps(layout, edit blocks, layout.update(blocks[0], blocks[1], value), value, edit rng)
-}
-
-pub fn cut_reset_at_random(layout: DurableLayout, edit blocks: Blocks, edit rng: random.Rng) {
-  cut_steps(layout, edit blocks, layout.reset(blocks[0], blocks[1]), 0, edit rng)
-}
-
-fn cut_steps(
+// Cuts a change during one of its steps, and makes the same check. It returns how many steps were
+// unfinished, counting that one.
+pub fn cut_at_random(
   layout: DurableLayout,
   edit blocks: Blocks,
-  steps: [Step],
-  value: u64,
+  change: Change,
   edit rng: random.Rng,
-) {
+) -> Int {
   before = value_in(layout, blocks)
-  if steps.is_empty() { return }
-  cut_after(edit blocks, steps, rng.below(steps.size), edit rng)
-  expect [before, value].has(value_in(layout, blocks))
-}
-
-// Finishes some steps, and makes a random part of the next.
-pub fn cut_after(edit blocks: Blocks, steps: [Step], finished: Int, edit rng: random.Rng) {
+  steps = steps_of(layout, blocks, change)
+  if steps.is_empty() { return 0 }
+  finished = rng.below(steps.size)
   for step in steps[..finished] { carry_out(edit blocks, step) }
 
   // From none of the step's bits to all of them.
@@ -157,6 +146,9 @@ pub fn cut_after(edit blocks: Blocks, steps: [Step], finished: Int, edit rng: ra
   for bit in bits_changed(blocks, steps[finished]) {
     if rng.below(4) < quarters { blocks = flipped(blocks, bit) }
   }
+
+  expect [before, value_after(change)].has(value_in(layout, blocks))
+  steps.size - finished
 }
 
 // Checks that a mask has some cells, and only clear ones.

@@ -1,7 +1,7 @@
 import random
 import writeonce { Block, DurableLayout, Kind, TooLarge, Width, WrongSize, set_bits }
-import ./device { Blocks, cut_at_random, durable_of, erased_blocks, erases_in, every_cut }
-import ./device { cost_of, every_cut_of_reset, finish, finish_reset, left_in, spare_bits, value_in }
+import ./device { Blocks, Change, cut_at_random, durable_of, erased_blocks, erases_in, every_cut }
+import ./device { finish, left_in, spare_bits, value_in }
 
 type FewWrites = Int where 1 <= it <= 40
 
@@ -10,7 +10,7 @@ test "a register reads as each value in turn" {
   var blocks = erased_blocks(layout)
   expect value_in(layout, blocks) == 0 and left_in(layout, blocks) == 10
   for at, value in [u64(200), 17, 17, 255, 0] {
-    steps = finish(layout, edit blocks, value)
+    steps = finish(layout, edit blocks, :write(value))
     expect erases_in(steps) == 0 and steps.is_empty() == (at == 2)
   }
 }
@@ -21,14 +21,14 @@ test "flags that are cut going from 256 to 260 never read 257" {
 
   // The longer history puts the change in a slot's pool, where a cut can flip the wrong flag.
   history: List<u64> = each([256], [257, 256])
-  for value in history { _ = finish(layout, edit blocks, value) }
+  for value in history { _ = finish(layout, edit blocks, :write(value)) }
 
-  cuts = every_cut(layout, blocks, 260)
+  cuts = every_cut(layout, blocks, :write(260))
   expect Set.of(cuts.map(cut => value_in(layout, cut))) == Set.of([u64(256), 260])
   for cut in cuts {
     var next = copy cut
-    expect finish(layout, edit next, value_in(layout, cut)).is_empty()
-    _ = finish(layout, edit next, 1)
+    expect finish(layout, edit next, :write(value_in(layout, cut))).is_empty()
+    _ = finish(layout, edit next, :write(1))
   }
 }
 
@@ -37,9 +37,9 @@ test "the blocks are erased in turn, and no cut of an erase loses the value" {
   var blocks = erased_blocks(layout), erased = List<Block>(), updates = 0, last_erase = 0
   while erased.size < 8 {
     value = u64(updates % 3 + 1)
-    cuts = every_cut(layout, blocks, value)
+    cuts = every_cut(layout, blocks, :write(value))
     expect updates == 0 or cuts.all(cut => value_in(layout, cut) != 0)
-    for step in finish(layout, edit blocks, value) {
+    for step in finish(layout, edit blocks, :write(value)) {
       :erase(block) = step else continue
       expect updates >= last_erase + 2 and erased.last() != block
       erased.push(block)
@@ -56,14 +56,14 @@ test "a count that was cut short doesn't come back in a later update" {
 
   // The longer history puts the rise in a slot's tally.
   history: List<u64> = each([5], [4, 5])
-  for value in history { _ = finish(layout, edit blocks, value) }
+  for value in history { _ = finish(layout, edit blocks, :write(value)) }
 
-  unfinished = every_cut(layout, blocks, 15).filter(cut => value_in(layout, cut) == 5)
+  unfinished = every_cut(layout, blocks, :write(15)).filter(cut => value_in(layout, cut) == 5)
   expect unfinished.size >= 16
   for cut in unfinished {
-    expect every_cut(layout, cut, 7).all(again => value_in(layout, again) is 5 | 7)
+    expect every_cut(layout, cut, :write(7)).all(again => value_in(layout, again) is 5 | 7)
     var next = copy cut
-    _ = finish(layout, edit next, 7)
+    _ = finish(layout, edit next, :write(7))
   }
 }
 
@@ -71,7 +71,8 @@ test "a counter goes round through 0 with no erase" {
   layout = DurableLayout.counter(bits: 32, writes: 1000)
   var blocks = erased_blocks(layout)
   for rise in 0..=999 {
-    expect erases_in(finish(layout, edit blocks, u64((4_294_967_000 + rise) % (1 << 32)))) == 0
+    expect erases_in(finish(layout, edit blocks, :write(u64((4_294_967_000 + rise) % (1 << 32)))))
+      == 0
   }
 
   expect value_in(layout, blocks) == 703
@@ -81,8 +82,8 @@ test "counting down erases at about every other write, and counting up doesn't" 
   layout = DurableLayout.counter(bits: 32, writes: 1000)
   var down = erased_blocks(layout), up = erased_blocks(layout), erases = 0
   for count in 1..=1000 {
-    erases += erases_in(finish(layout, edit down, u64(1001 - count)))
-    expect erases_in(finish(layout, edit up, u64(count))) == 0
+    erases += erases_in(finish(layout, edit down, :write(u64(1001 - count))))
+    expect erases_in(finish(layout, edit up, :write(u64(count)))) == 0
   }
 
   expect erases == 498
@@ -91,8 +92,8 @@ test "counting down erases at about every other write, and counting up doesn't" 
 test "if two blocks have the same generation, the first has the value" {
   layout = DurableLayout.register(bits: 16, writes: 10)
   var one = erased_blocks(layout), another = erased_blocks(layout)
-  _ = finish(layout, edit one, 100)
-  _ = finish(layout, edit another, 200)
+  _ = finish(layout, edit one, :write(100))
+  _ = finish(layout, edit another, :write(200))
   expect layout.read(one[0], another[0]) == 100 and layout.read(another[0], one[0]) == 200
 }
 
@@ -118,7 +119,7 @@ test "blocks with every bit set take any other value, with one erase" {
   expect held < 256
   for value in 0..256 {
     var blocks = copy full
-    expect erases_in(finish(layout, edit blocks, u64(value))) == Int(u64(value) != held)
+    expect erases_in(finish(layout, edit blocks, :write(u64(value)))) == Int(u64(value) != held)
   }
 }
 
@@ -136,7 +137,7 @@ test "blocks that hold anything can be updated, and are erased in turn" (
 
   expect value_in(layout, blocks) <= u64.max_value() >> (64 - bits)
   for _ in 0..3 * writes {
-    for step in finish(layout, edit blocks, rng.next() >> (64 - bits)) {
+    for step in finish(layout, edit blocks, :write(rng.next() >> (64 - bits))) {
       :erase(block) = step else continue
       expect last_erased != block
       last_erased = block
@@ -157,9 +158,9 @@ test "a value survives one cut after another" (bits: Width, writes: FewWrites, s
 
     value = number & (u64.max_value() >> (64 - bits))
     if rng.below(3) == 0 {
-      _ = finish(layout, edit blocks, value)
+      _ = finish(layout, edit blocks, :write(value))
     } else {
-      cut_at_random(layout, edit blocks, value, edit rng)
+      _ = cut_at_random(layout, edit blocks, :write(value), edit rng)
     }
   }
 }
@@ -175,7 +176,7 @@ test "spare bits are ignored, and never set" (bits: Width, writes: FewWrites, nu
 
     expect value_in(layout, dirty) == value_in(layout, blocks)
     expect left_in(layout, dirty) == left_in(layout, blocks)
-    expect layout.update(dirty[0], dirty[1], value) == finish(layout, edit blocks, value)
+    expect layout.update(dirty[0], dirty[1], value) == finish(layout, edit blocks, :write(value))
     for at, mask in spare { expect (blocks[0][at] | blocks[1][at]) & mask == 0 }
   }
 }
@@ -198,7 +199,7 @@ test "without cuts, each block takes all of the writes, and counts them down" (
       held ^ (u64(1) << rng.below(bits))
     }
 
-    erases = erases_in(finish(layout, edit blocks, value))
+    erases = erases_in(finish(layout, edit blocks, :write(value)))
     expect erases == Int(made >= 2 * writes and made % writes == 0)
     expect left_in(layout, blocks) == writes - 1 - made % writes
   }
@@ -208,7 +209,7 @@ test "after a change of two flags, the next write can leave as many writes as be
   layout = DurableLayout.flag_set(flags: 2, writes: 10)
   var blocks = erased_blocks(layout)
   for (value, left) in [(u64(1), 9), (2, 7), (3, 7)] {
-    _ = finish(layout, edit blocks, value)
+    _ = finish(layout, edit blocks, :write(value))
     expect left_in(layout, blocks) == left
   }
 }
@@ -216,13 +217,13 @@ test "after a change of two flags, the next write can leave as many writes as be
 test "a counter promises nothing while a cut has left its idle slot ahead" {
   layout = DurableLayout.counter(bits: 32, writes: 1000)
   var blocks = erased_blocks(layout)
-  for value in [u64(4), 5] { _ = finish(layout, edit blocks, value) }
+  for value in [u64(4), 5] { _ = finish(layout, edit blocks, :write(value)) }
 
   // Every bit of the rise to 6 was set, but not the cell that commits it.
-  cuts = every_cut(layout, blocks, 6)
+  cuts = every_cut(layout, blocks, :write(6))
   blocks = copy cuts[cuts.size - 2]
   expect value_in(layout, blocks) == 5 and left_in(layout, blocks) == 0
-  expect finish(layout, edit blocks, 6).size == 1
+  expect finish(layout, edit blocks, :write(6)).size == 1
   expect left_in(layout, blocks) == 997
 }
 
@@ -232,20 +233,17 @@ test "the rules hold in every state that a small layout can reach" {
   set_time_limit(120s)
   (bits, writes) = each((1, 1), (1, 3), (2, 1), (2, 2))
   layout = durable_of(each(Kind.all), bits, writes)
+  changes = List.filled_by(1 << bits, value => Change.write(u64(value))) + [Change.reset]
   var waiting: List<Blocks> = [erased_blocks(layout)], seen = Set.of(waiting)
   while waiting.pop() is some(blocks) {
-    var cleared = copy blocks, cuts = every_cut_of_reset(layout, blocks)
-    _ = finish_reset(layout, edit cleared)
-    for value in 0..1 << bits {
+    for change in changes {
       var next = copy blocks
-      _ = finish(layout, edit next, u64(value))
-      cuts.append(every_cut(layout, blocks, u64(value)))
-    }
-
-    for cut in cuts {
-      if not seen.has(cut) {
-        seen.add(cut)
-        waiting.push(cut)
+      _ = finish(layout, edit next, change)
+      for cut in every_cut(layout, blocks, change) {
+        if not seen.has(cut) {
+          seen.add(cut)
+          waiting.push(cut)
+        }
       }
     }
   }

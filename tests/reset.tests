@@ -1,75 +1,75 @@
 import random
 import writeonce { DurableLayout, Kind, Step, Width, WrongSize }
-import ./device { Blocks, cut_after, durable_of, erased_blocks, erases_in, finish, finish_reset }
-import ./device {
-  cells_set, cut_at_random, cut_reset_at_random, every_cut_of_reset, left_in, spare_bits, value_in,
-}
+import ./device { Blocks, cells_set, cut_at_random, durable_of, erased_blocks, erases_in }
+import ./device { every_cut, finish, left_in, spare_bits, value_in }
 
 type FewWrites = Int where 1 <= it <= 40
 
 test "a reset leaves a register as new, and new blocks need none" {
   layout = DurableLayout.register(bits: 8, writes: 10)
   var blocks = erased_blocks(layout)
-  expect finish_reset(layout, edit blocks).is_empty()
-  for value in [u64(200), 17, 255] { _ = finish(layout, edit blocks, value) }
+  expect finish(layout, edit blocks, :reset).is_empty()
+  for value in [u64(200), 17, 255] { _ = finish(layout, edit blocks, :write(value)) }
 
-  _ = finish_reset(layout, edit blocks)
+  _ = finish(layout, edit blocks, :reset)
   expect blocks == List.filled(2, List.filled(10, u8(0)))
   expect value_in(layout, blocks) == 0 and left_in(layout, blocks) == 10
-  expect finish_reset(layout, edit blocks).is_empty()
+  expect finish(layout, edit blocks, :reset).is_empty()
 }
 
 test "after a reset, updates take the same steps as on a new device" {
   layout = DurableLayout.register(bits: 32, writes: 100)
   var blocks = erased_blocks(layout), first_time = List<List<Step>>()
-  for value in 1..=250 { first_time.push(finish(layout, edit blocks, u64(value))) }
+  for value in 1..=250 {
+    first_time.push(finish(layout, edit blocks, :write(u64(value))))
+  }
 
-  _ = finish_reset(layout, edit blocks)
+  _ = finish(layout, edit blocks, :reset)
   expect blocks == erased_blocks(layout)
   for value in 1..=200 {
-    steps = finish(layout, edit blocks, u64(value))
+    steps = finish(layout, edit blocks, :write(u64(value)))
     expect steps == first_time[value - 1] and erases_in(steps) == 0
   }
 
-  expect finish(layout, edit blocks, 201).has(:erase(:first))
+  expect finish(layout, edit blocks, :write(201)).has(:erase(:first))
 }
 
 test "flags that read 0 still need a reset" {
   layout = DurableLayout.flag_set(flags: 16, writes: 100)
   var blocks = erased_blocks(layout)
-  for value in [u64(260), 0] { _ = finish(layout, edit blocks, value) }
+  for value in [u64(260), 0] { _ = finish(layout, edit blocks, :write(value)) }
 
-  expect value_in(layout, blocks) == 0 and finish(layout, edit blocks, 0).is_empty()
-  expect not finish_reset(layout, edit blocks).is_empty()
+  expect value_in(layout, blocks) == 0 and finish(layout, edit blocks, :write(0)).is_empty()
+  expect not finish(layout, edit blocks, :reset).is_empty()
   expect blocks == erased_blocks(layout)
 }
 
 test "a write of 0 moves with just a mark, which leaves a reset nothing to hand over" {
   layout = DurableLayout.register(bits: 16, writes: 10)
   var blocks = erased_blocks(layout)
-  for value in 1..=10 { _ = finish(layout, edit blocks, u64(value)) }
+  for value in 1..=10 { _ = finish(layout, edit blocks, :write(u64(value))) }
 
-  steps = finish(layout, edit blocks, 0)
+  steps = finish(layout, edit blocks, :write(0))
   expect steps.size == 1 and cells_set(steps[0], :second) == 1
   expect value_in(layout, blocks) == 0 and left_in(layout, blocks) == 9
-  expect finish_reset(layout, edit blocks) == [:erase(:first), :erase(:second)]
+  expect finish(layout, edit blocks, :reset) == [:erase(:first), :erase(:second)]
 }
 
 test "a counter's guarantee starts afresh after a reset" {
   layout = DurableLayout.counter(bits: 32, writes: 1000)
   var blocks = erased_blocks(layout)
-  for value in 1..=1500 { _ = finish(layout, edit blocks, u64(value)) }
+  for value in 1..=1500 { _ = finish(layout, edit blocks, :write(u64(value))) }
 
-  _ = finish_reset(layout, edit blocks)
+  _ = finish(layout, edit blocks, :reset)
   expect value_in(layout, blocks) == 0 and left_in(layout, blocks) == 1000
-  expect erases_in(finish(layout, edit blocks, 7)) == 0
+  expect erases_in(finish(layout, edit blocks, :write(7))) == 0
   expect value_in(layout, blocks) == 7 and left_in(layout, blocks) == 999
 }
 
 test "a reset clears blocks with every bit set" {
   layout = DurableLayout.register(bits: 8, writes: 10)
   var blocks: Blocks = List.filled(2, List.filled(10, u8(0xff)))
-  _ = finish_reset(layout, edit blocks)
+  _ = finish(layout, edit blocks, :reset)
   expect blocks == erased_blocks(layout)
 }
 
@@ -103,8 +103,8 @@ test "a reset clears blocks that hold anything" (
     }
   }
 
-  _ = finish_reset(layout, edit blocks)
-  expect finish_reset(layout, edit blocks).is_empty()
+  _ = finish(layout, edit blocks, :reset)
+  expect finish(layout, edit blocks, :reset).is_empty()
 }
 
 test "a cut reset never brings back an earlier door code, and the next one finishes the job" {
@@ -113,12 +113,12 @@ test "a cut reset never brings back an earlier door code, and the next one finis
 
   // These take the value through each slot, each block and each generation.
   for code in [u64(4821), 1030, 9, 2080, 513, 4100, 66, 8200] {
-    _ = finish(layout, edit blocks, code)
-    cuts = every_cut_of_reset(layout, blocks)
+    _ = finish(layout, edit blocks, :write(code))
+    cuts = every_cut(layout, blocks, :reset)
     expect Set.of(cuts.map(cut => value_in(layout, cut))) == Set.of([code, 0])
     for cut in cuts {
       var next = copy cut
-      _ = finish_reset(layout, edit next)
+      _ = finish(layout, edit next, :reset)
       expect next == erased_blocks(layout)
     }
   }
@@ -133,16 +133,13 @@ test "a cut during a reset's step never adds to the steps that were unfinished" 
   layout = durable_of(each(Kind.all), bits, writes)
   var rng = random.new(seed), blocks = erased_blocks(layout)
   for number in numbers {
-    cut_at_random(layout, edit blocks, number >> (64 - bits), edit rng)
+    _ = cut_at_random(layout, edit blocks, :write(number >> (64 - bits)), edit rng)
   }
 
-  _ = finish(layout, edit blocks, rng.next() >> (64 - bits))
+  _ = finish(layout, edit blocks, :write(rng.next() >> (64 - bits)))
   for _ in 0..8 {
-    steps = layout.reset(blocks[0], blocks[1])
-    if steps.is_empty() { break }
-    finished = rng.below(steps.size)
-    cut_after(edit blocks, steps, finished, edit rng)
-    expect layout.reset(blocks[0], blocks[1]).size <= steps.size - finished
+    unfinished = cut_at_random(layout, edit blocks, :reset, edit rng)
+    expect layout.reset(blocks[0], blocks[1]).size <= unfinished
   }
 }
 
@@ -157,10 +154,10 @@ test "a value survives any mix of cut updates and cut resets" (
     number = if rng.below(2) == 0 { rng.next() } else { value_in(layout, blocks) +% 1 }
     value = number & (u64.max_value() >> (64 - bits))
     match rng.below(16) {
-      0 => _ = finish_reset(layout, edit blocks)
-      1..=4 => cut_reset_at_random(layout, edit blocks, edit rng)
-      5..=8 => cut_at_random(layout, edit blocks, value, edit rng)
-      else => _ = finish(layout, edit blocks, value)
+      0 => _ = finish(layout, edit blocks, :reset)
+      1..=4 => _ = cut_at_random(layout, edit blocks, :reset, edit rng)
+      5..=8 => _ = cut_at_random(layout, edit blocks, :write(value), edit rng)
+      else => _ = finish(layout, edit blocks, :write(value))
     }
   }
 }

@@ -34,7 +34,7 @@ test "stored blocks still read as their values, and take the writes that they ha
     for _ in 0..stored.writes_left {
       value = value_in(layout, blocks)
       next = if layout.kind() == :flag_set { value ^ 1 } else { value +% 1 }
-      steps = finish(layout, edit blocks, next & (u64.max_value() >> (64 - layout.bits())))
+      steps = finish(layout, edit blocks, :write(next & (u64.max_value() >> (64 - layout.bits()))))
       expect erases_in(steps) == 0
     }
   }

@@ -7,7 +7,7 @@ test "if a reset's cell won't set, its erases still leave every byte zero" {
   layout = DurableLayout.register(bits: 16, writes: 10)
   var blocks = erased_blocks(layout)
   (from, to) = each((4821, 4821), (1, 20))
-  for value in from..=to { _ = finish(layout, edit blocks, u64(value)) }
+  for value in from..=to { _ = finish(layout, edit blocks, :write(u64(value))) }
 
   for step in layout.reset(blocks[0], blocks[1]) {
     if step is :erase(_) { carry_out(edit blocks, step) }
@@ -19,7 +19,7 @@ test "if a reset's cell won't set, its erases still leave every byte zero" {
 test "if an erase doesn't take, dropping the other steps keeps the old value, until one does" {
   layout = DurableLayout.register(bits: 16, writes: 10)
   var blocks = erased_blocks(layout)
-  for value in 1..=20 { _ = finish(layout, edit blocks, u64(value)) }
+  for value in 1..=20 { _ = finish(layout, edit blocks, :write(u64(value))) }
 
   for value in 21..=24 {
     step = layout.update(blocks[0], blocks[1], u64(value))[0]
@@ -29,13 +29,13 @@ test "if an erase doesn't take, dropping the other steps keeps the old value, un
     expect value_in(layout, blocks) == 20
   }
 
-  _ = finish(layout, edit blocks, 25)
+  _ = finish(layout, edit blocks, :write(25))
 }
 
 test "if a reset's erase doesn't take, its other erases remove the value, but don't finish it" {
   layout = DurableLayout.register(bits: 16, writes: 10)
   var blocks = erased_blocks(layout)
-  for value in 1..=20 { _ = finish(layout, edit blocks, u64(value)) }
+  for value in 1..=20 { _ = finish(layout, edit blocks, :write(u64(value))) }
 
   steps = layout.reset(blocks[0], blocks[1])
   expect steps is [:erase(_), :set(_, _), :erase(_), :erase(_)]
