@@ -2,14 +2,10 @@
 
 import random
 import writeonce { DurableLayout, Kind, Step }
-import ./device { Blocks, carry_out, cells_set, durable_of, erased_blocks, erases_in, every_cut }
-import ./device { finish, left_in, value_in }
+import ./device { Blocks, carry_out, cells_set, counting, durable_of, erased_blocks, erases_in }
+import ./device { erases_take_turns, every_cut, finish, left_in, value_in, write_each }
 
 const register = DurableLayout.register(bits: 16, writes: 10)
-
-fn write_each(layout: DurableLayout, edit blocks: Blocks, from: Int, to: Int) {
-  for value in from..=to { _ = finish(layout, edit blocks, :write(u64(value))) }
-}
 
 // Makes only the first step of a write.
 fn begin(layout: DurableLayout, edit blocks: Blocks, value: u64) {
@@ -55,7 +51,7 @@ test "a reset of one used block takes three steps, one at a time" {
 
 test "a reset of two used blocks takes four steps, one at a time" {
   var blocks = erased_blocks(register)
-  write_each(register, edit blocks, 1, 20)
+  _ = write_each(register, edit blocks, counting(1, 20))
   steps = step_by_step(edit blocks, (first, second) => {
     expect register.read(first, second) is 20 | 0
     register.reset(first, second)
@@ -74,11 +70,11 @@ test "a first write needs no erase, one step at a time" {
 test "a value moves to the other block and back, one step at a time" {
   layout = durable_of(each(Kind.register, Kind.counter), each(16, 32), 10)
   var blocks = erased_blocks(layout)
-  write_each(layout, edit blocks, 1, 10)
+  _ = write_each(layout, edit blocks, counting(1, 10))
   there = step_by_step(edit blocks, (first, second) => layout.update(first, second, 11))
   expect there.size == 2 and erases_in(there) == 0
 
-  write_each(layout, edit blocks, 12, 20)
+  _ = write_each(layout, edit blocks, counting(12, 20))
   back = step_by_step(edit blocks, (first, second) => layout.update(first, second, 21))
   expect back.size == 3 and back[0] is :erase(_) and erases_in(back) == 1
   expect value_in(layout, blocks) == 21 and left_in(layout, blocks) == 9
@@ -86,7 +82,7 @@ test "a value moves to the other block and back, one step at a time" {
 
 test "a value whose move was given up doesn't come back" {
   var blocks = erased_blocks(register)
-  write_each(register, edit blocks, 1, 10)
+  _ = write_each(register, edit blocks, counting(1, 10))
   begin(register, edit blocks, 11)
   expect value_in(register, blocks) == 10 and finish(register, edit blocks, :write(10)).is_empty()
   expect every_cut(register, blocks, :write(12)).all(cut => value_in(register, cut) is 10 | 12)
@@ -134,14 +130,11 @@ test "after two unfinished writes, a third cancels one and erases the other" {
 
 test "a write that was left unfinished doesn't make the other block take two erases in a row" {
   layout = durable_of(each(Kind.all), 8, 1)
-  var blocks = erased_blocks(layout), erases = List<Step>()
+  var blocks = erased_blocks(layout)
   for value in [u64(1), 2] { begin(layout, edit blocks, value) }
 
   // The first block still holds all of a write of 1 but its mark.
-  for value in [u64(3), 1, 2] {
-    erases.append(finish(layout, edit blocks, :write(value)).filter(step => step is :erase(_)))
-  }
-
+  erases = write_each(layout, edit blocks, [3, 1, 2]).filter(step => step is :erase(_))
   expect erases == [:erase(:second), :erase(:first), :erase(:second)]
 }
 
@@ -162,7 +155,7 @@ test "asking again gives the steps that were left, whatever each part of the blo
 ) {
   // A block is a byte for the header, and one for each slot.
   layout = durable_of(each(Kind.all), 2, each(1..=3))
-  var rng = random.new(seed), blocks = erased_blocks(layout), last_erase: Step? = none
+  var rng = random.new(seed), blocks = erased_blocks(layout), made = List<Step>()
   for block, kinds in parts {
     for at, part in kinds {
       blocks[block][at] = match part {
@@ -177,10 +170,8 @@ test "asking again gives the steps that were left, whatever each part of the blo
   for _ in 0..12 {
     var cleared = copy blocks
     _ = finish(layout, edit cleared, :reset)
-    for step in finish(layout, edit blocks, :write(u64(rng.below(4)))) {
-      if step is not :erase(_) { continue }
-      expect last_erase != step
-      last_erase = step
-    }
+    made.append(finish(layout, edit blocks, :write(u64(rng.below(4)))))
   }
+
+  expect erases_take_turns(made)
 }

@@ -1,7 +1,5 @@
 import writeonce { Layout, Width }
-import ./rules { fitted, scribbled, write }
-
-type FewWrites = Int where 1 <= it <= 200
+import ./rules { ManyWrites, fitted, scribbled, write }
 
 // Stored cells outlive a version of the package, so this mustn't change.
 test "a counter's cells, worked by hand" {
@@ -16,7 +14,7 @@ test "a counter's cells, worked by hand" {
 
 test "a counter resumes from any value, and takes its writes" (
   bits: Width,
-  writes: FewWrites,
+  writes: ManyWrites,
   start: u64,
 ) {
   layout = Layout.counter(bits, writes)
@@ -24,14 +22,17 @@ test "a counter resumes from any value, and takes its writes" (
   var cells = layout.erased()
   expect layout.read(cells) == 0 and layout.writes_left(cells) == writes
   for step in 0..writes {
-    expect write(layout, edit cells, fitted(layout, start +% u64(step)))
+    expect write(layout, edit cells, fitted(bits, start +% u64(step)))
   }
 }
 
 test "a counter goes from its largest value round to 0" {
   layout = Layout.counter(bits: each(1, 7, 63, 64), writes: 3)
   var cells = layout.erased()
-  for value in [fitted(layout, u64.max_value()), 0, 1] { expect write(layout, edit cells, value) }
+  for value in [fitted(layout.bits(), u64.max_value()), 0, 1] {
+    expect write(layout, edit cells, value)
+  }
+
   expect layout.update(cells, 0) == :erase_due
 }
 
@@ -50,13 +51,13 @@ test "a counter takes a rise of more than its writes left, if its number is unus
 
 test "a counter carries on from any pattern of bits" (
   bits: Width,
-  writes: FewWrites,
+  writes: ManyWrites,
   noise: List<u8>,
   rises: List<u8>,
 ) {
   layout = Layout.counter(bits, writes)
   var cells = scribbled(layout, noise)
   for rise in rises {
-    _ = write(layout, edit cells, fitted(layout, layout.read(cells) +% u64(rise)), cost: rise)
+    _ = write(layout, edit cells, fitted(bits, layout.read(cells) +% u64(rise)), cost: rise)
   }
 }

@@ -4,7 +4,7 @@
 
 import random
 import writeonce { Block, DurableLayout, Kind, Step, Width, Writes, set_bits }
-import ./rules { layout_of }
+import ./rules { fitted, layout_of }
 
 // The first block and the second.
 pub type Blocks = List<List<u8>>
@@ -41,12 +41,18 @@ pub fn spare_bits(layout: DurableLayout) -> List<u8> {
 pub fn cost_of(layout: DurableLayout, from: u64, to: u64) -> i128 {
   match layout.kind() {
     :register => Int(from != to)
-    :counter => (to -% from) & (u64.max_value() >> (64 - layout.bits()))
+    :counter => fitted(layout.bits(), to -% from)
     :flag_set => (from ^ to).count_ones()
   }
 }
 
 pub fn erases_in(steps: [Step]) -> Int { steps.count(step => step is :erase(_)) }
+
+// Whether no block is erased twice in a row.
+pub fn erases_take_turns(steps: [Step]) -> Bool {
+  erases = steps.filter(step => step is :erase(_))
+  every at in 1..erases.size { erases[at] != erases[at - 1] }
+}
 
 // How many cells of a block a step sets.
 pub fn cells_set(step: Step, block: Block) -> Int {
@@ -98,6 +104,19 @@ pub fn finish(layout: DurableLayout, edit blocks: Blocks, change: Change) -> Lis
   }
 
   steps
+}
+
+// Finishes a write of each value in turn, and returns all of their steps.
+pub fn write_each(layout: DurableLayout, edit blocks: Blocks, values: [u64]) -> List<Step> {
+  var steps = List<Step>()
+  for value in values { steps.append(finish(layout, edit blocks, :write(value))) }
+
+  steps
+}
+
+// The values from..=to.
+pub fn counting(from: Int, to: Int) -> List<u64> {
+  List.filled_by(to - from + 1, at => u64(from + at))
 }
 
 fn is_erased(layout: DurableLayout, cells: [u8]) -> Bool {

@@ -1,9 +1,8 @@
 import random
-import writeonce { Block, DurableLayout, Kind, TooLarge, Width, WrongSize, set_bits }
-import ./device { Blocks, Change, cut_at_random, durable_of, erased_blocks, erases_in, every_cut }
-import ./device { finish, left_in, spare_bits, value_in }
-
-type FewWrites = Int where 1 <= it <= 40
+import writeonce { DurableLayout, Kind, Step, TooLarge, Width, WrongSize, set_bits }
+import ./device { Blocks, Change, counting, cut_at_random, durable_of, erased_blocks, erases_in }
+import ./device { erases_take_turns, every_cut, finish, left_in, spare_bits, value_in, write_each }
+import ./rules { FewWrites, fitted, largest_value }
 
 test "a register reads as each value in turn" {
   layout = DurableLayout.register(bits: 8, writes: 10)
@@ -21,7 +20,7 @@ test "flags that are cut going from 256 to 260 never read 257" {
 
   // The longer history puts the change in a slot's pool, where a cut can flip the wrong flag.
   history: List<u64> = each([256], [257, 256])
-  for value in history { _ = finish(layout, edit blocks, :write(value)) }
+  _ = write_each(layout, edit blocks, history)
 
   cuts = every_cut(layout, blocks, :write(260))
   expect Set.of(cuts.map(cut => value_in(layout, cut))) == Set.of([u64(256), 260])
@@ -34,20 +33,22 @@ test "flags that are cut going from 256 to 260 never read 257" {
 
 test "the blocks are erased in turn, and no cut of an erase loses the value" {
   layout = DurableLayout.register(bits: 2, writes: 2)
-  var blocks = erased_blocks(layout), erased = List<Block>(), updates = 0, last_erase = 0
-  while erased.size < 8 {
+  var blocks = erased_blocks(layout), made = List<Step>(), updates = 0, last_erase = 0
+  while erases_in(made) < 8 {
     value = u64(updates % 3 + 1)
     cuts = every_cut(layout, blocks, :write(value))
     expect updates == 0 or cuts.all(cut => value_in(layout, cut) != 0)
-    for step in finish(layout, edit blocks, :write(value)) {
-      :erase(block) = step else continue
-      expect updates >= last_erase + 2 and erased.last() != block
-      erased.push(block)
+    steps = finish(layout, edit blocks, :write(value))
+    if erases_in(steps) > 0 {
+      expect updates >= last_erase + 2
       last_erase = updates
     }
 
+    made.append(steps)
     updates += 1
   }
+
+  expect erases_take_turns(made)
 }
 
 test "a count that was cut short doesn't come back in a later update" {
@@ -56,7 +57,7 @@ test "a count that was cut short doesn't come back in a later update" {
 
   // The longer history puts the rise in a slot's tally.
   history: List<u64> = each([5], [4, 5])
-  for value in history { _ = finish(layout, edit blocks, :write(value)) }
+  _ = write_each(layout, edit blocks, history)
 
   unfinished = every_cut(layout, blocks, :write(15)).filter(cut => value_in(layout, cut) == 5)
   expect unfinished.size >= 16
@@ -70,23 +71,16 @@ test "a count that was cut short doesn't come back in a later update" {
 test "a counter goes round through 0 with no erase" {
   layout = DurableLayout.counter(bits: 32, writes: 1000)
   var blocks = erased_blocks(layout)
-  for rise in 0..=999 {
-    expect erases_in(finish(layout, edit blocks, :write(u64((4_294_967_000 + rise) % (1 << 32)))))
-      == 0
-  }
-
+  values = counting(0, 999).map(rise => fitted(32, 4_294_967_000 + rise))
+  expect erases_in(write_each(layout, edit blocks, values)) == 0
   expect value_in(layout, blocks) == 703
 }
 
 test "counting down erases at about every other write, and counting up doesn't" {
   layout = DurableLayout.counter(bits: 32, writes: 1000)
-  var down = erased_blocks(layout), up = erased_blocks(layout), erases = 0
-  for count in 1..=1000 {
-    erases += erases_in(finish(layout, edit down, :write(u64(1001 - count))))
-    expect erases_in(finish(layout, edit up, :write(u64(count)))) == 0
-  }
-
-  expect erases == 498
+  var down = erased_blocks(layout), up = erased_blocks(layout)
+  expect erases_in(write_each(layout, edit down, counting(1, 1000).reversed())) == 498
+  expect erases_in(write_each(layout, edit up, counting(1, 1000))) == 0
 }
 
 test "if two blocks have the same generation, the first has the value" {
@@ -130,19 +124,14 @@ test "blocks that hold anything can be updated, and are erased in turn" (
   seed: u64,
 ) {
   layout = durable_of(each(Kind.all), bits, writes)
-  var rng = random.new(seed), blocks = erased_blocks(layout), last_erased: Block? = none
+  var rng = random.new(seed), blocks = erased_blocks(layout)
   for at in 0..2 {
     if is_dirty[at] { blocks[at] = rng.bytes(layout.block_bytes()) }
   }
 
-  expect value_in(layout, blocks) <= u64.max_value() >> (64 - bits)
-  for _ in 0..3 * writes {
-    for step in finish(layout, edit blocks, :write(rng.next() >> (64 - bits))) {
-      :erase(block) = step else continue
-      expect last_erased != block
-      last_erased = block
-    }
-  }
+  expect value_in(layout, blocks) <= largest_value(bits)
+  values = List.filled_by(3 * writes, _ => fitted(bits, rng.next()))
+  expect erases_take_turns(write_each(layout, edit blocks, values))
 }
 
 test "a value survives one cut after another" (bits: Width, writes: FewWrites, seed: u64) {
@@ -156,7 +145,7 @@ test "a value survives one cut after another" (bits: Width, writes: FewWrites, s
       else => held ^ (u64(1) << rng.below(bits))
     }
 
-    value = number & (u64.max_value() >> (64 - bits))
+    value = fitted(bits, number)
     if rng.below(3) == 0 {
       _ = finish(layout, edit blocks, :write(value))
     } else {
@@ -170,7 +159,7 @@ test "spare bits are ignored, and never set" (bits: Width, writes: FewWrites, nu
   spare = spare_bits(layout)
   var blocks = erased_blocks(layout)
   for number in numbers {
-    value = number & (u64.max_value() >> (64 - bits))
+    value = fitted(bits, number)
     var dirty = copy blocks
     for edit cells in dirty { set_bits(edit cells, spare) }
 
@@ -187,14 +176,13 @@ test "without cuts, each block takes all of the writes, and counts them down" (
   seed: u64,
 ) {
   layout = durable_of(each(Kind.all), bits, writes)
-  largest = u64.max_value() >> (64 - bits)
   var rng = random.new(seed), blocks = erased_blocks(layout)
   for made in 0..4 * writes {
     held = value_in(layout, blocks)
     value = if layout.kind() == :register or made % writes == 0 {
-      held ^ (1 + rng.next() % largest)
+      held ^ (1 + rng.next() % largest_value(bits))
     } else if layout.kind() == :counter {
-      (held +% 1) & largest
+      fitted(bits, held +% 1)
     } else {
       held ^ (u64(1) << rng.below(bits))
     }
@@ -217,7 +205,7 @@ test "after a change of two flags, the next write can leave as many writes as be
 test "a counter promises nothing while a cut has left its idle slot ahead" {
   layout = DurableLayout.counter(bits: 32, writes: 1000)
   var blocks = erased_blocks(layout)
-  for value in [u64(4), 5] { _ = finish(layout, edit blocks, :write(value)) }
+  _ = write_each(layout, edit blocks, [4, 5])
 
   // Every bit of the rise to 6 was set, but not the cell that commits it.
   cuts = every_cut(layout, blocks, :write(6))

@@ -1,7 +1,5 @@
 import writeonce { Layout, Width }
-import ./rules { fewest_writes, fitted, scribbled, write }
-
-type FewWrites = Int where 1 <= it <= 200
+import ./rules { ManyWrites, fewest_writes, fitted, scribbled, write }
 
 fn flipped(layout: Layout, cells: [u8], flag: Int) -> u64 { layout.read(cells) ^ (u64(1) << flag) }
 
@@ -38,14 +36,14 @@ test "the earliest erase in a small flag set comes just after its guaranteed wri
 
 test "a flag set takes its writes when quiet flags waste their blocks" (
   flags: Width,
-  writes: FewWrites,
+  writes: ManyWrites,
   start: u64,
 ) {
   layout = Layout.flag_set(flags, writes)
   expect layout.writes() >= writes and layout.cells() <= flags * writes
   var cells = layout.erased()
   expect layout.read(cells) == 0 and layout.writes_left(cells) == layout.writes()
-  expect write(layout, edit cells, fitted(layout, start | 1))
+  expect write(layout, edit cells, fitted(flags, start | 1))
   for done in 1..layout.writes() {
     expect write(layout, edit cells, flipped(layout, cells, min(done, flags) - 1))
   }
@@ -55,14 +53,14 @@ test "a flag set takes its writes when quiet flags waste their blocks" (
 
 test "a flag set carries on from any pattern of bits" (
   flags: Width,
-  writes: FewWrites,
+  writes: ManyWrites,
   noise: List<u8>,
   changes: List<u64>,
 ) {
   layout = Layout.flag_set(flags, writes)
   var cells = scribbled(layout, noise)
   for number in changes {
-    change = fitted(layout, number)
+    change = fitted(flags, number)
     _ = write(layout, edit cells, layout.read(cells) ^ change, cost: change.count_ones())
   }
 }

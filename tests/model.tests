@@ -5,7 +5,7 @@ import random
 import writeonce { Kind, Update, Width, set_bits }
 import ./rules { fitted, layout_of }
 
-type FewWrites = Int where 1 <= it <= 70
+type ModelWrites = Int where 1 <= it <= 70
 
 // For a register, `runs` are its groups. For a flag set they're its blocks, and for a counter
 // there's just the tally.
@@ -25,7 +25,7 @@ fn model_of(kind: Kind, bits: Int, writes: Int) -> Model {
   Model { kind, bits, size: runs.last()?.to else bits, runs }
 }
 
-// For FewWrites, no digit wider than 10 bits could pay.
+// For ModelWrites, no digit wider than 10 bits could pay.
 const writes_in_a_group = [1, 2, 3, 5, 9, 17, 33, 65, 129, 257]
 
 fn groups_of(bits: Int, writes: Int) -> List<Run> {
@@ -170,7 +170,7 @@ fn Model.update(self, cells: [u8], value: u64) -> Update {
 // due, since a smaller change may still fit.
 test "updates agree with the model until the cells are worn out" (
   bits: Width,
-  writes: FewWrites,
+  writes: ModelWrites,
   is_damaged: Bool,
   seed: u64,
 ) {
@@ -187,7 +187,7 @@ test "updates agree with the model until the cells are worn out" (
   while refusals < 10 {
     current = layout.read(cells)
     expect current == model.read(cells)
-    value = fitted(layout, match rng.below(3) {
+    value = fitted(bits, match rng.below(3) {
       0 => rng.next()
       1 => current +% u64(1 + rng.below(3))
       else => current ^ (u64(1) << rng.below(bits))

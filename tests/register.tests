@@ -1,8 +1,6 @@
 import random
 import writeonce { Layout, Width }
-import ./rules { fewest_writes, fitted, other_values, scribbled, write }
-
-type FewWrites = Int where 1 <= it <= 40
+import ./rules { FewWrites, fewest_writes, fitted, other_values, scribbled, write }
 
 // Stored cells outlive a version of the package, so this mustn't change.
 test "a register's cells, worked by hand" {
@@ -47,7 +45,7 @@ test "a register takes its writes" (bits: Width, writes: FewWrites, seed: u64, t
   expect layout.read(cells) == 0 and layout.writes_left(cells) == layout.writes()
   for _ in 0..layout.writes() {
     value = if toggles { ~layout.read(cells) } else { rng.next() }
-    expect write(layout, edit cells, fitted(layout, value))
+    expect write(layout, edit cells, fitted(bits, value))
   }
 }
 
@@ -73,7 +71,7 @@ test "a register with no writes left still takes a change that has room" {
 test "random values go well past a register's guarantee" {
   layout = Layout.register(bits: 32, writes: 100)
   var cells = layout.erased(), rng = random.new(1), taken = 0
-  while write(layout, edit cells, fitted(layout, rng.next())) { taken += 1 }
+  while write(layout, edit cells, fitted(layout.bits(), rng.next())) { taken += 1 }
 
   expect taken == 266
 }
@@ -86,7 +84,7 @@ test "a register carries on from any pattern of bits" (
 ) {
   layout = Layout.register(bits, writes)
   var cells = scribbled(layout, noise)
-  for value in values { _ = write(layout, edit cells, fitted(layout, value)) }
+  for value in values { _ = write(layout, edit cells, fitted(bits, value)) }
 }
 
 // Tries every split into digits, with the writes that a group of each width is known to take.

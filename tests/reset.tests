@@ -1,15 +1,14 @@
 import random
 import writeonce { DurableLayout, Kind, Step, Width, WrongSize }
-import ./device { Blocks, cells_set, cut_at_random, durable_of, erased_blocks, erases_in }
-import ./device { every_cut, finish, left_in, spare_bits, value_in }
-
-type FewWrites = Int where 1 <= it <= 40
+import ./device { Blocks, cells_set, counting, cut_at_random, durable_of, erased_blocks, erases_in }
+import ./device { every_cut, finish, left_in, spare_bits, value_in, write_each }
+import ./rules { FewWrites, fitted }
 
 test "a reset leaves a register as new, and new blocks need none" {
   layout = DurableLayout.register(bits: 8, writes: 10)
   var blocks = erased_blocks(layout)
   expect finish(layout, edit blocks, :reset).is_empty()
-  for value in [u64(200), 17, 255] { _ = finish(layout, edit blocks, :write(value)) }
+  _ = write_each(layout, edit blocks, [200, 17, 255])
 
   _ = finish(layout, edit blocks, :reset)
   expect blocks == List.filled(2, List.filled(10, u8(0)))
@@ -37,7 +36,7 @@ test "after a reset, updates take the same steps as on a new device" {
 test "flags that read 0 still need a reset" {
   layout = DurableLayout.flag_set(flags: 16, writes: 100)
   var blocks = erased_blocks(layout)
-  for value in [u64(260), 0] { _ = finish(layout, edit blocks, :write(value)) }
+  _ = write_each(layout, edit blocks, [260, 0])
 
   expect value_in(layout, blocks) == 0 and finish(layout, edit blocks, :write(0)).is_empty()
   expect not finish(layout, edit blocks, :reset).is_empty()
@@ -47,7 +46,7 @@ test "flags that read 0 still need a reset" {
 test "a write of 0 moves with just a mark, which leaves a reset nothing to hand over" {
   layout = DurableLayout.register(bits: 16, writes: 10)
   var blocks = erased_blocks(layout)
-  for value in 1..=10 { _ = finish(layout, edit blocks, :write(u64(value))) }
+  _ = write_each(layout, edit blocks, counting(1, 10))
 
   steps = finish(layout, edit blocks, :write(0))
   expect steps.size == 1 and cells_set(steps[0], :second) == 1
@@ -58,7 +57,7 @@ test "a write of 0 moves with just a mark, which leaves a reset nothing to hand 
 test "a counter's guarantee starts afresh after a reset" {
   layout = DurableLayout.counter(bits: 32, writes: 1000)
   var blocks = erased_blocks(layout)
-  for value in 1..=1500 { _ = finish(layout, edit blocks, :write(u64(value))) }
+  _ = write_each(layout, edit blocks, counting(1, 1500))
 
   _ = finish(layout, edit blocks, :reset)
   expect value_in(layout, blocks) == 0 and left_in(layout, blocks) == 1000
@@ -133,10 +132,10 @@ test "a cut during a reset's step never adds to the steps that were unfinished" 
   layout = durable_of(each(Kind.all), bits, writes)
   var rng = random.new(seed), blocks = erased_blocks(layout)
   for number in numbers {
-    _ = cut_at_random(layout, edit blocks, :write(number >> (64 - bits)), edit rng)
+    _ = cut_at_random(layout, edit blocks, :write(fitted(bits, number)), edit rng)
   }
 
-  _ = finish(layout, edit blocks, :write(rng.next() >> (64 - bits)))
+  _ = finish(layout, edit blocks, :write(fitted(bits, rng.next())))
   for _ in 0..8 {
     unfinished = cut_at_random(layout, edit blocks, :reset, edit rng)
     expect layout.reset(blocks[0], blocks[1]).size <= unfinished
@@ -152,7 +151,7 @@ test "a value survives any mix of cut updates and cut resets" (
   var rng = random.new(seed), blocks = erased_blocks(layout)
   for _ in 0..100 {
     number = if rng.below(2) == 0 { rng.next() } else { value_in(layout, blocks) +% 1 }
-    value = number & (u64.max_value() >> (64 - bits))
+    value = fitted(bits, number)
     match rng.below(16) {
       0 => _ = finish(layout, edit blocks, :reset)
       1..=4 => _ = cut_at_random(layout, edit blocks, :reset, edit rng)

@@ -2,6 +2,10 @@
 
 import writeonce { Kind, Layout, Width, Writes, set_bits }
 
+// Numbers of writes for a test to draw, which keep its layout quick to wear out.
+pub type FewWrites = Int where 1 <= it <= 40
+pub type ManyWrites = Int where 1 <= it <= 200
+
 pub fn layout_of(kind: Kind, bits: Width, writes: Writes) -> Layout {
   match kind {
     :register => Layout.register(bits, writes)
@@ -35,10 +39,10 @@ pub fn write(layout: Layout, edit cells: List<u8>, value: u64, cost: Int = 1) ->
   true
 }
 
-// Keeps as many of a number's low bits as the layout holds.
-pub fn fitted(layout: Layout, number: u64) -> u64 {
-  number & (u64.max_value() >> (64 - layout.bits()))
-}
+pub fn largest_value(bits: Width) -> u64 { u64.max_value() >> (64 - bits) }
+
+// Keeps that many of a number's low bits.
+pub fn fitted(bits: Width, number: u64) -> u64 { number & largest_value(bits) }
 
 // Returns cells that repeat some bytes, whether or not any updates could have left them so.
 pub fn scribbled(layout: Layout, noise: [u8]) -> List<u8> {

@@ -40,7 +40,7 @@ test "stored cells still read as their values, and take the writes that they had
     for _ in 0..stored.writes_left {
       value = layout.read(cells)
       next = if layout.kind() == :flag_set { value ^ 1 } else { value +% 1 }
-      expect write(layout, edit cells, fitted(layout, next))
+      expect write(layout, edit cells, fitted(layout.bits(), next))
     }
   }
 }

@@ -6,6 +6,7 @@ import crc
 import random
 import writeonce { DurableLayout, Kind, Writes }
 import ./device { Blocks, durable_of, erases_in, finish, value_in }
+import ./rules { fitted }
 
 const stored_file: [u8] = embed "stored_durable.txt"
 
@@ -34,7 +35,7 @@ test "stored blocks still read as their values, and take the writes that they ha
     for _ in 0..stored.writes_left {
       value = value_in(layout, blocks)
       next = if layout.kind() == :flag_set { value ^ 1 } else { value +% 1 }
-      steps = finish(layout, edit blocks, :write(next & (u64.max_value() >> (64 - layout.bits()))))
+      steps = finish(layout, edit blocks, :write(fitted(layout.bits(), next)))
       expect erases_in(steps) == 0
     }
   }

@@ -1,13 +1,13 @@
 // Follows README.md's advice for a device with a cell that won't set or won't erase.
 
 import writeonce { DurableLayout }
-import ./device { carry_out, erased_blocks, finish, value_in }
+import ./device { carry_out, counting, erased_blocks, finish, value_in, write_each }
 
 test "if a reset's cell won't set, its erases still leave every byte zero" {
   layout = DurableLayout.register(bits: 16, writes: 10)
   var blocks = erased_blocks(layout)
   (from, to) = each((4821, 4821), (1, 20))
-  for value in from..=to { _ = finish(layout, edit blocks, :write(u64(value))) }
+  _ = write_each(layout, edit blocks, counting(from, to))
 
   for step in layout.reset(blocks[0], blocks[1]) {
     if step is :erase(_) { carry_out(edit blocks, step) }
@@ -19,7 +19,7 @@ test "if a reset's cell won't set, its erases still leave every byte zero" {
 test "if an erase doesn't take, dropping the other steps keeps the old value, until one does" {
   layout = DurableLayout.register(bits: 16, writes: 10)
   var blocks = erased_blocks(layout)
-  for value in 1..=20 { _ = finish(layout, edit blocks, :write(u64(value))) }
+  _ = write_each(layout, edit blocks, counting(1, 20))
 
   for value in 21..=24 {
     step = layout.update(blocks[0], blocks[1], u64(value))[0]
@@ -35,7 +35,7 @@ test "if an erase doesn't take, dropping the other steps keeps the old value, un
 test "if a reset's erase doesn't take, its other erases remove the value, but don't finish it" {
   layout = DurableLayout.register(bits: 16, writes: 10)
   var blocks = erased_blocks(layout)
-  for value in 1..=20 { _ = finish(layout, edit blocks, :write(u64(value))) }
+  _ = write_each(layout, edit blocks, counting(1, 20))
 
   steps = layout.reset(blocks[0], blocks[1])
   expect steps is [:erase(_), :set(_, _), :erase(_), :erase(_)]

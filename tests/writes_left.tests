@@ -24,7 +24,7 @@ fn cost_of(layout: Layout, pattern: Int, value: u64) -> Int {
   current = layout.read(cells_of(layout, pattern))
   match layout.kind() {
     :register => 1
-    :counter => Int(fitted(layout, value -% current))
+    :counter => Int(fitted(layout.bits(), value -% current))
     :flag_set => (value ^ current).count_ones()
   }
 }
