@@ -93,38 +93,42 @@ fn BlockLayout.left_after_catching_up(self, idle: [u8], live: [u8]) -> Size {
 }
 
 // Whether every cell is clear. The spare bits may hold anything.
-pub fn BlockLayout.is_blank(self, cells: [u8]) -> Bool {
+pub fn BlockLayout.is_erased(self, cells: [u8]) -> Bool {
   require cells.size == @bytes()
-  claim result == @is_erased(cells)
+  claim result == @spec_is_erased(cells)
 
-  bitmap.are_clear(cells, @header_cells()) and @is_slot_blank(cells, 0) and @is_slot_blank(cells, 1)
+  bitmap.are_clear(cells, @header_cells())
+    and @is_slot_erased(cells, 0)
+    and @is_slot_erased(cells, 1)
 }
 
-// Whether every cell outside the mark is clear, as in the block that a reset hands over to.
-pub fn BlockLayout.has_only_mark(self, cells: [u8]) -> Bool {
+// Whether every cell outside the mark is clear, as in an erased block, or one that a reset has
+// handed over to.
+pub fn BlockLayout.has_at_most_mark(self, cells: [u8]) -> Bool {
   require cells.size == @bytes()
-  claim result == @is_bare(cells)
+  claim result == @spec_has_at_most_mark(cells)
 
   proof bitmap.all_are_clear(cells, generations, @header_cells())
-  @tally_room(cells) == @writes - 1 and @is_slot_blank(cells, 0) and @is_slot_blank(cells, 1)
+  @tally_room(cells) == @writes - 1 and @is_slot_erased(cells, 0) and @is_slot_erased(cells, 1)
 }
 
-// Whether every cell outside slot 0 is clear, as it is until a block's first write is committed.
-pub fn BlockLayout.has_only_draft(self, cells: [u8]) -> Bool {
+// Whether every cell outside slot 0 is clear, as it is from a block's erase until its first write
+// is committed.
+pub fn BlockLayout.has_at_most_draft(self, cells: [u8]) -> Bool {
   require cells.size == @bytes()
-  claim result == @is_draft(cells)
+  claim result == @spec_has_at_most_draft(cells)
 
-  bitmap.are_clear(cells, @header_cells()) and @is_slot_blank(cells, 1)
+  bitmap.are_clear(cells, @header_cells()) and @is_slot_erased(cells, 1)
 }
 
 // Whether a block can take the value as its first write, with no erase. It can if it's erased, or
 // if that write only lacks its commit.
 pub fn BlockLayout.can_start(self, cells: [u8], value: u64) -> Bool {
   require cells.size == @bytes()
-  claim succeeds and result == @is_ready(cells, value)
+  claim succeeds and result == @spec_can_start(cells, value)
 
-  if not @has_only_draft(cells) { return false }
-  if @is_slot_blank(cells, 0) { return true }
+  if not @has_at_most_draft(cells) { return false }
+  if @is_slot_erased(cells, 0) { return true }
 
   // Leftovers may read as the value too, but with less room than one write would have left.
   draft = @slot_cells(cells, 0)
@@ -158,7 +162,7 @@ pub data Write {
 pub fn BlockLayout.first_write(self, cells: [u8], value: u64, generation: Generation) -> Write {
   require cells.size == @bytes(), value <= largest(@slot.bits())
   claim succeeds
-    and if @is_ready(cells, value) {
+    and if @spec_can_start(cells, value) {
       @starts(result, cells, value, generation)
         and @is_first_write(result, cells, value, generation)
     }
@@ -169,7 +173,7 @@ pub fn BlockLayout.first_write(self, cells: [u8], value: u64, generation: Genera
   update = @slot.update(@slot_cells(cells, 0), value)
   prepare: List<u8>? = if update is :set(mask) { @slot_mask(0, mask) } else { none }
   write = Write { prepare, commit: @mark_mask(generation) }
-  proof if @is_ready(cells, value) {
+  proof if @spec_can_start(cells, value) {
     slot_is_prepared(self, write, cells, 0, update, value)
     mark_commits(self, write, cells, value, generation)
   }
@@ -244,7 +248,7 @@ fn BlockLayout.slot_cells(self, cells: [u8], slot: Slot) -> [u8] {
   cells[@slot_start(slot)..@slot_end(slot)]
 }
 
-fn BlockLayout.is_slot_blank(self, cells: [u8], slot: Slot) -> Bool {
+fn BlockLayout.is_slot_erased(self, cells: [u8], slot: Slot) -> Bool {
   require cells.size == @bytes()
 
   bitmap.are_clear(@slot_cells(cells, slot), @slot.cells())
@@ -259,7 +263,8 @@ fn BlockLayout.slot_mask(self, slot: Slot, mask: [u8]) -> List<u8> {
   List.filled_by(@bytes(), at => if start <= at < start + mask.size { mask[at - start] } else { 0 })
 }
 
-// The claims are written in terms of these definitions, which are never compiled.
+// The claims are written in terms of these definitions, which are never compiled. One named
+// `spec_f` is what `f` returns, stated separately so that the proofs check one against the other.
 
 // What `read` returns.
 pub spec fn BlockLayout.value(self, cells: [u8]) -> u64 {
@@ -290,7 +295,7 @@ spec fn BlockLayout.reserve_after_catching_up(self, idle: [u8], live: [u8]) -> I
   max(@slot.reserve(idle) - @slot.cost(@slot.value(idle), @slot.value(live)), 0)
 }
 
-pub spec fn BlockLayout.is_erased(self, cells: [u8]) -> Bool {
+pub spec fn BlockLayout.spec_is_erased(self, cells: [u8]) -> Bool {
   opaque
 
   cells.size == @bytes()
@@ -299,8 +304,7 @@ pub spec fn BlockLayout.is_erased(self, cells: [u8]) -> Bool {
     and is_erased(@slot_in(cells, 1), @slot.cells())
 }
 
-// What `has_only_mark` returns.
-pub spec fn BlockLayout.is_bare(self, cells: [u8]) -> Bool {
+pub spec fn BlockLayout.spec_has_at_most_mark(self, cells: [u8]) -> Bool {
   opaque
 
   cells.size == @bytes()
@@ -309,8 +313,7 @@ pub spec fn BlockLayout.is_bare(self, cells: [u8]) -> Bool {
     and is_erased(@slot_in(cells, 1), @slot.cells())
 }
 
-// What `has_only_draft` returns.
-pub spec fn BlockLayout.is_draft(self, cells: [u8]) -> Bool {
+pub spec fn BlockLayout.spec_has_at_most_draft(self, cells: [u8]) -> Bool {
   opaque
 
   cells.size == @bytes()
@@ -318,16 +321,15 @@ pub spec fn BlockLayout.is_draft(self, cells: [u8]) -> Bool {
     and is_erased(@slot_in(cells, 1), @slot.cells())
 }
 
-// What `can_start` returns.
-pub spec fn BlockLayout.is_ready(self, cells: [u8], value: u64) -> Bool {
+pub spec fn BlockLayout.spec_can_start(self, cells: [u8], value: u64) -> Bool {
   opaque
 
-  claim not result or @is_draft(cells)
-  claim result or not @is_erased(cells)
+  claim not result or @spec_has_at_most_draft(cells)
+  claim result or not @spec_is_erased(cells)
 
   draft = @slot_in(cells, 0)
   has_value = @slot.value(draft) == value and @slot.reserve(draft) >= @slot.writes() - 1
-  @is_draft(cells) and (is_erased(draft, @slot.cells()) or has_value)
+  @spec_has_at_most_draft(cells) and (is_erased(draft, @slot.cells()) or has_value)
 }
 
 // Whether a bit is a cell of the header or of a slot. The others are spare.

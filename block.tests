@@ -37,9 +37,9 @@ test "a write needs room in both the tally and the idle slot" {
   expect layout.next_write([0b1001, 5, 6], 4) is none
 }
 
-test "a block is blank whatever its spare bits hold" {
+test "a block is erased whatever its spare bits hold" {
   (byte, bit) = (each(0..3), each(0..8))
   var cells = [u8(0); 3]
   cells[byte] = u8(1) << bit
-  expect small_counter().is_blank(cells) == (bit == 7)
+  expect small_counter().is_erased(cells) == (bit == 7)
 }

@@ -162,7 +162,7 @@ pub fn DurableLayout.writes_left(self, first: [u8], second: [u8]) -> Size fails 
   @check_sizes(first, second)
   match current_block(first, second) {
     some(current) => @block.writes_left(current.of(first, second))
-    none => if @block.is_blank(first) or @block.is_blank(second) { @writes() } else { 0 }
+    none => if @block.is_erased(first) or @block.is_erased(second) { @writes() } else { 0 }
   }
 }
 
@@ -239,15 +239,15 @@ pub fn DurableLayout.reset(self, first: [u8], second: [u8]) -> List<Step> fails 
 
   @check_sizes(first, second)
   current = current_block(first, second)
-  if current is some(holder) and not @block.has_only_mark(holder.of(first, second)) {
+  if current is some(holder) and not @block.has_at_most_mark(holder.of(first, second)) {
     return @hand_over_and_erase(first, second, holder)
   }
 
   // A block that has already taken over goes last, or the other's value could come back.
   last = current else :second
   var steps = List<Step>()
-  if not @block.is_blank(last.other().of(first, second)) { steps.push(:erase(last.other())) }
-  if not @block.is_blank(last.of(first, second)) { steps.push(:erase(last)) }
+  if not @block.is_erased(last.other().of(first, second)) { steps.push(:erase(last.other())) }
+  if not @block.is_erased(last.of(first, second)) { steps.push(:erase(last)) }
   prove before.after(steps[..0]) == before
   prove @is_erased(repeated_byte(0, first.size))
   proof if before.is_sound() { erases_survive(self, before, steps) }
@@ -274,7 +274,7 @@ fn DurableLayout.hand_over_and_erase(
   mark = @block.mark_mask(generation)
   spec planned = mark
   var steps: List<Step> = [:set(next, mark), :erase(current), :erase(next)]
-  if not @block.is_blank(next.of(first, second)) { steps.insert(0, :erase(next)) }
+  if not @block.is_erased(next.of(first, second)) { steps.insert(0, :erase(next)) }
   proof hand_over_wipes(self, before, steps, current, planned, generation)
   proof if before.is_sound() {
     hand_over_survives(self, before, steps, current, planned, generation)
@@ -306,7 +306,7 @@ fn DurableLayout.move(self, first: [u8], second: [u8], value: u64) -> List<Step>
   if needs_erase { steps.insert(0, :erase(next)) }
 
   // The other block's erase comes next, and it would miss that turn if a move took up its draft.
-  if needs_erase and @block.has_only_draft(other) {
+  if needs_erase and @block.has_at_most_draft(other) {
     steps.insert(0, :set(next.other(), @block.cancel_mask()))
     proof {
       block.draft_has_no_mark(@block, other)
@@ -403,7 +403,7 @@ spec fn DurableLayout.is_first_misfit(self, wrong: WrongSize, first: [u8], secon
 }
 
 // A block's cells are all clear. Its spare bits may hold anything.
-pub spec fn DurableLayout.is_erased(self, cells: [u8]) -> Bool { @block.is_erased(cells) }
+pub spec fn DurableLayout.is_erased(self, cells: [u8]) -> Bool { @block.spec_is_erased(cells) }
 
 // What `read` returns.
 pub spec fn DurableLayout.value(self, first: [u8], second: [u8]) -> u64 {
@@ -558,5 +558,5 @@ internal spec fn DurableLayout.erases_in_turn(self, before: Blocks, steps: [Step
 // The block that the next move has to erase, if that's settled.
 internal spec fn DurableLayout.turn(self, blocks: Blocks) -> Block? {
   current = try blocks.current()
-  if @block.is_draft(blocks.cells(current.other())) { none } else { current.other() }
+  if @block.spec_has_at_most_draft(blocks.cells(current.other())) { none } else { current.other() }
 }

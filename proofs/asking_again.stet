@@ -23,7 +23,7 @@ internal proof fn reset_resumes(
 
 spec fn DurableLayout.are_reset_steps(self, blocks: Blocks, steps: [Step]) -> Bool {
   last = blocks.current() else :second
-  if blocks.current() is not none and not @block.is_bare(blocks.cells(last)) {
+  if blocks.current() is not none and not @block.spec_has_at_most_mark(blocks.cells(last)) {
     return generation_of(blocks.cells(last)) is some(generation)
       and steps.size >= 3
       and steps[steps.size - 3] is :set(_, mark)
@@ -62,7 +62,7 @@ proof fn reset_steps_resume(
     generation = ((generation_of(before.cells(next.other())) else 0) + 1) % generations
     block.erased_block_takes_a_mark(layout.block, before.cells(next), mark, generation)
     bitmap.mask_sets_its_cells(before.cells(next), mark)
-    block.bare_mark_reads_zero(layout.block, before.cells(next), after.cells(next))
+    block.mark_alone_reads_zero(layout.block, before.cells(next), after.cells(next))
     block.erased_block_has_no_mark(layout.block, after.cells(next))
     prove after.current() == next
   } else if steps.size == 4 {
@@ -75,7 +75,7 @@ proof fn reset_steps_resume(
 
 // How many steps a reset takes.
 spec fn DurableLayout.reset_size(self, blocks: Blocks) -> Int {
-  if blocks.current() is some(current) and not @block.is_bare(blocks.cells(current)) {
+  if blocks.current() is some(current) and not @block.spec_has_at_most_mark(blocks.cells(current)) {
     return 3 + Int(not @is_erased(blocks.cells(current.other())))
   }
 
@@ -109,7 +109,7 @@ proof fn cut_first_step_adds_none(
       and before.current() == target.other()
     bitmap.mask_sets_its_cells(cells, mark)
     if arrangement.cell(torn.cells(target), generation) {
-      block.bare_mark_reads_zero(layout.block, cells, torn.cells(target))
+      block.mark_alone_reads_zero(layout.block, cells, torn.cells(target))
       prove every bit in 0..generations {
         arrangement.cell(torn.cells(target), bit) == (bit == generation)
       }
@@ -123,8 +123,8 @@ proof fn cut_first_step_adds_none(
       if arrangement.cell(torn.cells(target), bit) { arrangement.cell(cells, bit) }
     }
 
-    if layout.block.is_bare(cells) {
-      block.bare_mark_reads_zero(layout.block, cells, torn.cells(target))
+    if layout.block.spec_has_at_most_mark(cells) {
+      block.mark_alone_reads_zero(layout.block, cells, torn.cells(target))
     }
 
     prove torn.current() == before.current() or torn.current() is none
@@ -211,14 +211,14 @@ proof fn move_resumes(
   (cells, other) = (before.cells(next), before.cells(next.other()))
   generation = generation_after(read_generation(other))
   block.draft_has_no_mark(layout.block, other)
-  if layout.block.is_ready(cells, value) {
+  if layout.block.spec_can_start(cells, value) {
     write = layout.block.first_write(cells, value, generation)
     prove are_steps_for(steps, write, next)
     block.first_write_resumes(layout.block, write, write, cells, value, generation)
     block.draft_has_no_mark(layout.block, after.cells(next))
     rest = layout.block.first_write(after.cells(next), value, generation)
     block.first_write_resumes(layout.block, write, rest, cells, value, generation)
-  } else if layout.block.is_draft(other) {
+  } else if layout.block.spec_has_at_most_draft(other) {
     block.draft_is_canceled(layout.block, other, layout.block.cancel_mask())
   } else {
     prove after.cells(next) == layout.erased()

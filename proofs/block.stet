@@ -119,7 +119,7 @@ proof fn mark_commits(
   value: u64,
   generation: Generation,
 ) {
-  require layout.is_draft(cells), layout.prepares(write, cells, 0, value)
+  require layout.spec_has_at_most_draft(cells), layout.prepares(write, cells, 0, value)
   require write.commit.size == cells.size
   require every at in 0..cells.size * 8 { cell(write.commit, at) == (at == generation) }
   require layout.slot.reserve(layout.slot_in(write.prepared(cells), 0)) >= layout.slot.writes() - 1
@@ -142,23 +142,23 @@ pub proof fn erased_block_takes_a_mark(
   mark: [u8],
   generation: Generation,
 ) {
-  require layout.is_erased(cells), layout.is_one_cell(mark, generation)
+  require layout.spec_is_erased(cells), layout.is_one_cell(mark, generation)
   claim layout.can_set(cells, mark) and generation_of(with_bits(cells, mark)) == generation
 
   bitmap.mask_sets_its_cells(cells, mark)
 }
 
 pub proof fn erased_block_has_no_mark(layout: BlockLayout, cells: [u8]) {
-  claim if layout.is_erased(cells) { arrangement.marks_set(cells) == 0 }
+  claim if layout.spec_is_erased(cells) { arrangement.marks_set(cells) == 0 }
 }
 
 pub proof fn draft_has_no_mark(layout: BlockLayout, cells: [u8]) {
-  claim if layout.is_draft(cells) { arrangement.marks_set(cells) == 0 }
+  claim if layout.spec_has_at_most_draft(cells) { arrangement.marks_set(cells) == 0 }
 }
 
 pub proof fn draft_is_canceled(layout: BlockLayout, cells: [u8], mask: [u8]) {
-  require layout.is_draft(cells), mask == layout.cancel_mask()
-  claim layout.can_set(cells, mask) and not layout.is_draft(with_bits(cells, mask))
+  require layout.spec_has_at_most_draft(cells), mask == layout.cancel_mask()
+  claim layout.can_set(cells, mask) and not layout.spec_has_at_most_draft(with_bits(cells, mask))
   claim arrangement.marks_set(with_bits(cells, mask)) == 0
 
   bitmap.mask_sets_its_cells(cells, mask)
@@ -167,15 +167,16 @@ pub proof fn draft_is_canceled(layout: BlockLayout, cells: [u8], mask: [u8]) {
 }
 
 // A block with nothing in it but a mark reads as 0, and so does all that a cut can leave of it.
-pub proof fn bare_mark_reads_zero(layout: BlockLayout, bare: [u8], cells: [u8]) {
-  require layout.is_erased(bare) or layout.is_bare(bare), cells.size == bare.size
+pub proof fn mark_alone_reads_zero(layout: BlockLayout, before: [u8], cells: [u8]) {
+  require layout.spec_is_erased(before) or layout.spec_has_at_most_mark(before),
+    cells.size == before.size
   require every at in generations..cells.size * 8 {
-    if cell(cells, at) { cell(bare, at) }
+    if cell(cells, at) { cell(before, at) }
   }
 
-  claim layout.is_bare(cells) and layout.value(cells) == 0
+  claim layout.spec_has_at_most_mark(cells) and layout.value(cells) == 0
 
-  prove layout.is_bare(cells)
+  prove layout.spec_has_at_most_mark(cells)
 
   writeonce.erased_layout(layout.slot, layout.live(cells))
 }
@@ -291,9 +292,10 @@ pub proof fn first_write_resumes(
 ) {
   spec prepared = write.prepared(cells)
 
-  require layout.is_ready(cells, value), layout.is_first_write(write, cells, value, generation)
+  require layout.spec_can_start(cells, value),
+    layout.is_first_write(write, cells, value, generation)
 
-  claim layout.is_ready(prepared, value)
+  claim layout.spec_can_start(prepared, value)
   claim if layout.is_first_write(rest, prepared, value, generation) {
     rest.prepare is none and rest.commit == write.commit
   }

@@ -170,7 +170,7 @@ proof fn move_works(
     generation == (last + 1) % generations
   }
 
-  require if layout.block.is_ready(before.cells(next), value) {
+  require if layout.block.spec_can_start(before.cells(next), value) {
     layout.block.starts(write, before.cells(next), value, generation)
       and are_steps_for(steps, write, next)
   } else {
@@ -186,7 +186,7 @@ proof fn move_works(
   claim before.after(steps).cells(next.other()) == before.cells(next.other())
   claim layout.reserve(before.after(steps)) == layout.writes() - 1
 
-  if layout.block.is_ready(before.cells(next), value) {
+  if layout.block.spec_can_start(before.cells(next), value) {
     write_works(layout, before, steps, write, next, value)
     if before.is_sound() { write_survives(layout, before, steps, write, next, value) }
   } else {
@@ -317,20 +317,20 @@ proof fn cut_hand_over(
   block.erased_block_has_no_mark(layout.block, before.cells(next))
   block.erased_block_takes_a_mark(layout.block, before.cells(next), mark, generation)
   bitmap.mask_sets_its_cells(before.cells(next), mark)
-  block.bare_mark_reads_zero(layout.block, before.cells(next), marked.cells(next))
+  block.mark_alone_reads_zero(layout.block, before.cells(next), marked.cells(next))
   prove marked.is_sound() and marked.current() == next and layout.value_of(marked) == 0
   prove before.after(steps[..0]) == before
   prove before.after(steps[..1]) == marked
   if before.can_leave(steps, at, torn) {
     if at == 0 {
       bitmap.same_bytes(before.cells(current), torn.cells(current), 0, mark.size)
-      block.bare_mark_reads_zero(layout.block, before.cells(next), torn.cells(next))
+      block.mark_alone_reads_zero(layout.block, before.cells(next), torn.cells(next))
     } else if at == 1 {
       cut_erase(layout, marked, current, torn)
     } else {
       prove before.after(steps[..2]) == marked.after_step(:erase(current))
       prove marks_set(torn.cells(current)) == 0
-      block.bare_mark_reads_zero(layout.block, before.cells(next), torn.cells(next))
+      block.mark_alone_reads_zero(layout.block, before.cells(next), torn.cells(next))
       prove every bit in 0..generations {
         if arrangement.cell(torn.cells(next), bit) { bit == generation }
       }
@@ -381,7 +381,7 @@ proof fn unmarked_erases_survive(layout: DurableLayout, before: Blocks, steps: [
 
 // A block that has only a mark reads as 0 through its own erase, once the other has no mark.
 proof fn last_erase_survives(layout: DurableLayout, before: Blocks, steps: [Step], last: Block) {
-  require before.is_sound(), layout.block.is_bare(before.cells(last))
+  require before.is_sound(), layout.block.spec_has_at_most_mark(before.cells(last))
   require marks_set(before.cells(last.other())) == 0, steps.size == 1, steps[0] == :erase(last)
   claim layout.survives_cuts(before, steps, 0)
 
@@ -391,7 +391,7 @@ proof fn last_erase_survives(layout: DurableLayout, before: Blocks, steps: [Step
     torn = Blocks { first, second }
     if before.can_leave(steps, at, torn) {
       prove before.after(steps[..at]) == before
-      block.bare_mark_reads_zero(layout.block, before.cells(last), torn.cells(last))
+      block.mark_alone_reads_zero(layout.block, before.cells(last), torn.cells(last))
     }
   }
 }
@@ -400,7 +400,7 @@ proof fn last_erase_survives(layout: DurableLayout, before: Blocks, steps: [Step
 proof fn erases_survive(layout: DurableLayout, before: Blocks, steps: [Step]) {
   require before.is_sound(), every step in steps { step is :erase(_) }
   require if before.current() is some(last) {
-    layout.block.is_bare(before.cells(last))
+    layout.block.spec_has_at_most_mark(before.cells(last))
       and if layout.is_erased(before.cells(last.other())) {
         steps == [:erase(last)]
       } else {
