@@ -21,22 +21,23 @@ pub type Generation = Int where 0 <= it < generations
 
 pub const generations = 3
 
-pub type BlockLayout { pub readonly slot: Layout, pub readonly writes: Writes }
-  claim @slot.writes() >= if @slot.kind() == :register { @writes.ceil_div(2) } else { @writes }
+pub type BlockLayout { pub readonly slot_layout: Layout, pub readonly writes: Writes }
+  claim @slot_layout.writes()
+    >= if @slot_layout.kind() == :register { @writes.ceil_div(2) } else { @writes }
 
 // The slots take turns, so a register's have half of the writes each. A counter's or a flag set's
 // need room for them all, since a slot has to catch up with the changes that it missed.
 pub fn BlockLayout.new(kind: Kind, bits: Width, writes: Writes) -> BlockLayout {
-  slot = match kind {
+  slot_layout = match kind {
     :register => Layout.register(bits, writes.ceil_div(2))
     :counter => Layout.counter(bits, writes)
     :flag_set => Layout.flag_set(bits, writes)
   }
 
-  BlockLayout { slot, writes }
+  BlockLayout { slot_layout, writes }
 }
 
-pub fn BlockLayout.bytes(self) -> Size { @header_bytes() + 2 * @slot.bytes() }
+pub fn BlockLayout.bytes(self) -> Size { @header_bytes() + 2 * @slot_layout.bytes() }
 
 // Returns none unless just one cell of the mark is set. A block with no generation holds no value.
 pub fn read_generation(cells: [u8]) -> Generation? {
@@ -53,9 +54,9 @@ pub fn read_generation(cells: [u8]) -> Generation? {
 
 pub fn BlockLayout.read(self, cells: [u8]) -> u64 {
   require cells.size == @bytes()
-  claim succeeds and result == @value(cells) and result < 1 << @slot.bits()
+  claim succeeds and result == @value(cells) and result < 1 << @slot_layout.bits()
 
-  @slot.read(@slot_cells(cells, @live_slot(cells)))
+  @slot_layout.read(@slot_cells(cells, @live_slot(cells)))
 }
 
 // A write needs a cell of the tally, and room in whichever slot is idle by then.
@@ -66,9 +67,9 @@ pub fn BlockLayout.writes_left(self, cells: [u8]) -> Size {
   live_slot = @live_slot(cells)
   live = @slot_cells(cells, live_slot)
   idle = @slot_cells(cells, 1 - live_slot)
-  in_slots = match @slot.kind() {
-    :register => min(2 * @slot.writes_left(idle), 2 * @slot.writes_left(live) + 1)
-    :counter | :flag_set => min(@left_after_catching_up(idle, live), @slot.writes_left(live))
+  in_slots = match @slot_layout.kind() {
+    :register => min(2 * @slot_layout.writes_left(idle), 2 * @slot_layout.writes_left(live) + 1)
+    :counter | :flag_set => min(@left_after_catching_up(idle, live), @slot_layout.writes_left(live))
   }
 
   min(@tally_room(cells), in_slots)
@@ -77,14 +78,16 @@ pub fn BlockLayout.writes_left(self, cells: [u8]) -> Size {
 // The writes that a counter's or a flag set's idle slot would have left once it had caught up with
 // the live one. If it's erased, it catches up for nothing, since its first write takes any value.
 fn BlockLayout.left_after_catching_up(self, idle: [u8], live: [u8]) -> Size {
-  require idle.size == @slot.bytes(), live.size == idle.size, @slot.kind() != :register
+  require idle.size == @slot_layout.bytes(),
+    live.size == idle.size,
+    @slot_layout.kind() != :register
   claim succeeds and result == @reserve_after_catching_up(idle, live)
 
-  left = @slot.writes_left(idle)
-  if bitmap.are_clear(idle, @slot.cells()) { return left }
-  (from, to) = (@slot.read(idle), @slot.read(live))
-  behind = if @slot.kind() == :counter {
-    steps_between(from, to, @slot.bits())
+  left = @slot_layout.writes_left(idle)
+  if bitmap.are_clear(idle, @slot_layout.cells()) { return left }
+  (from, to) = (@slot_layout.read(idle), @slot_layout.read(live))
+  behind = if @slot_layout.kind() == :counter {
+    steps_between(from, to, @slot_layout.bits())
   } else {
     u64((from ^ to).count_ones())
   }
@@ -132,7 +135,7 @@ pub fn BlockLayout.can_start(self, cells: [u8], value: u64) -> Bool {
 
   // Leftovers may read as the value too, but with less room than one write would have left.
   draft = @slot_cells(cells, 0)
-  @slot.read(draft) == value and @slot.writes_left(draft) >= @slot.writes() - 1
+  @slot_layout.read(draft) == value and @slot_layout.writes_left(draft) >= @slot_layout.writes() - 1
 }
 
 // The single cell that gives a block a generation.
@@ -160,7 +163,7 @@ pub data Write {
 
 // Works out a block's first write, or what's left of it.
 pub fn BlockLayout.first_write(self, cells: [u8], value: u64, generation: Generation) -> Write {
-  require cells.size == @bytes(), value <= largest(@slot.bits())
+  require cells.size == @bytes(), value <= largest(@slot_layout.bits())
   claim succeeds
     and if @spec_can_start(cells, value) {
       @starts(result, cells, value, generation)
@@ -169,8 +172,8 @@ pub fn BlockLayout.first_write(self, cells: [u8], value: u64, generation: Genera
 
   // The slot either has the value already, or is erased and takes any.
   spec draft = @slot_in(cells, 0)
-  proof if is_erased(draft, @slot.cells()) { writeonce.erased_layout(@slot, draft) }
-  update = @slot.update(@slot_cells(cells, 0), value)
+  proof if is_erased(draft, @slot_layout.cells()) { writeonce.erased_layout(@slot_layout, draft) }
+  update = @slot_layout.update(@slot_cells(cells, 0), value)
   prepare: List<u8>? = if update is :set(mask) { @slot_mask(0, mask) } else { none }
   write = Write { prepare, commit: @mark_mask(generation) }
   proof if @spec_can_start(cells, value) {
@@ -184,12 +187,12 @@ pub fn BlockLayout.first_write(self, cells: [u8], value: u64, generation: Genera
 // Works out a later write, or returns none if the tally or the idle slot has no room for it. A cut
 // may have left anything in that slot, but an ordinary update works from any cells.
 pub fn BlockLayout.next_write(self, cells: [u8], value: u64) -> Write? {
-  require cells.size == @bytes(), value <= largest(@slot.bits())
+  require cells.size == @bytes(), value <= largest(@slot_layout.bits())
   claim succeeds and if result is some(write) { @continues(write, cells, value) }
   claim succeeds and @is_next_write(result, cells, value)
 
   // A write takes no more than its cost from the reserve, and is only refused if that's short.
-  spec cost = @slot.cost(@value(cells), value)
+  spec cost = @slot_layout.cost(@value(cells), value)
   claim if succeeds and value != @value(cells) {
     if result is some(write) {
       @reserve(write.committed(cells)) >= @reserve(cells) - cost
@@ -201,7 +204,7 @@ pub fn BlockLayout.next_write(self, cells: [u8], value: u64) -> Write? {
   proof catching_up_costs_no_more(self, @idle(cells), @live(cells), value)
   if @tally_room(cells) == 0 { return none }
   idle = 1 - @live_slot(cells)
-  update = @slot.update(@slot_cells(cells, idle), value)
+  update = @slot_layout.update(@slot_cells(cells, idle), value)
   prepare: List<u8>? = match update {
     :unchanged => none
     :set(mask) => @slot_mask(idle, mask)
@@ -237,10 +240,10 @@ fn BlockLayout.live_slot(self, cells: [u8]) -> Slot {
 }
 
 fn BlockLayout.slot_start(self, slot: Slot) -> Size {
-  if slot == 0 { @header_bytes() } else { @header_bytes() + @slot.bytes() }
+  if slot == 0 { @header_bytes() } else { @header_bytes() + @slot_layout.bytes() }
 }
 
-fn BlockLayout.slot_end(self, slot: Slot) -> Size { @slot_start(slot) + @slot.bytes() }
+fn BlockLayout.slot_end(self, slot: Slot) -> Size { @slot_start(slot) + @slot_layout.bytes() }
 
 fn BlockLayout.slot_cells(self, cells: [u8], slot: Slot) -> [u8] {
   require cells.size == @bytes()
@@ -251,12 +254,12 @@ fn BlockLayout.slot_cells(self, cells: [u8], slot: Slot) -> [u8] {
 fn BlockLayout.is_slot_erased(self, cells: [u8], slot: Slot) -> Bool {
   require cells.size == @bytes()
 
-  bitmap.are_clear(@slot_cells(cells, slot), @slot.cells())
+  bitmap.are_clear(@slot_cells(cells, slot), @slot_layout.cells())
 }
 
 // Widens a slot's mask to the whole block.
 fn BlockLayout.slot_mask(self, slot: Slot, mask: [u8]) -> List<u8> {
-  require mask.size == @slot.bytes()
+  require mask.size == @slot_layout.bytes()
   claim @is_widened(slot, mask, result)
 
   start = @slot_start(slot)
@@ -268,9 +271,11 @@ fn BlockLayout.slot_mask(self, slot: Slot, mask: [u8]) -> List<u8> {
 
 // What `read` returns.
 pub spec fn BlockLayout.value(self, cells: [u8]) -> u64 {
-  claim if cells.size == @bytes() { result == @slot.value(arrangement.live_slot(@writes, cells)) }
+  claim if cells.size == @bytes() {
+    result == @slot_layout.value(arrangement.live_slot(@writes, cells))
+  }
 
-  @slot.value(@live(cells))
+  @slot_layout.value(@live(cells))
 }
 
 // What `writes_left` returns.
@@ -283,16 +288,20 @@ pub spec fn BlockLayout.reserve(self, cells: [u8]) -> Int {
 }
 
 spec fn BlockLayout.reserve_in_slots(self, idle: [u8], live: [u8]) -> Int {
-  if @slot.kind() == :register {
-    min(2 * @slot.reserve(idle), 2 * @slot.reserve(live) + 1)
+  if @slot_layout.kind() == :register {
+    min(2 * @slot_layout.reserve(idle), 2 * @slot_layout.reserve(live) + 1)
   } else {
-    min(@reserve_after_catching_up(idle, live), @slot.reserve(live))
+    min(@reserve_after_catching_up(idle, live), @slot_layout.reserve(live))
   }
 }
 
 spec fn BlockLayout.reserve_after_catching_up(self, idle: [u8], live: [u8]) -> Int {
-  if is_erased(idle, @slot.cells()) { return @slot.reserve(idle) }
-  max(@slot.reserve(idle) - @slot.cost(@slot.value(idle), @slot.value(live)), 0)
+  if is_erased(idle, @slot_layout.cells()) { return @slot_layout.reserve(idle) }
+  max(
+    @slot_layout.reserve(idle)
+      - @slot_layout.cost(@slot_layout.value(idle), @slot_layout.value(live)),
+    0,
+  )
 }
 
 pub spec fn BlockLayout.spec_is_erased(self, cells: [u8]) -> Bool {
@@ -300,8 +309,8 @@ pub spec fn BlockLayout.spec_is_erased(self, cells: [u8]) -> Bool {
 
   cells.size == @bytes()
     and is_erased(cells, @header_cells())
-    and is_erased(@slot_in(cells, 0), @slot.cells())
-    and is_erased(@slot_in(cells, 1), @slot.cells())
+    and is_erased(@slot_in(cells, 0), @slot_layout.cells())
+    and is_erased(@slot_in(cells, 1), @slot_layout.cells())
 }
 
 pub spec fn BlockLayout.spec_has_at_most_mark(self, cells: [u8]) -> Bool {
@@ -309,8 +318,8 @@ pub spec fn BlockLayout.spec_has_at_most_mark(self, cells: [u8]) -> Bool {
 
   cells.size == @bytes()
     and (every at in generations..@header_cells() { not cell(cells, at) })
-    and is_erased(@slot_in(cells, 0), @slot.cells())
-    and is_erased(@slot_in(cells, 1), @slot.cells())
+    and is_erased(@slot_in(cells, 0), @slot_layout.cells())
+    and is_erased(@slot_in(cells, 1), @slot_layout.cells())
 }
 
 pub spec fn BlockLayout.spec_has_at_most_draft(self, cells: [u8]) -> Bool {
@@ -318,7 +327,7 @@ pub spec fn BlockLayout.spec_has_at_most_draft(self, cells: [u8]) -> Bool {
 
   cells.size == @bytes()
     and is_erased(cells, @header_cells())
-    and is_erased(@slot_in(cells, 1), @slot.cells())
+    and is_erased(@slot_in(cells, 1), @slot_layout.cells())
 }
 
 pub spec fn BlockLayout.spec_can_start(self, cells: [u8], value: u64) -> Bool {
@@ -328,15 +337,16 @@ pub spec fn BlockLayout.spec_can_start(self, cells: [u8], value: u64) -> Bool {
   claim result or not @spec_is_erased(cells)
 
   draft = @slot_in(cells, 0)
-  has_value = @slot.value(draft) == value and @slot.reserve(draft) >= @slot.writes() - 1
-  @spec_has_at_most_draft(cells) and (is_erased(draft, @slot.cells()) or has_value)
+  has_value =
+    @slot_layout.value(draft) == value and @slot_layout.reserve(draft) >= @slot_layout.writes() - 1
+  @spec_has_at_most_draft(cells) and (is_erased(draft, @slot_layout.cells()) or has_value)
 }
 
 // Whether a bit is a cell of the header or of a slot. The others are spare.
 pub spec fn BlockLayout.is_cell(self, at: Int) -> Bool {
   0 <= at < @header_cells()
-    or 0 <= at - @slot_start(0) * 8 < @slot.cells()
-    or 0 <= at - @slot_start(1) * 8 < @slot.cells()
+    or 0 <= at - @slot_start(0) * 8 < @slot_layout.cells()
+    or 0 <= at - @slot_start(1) * 8 < @slot_layout.cells()
 }
 
 // The mask has no spare bit, and no cell that's already set.

@@ -34,7 +34,7 @@ TooSmall is Shown {
   }
 }
 
-pub type DurableLayout { block: BlockLayout }
+pub type DurableLayout { block_layout: BlockLayout }
 
 // Sizes a durable register. Writes count as they do for `Layout.register`.
 pub fn DurableLayout.register(bits: Width, writes: Writes) -> DurableLayout {
@@ -46,7 +46,7 @@ pub fn DurableLayout.register(bits: Width, writes: Writes) -> DurableLayout {
     }
   }
 
-  DurableLayout { block: BlockLayout(:register, bits, writes) }
+  DurableLayout { block_layout: BlockLayout(:register, bits, writes) }
 }
 
 // Sizes a durable counter. Writes count as they do for `Layout.counter`.
@@ -59,7 +59,7 @@ pub fn DurableLayout.counter(bits: Width, writes: Writes) -> DurableLayout {
     }
   }
 
-  DurableLayout { block: BlockLayout(:counter, bits, writes) }
+  DurableLayout { block_layout: BlockLayout(:counter, bits, writes) }
 }
 
 // Sizes a durable set of flags. Writes count as they do for `Layout.flag_set`.
@@ -73,7 +73,7 @@ pub fn DurableLayout.flag_set(flags: Width, writes: Writes) -> DurableLayout {
     }
   }
 
-  DurableLayout { block: BlockLayout(:flag_set, flags, writes) }
+  DurableLayout { block_layout: BlockLayout(:flag_set, flags, writes) }
 }
 
 // Sizes a layout for the largest number of writes that fits in blocks of some size. The layout may
@@ -116,19 +116,19 @@ pub fn DurableLayout.fitting(kind: Kind, bits: Width, block_bytes: Size) -> Dura
     more_writes_take_more_bytes(kind, bits, too_many, more)
   }
 
-  DurableLayout { block: BlockLayout(kind, bits, fits) }
+  DurableLayout { block_layout: BlockLayout(kind, bits, fits) }
 }
 
-pub fn DurableLayout.kind(self) -> Kind { @block.slot.kind() }
+pub fn DurableLayout.kind(self) -> Kind { @block_layout.slot_layout.kind() }
 
 // The width of the value.
-pub fn DurableLayout.bits(self) -> Width { @block.slot.bits() }
+pub fn DurableLayout.bits(self) -> Width { @block_layout.slot_layout.bits() }
 
 // How many writes are guaranteed between erases, counting the update that erases as the first.
-pub fn DurableLayout.writes(self) -> Size { @block.writes }
+pub fn DurableLayout.writes(self) -> Size { @block_layout.writes }
 
 // How many bytes to set aside in each of the two blocks.
-pub fn DurableLayout.block_bytes(self) -> Size { @block.bytes() }
+pub fn DurableLayout.block_bytes(self) -> Size { @block_layout.bytes() }
 
 // Returns one block as it is after an erase.
 pub fn DurableLayout.erased(self) -> List<u8> {
@@ -147,7 +147,7 @@ pub fn DurableLayout.read(self, first: [u8], second: [u8]) -> u64 fails WrongSiz
 
   @check_sizes(first, second)
   current = current_block(first, second) else return 0
-  @block.read(current.of(first, second))
+  @block_layout.read(current.of(first, second))
 }
 
 // Returns how many more writes are sure to need no erase, if none of them is cut. It counts the
@@ -161,8 +161,12 @@ pub fn DurableLayout.writes_left(self, first: [u8], second: [u8]) -> Size fails 
 
   @check_sizes(first, second)
   match current_block(first, second) {
-    some(current) => @block.writes_left(current.of(first, second))
-    none => if @block.is_erased(first) or @block.is_erased(second) { @writes() } else { 0 }
+    some(current) => @block_layout.writes_left(current.of(first, second))
+    none => if @block_layout.is_erased(first) or @block_layout.is_erased(second) {
+      @writes()
+    } else {
+      0
+    }
   }
 }
 
@@ -205,7 +209,7 @@ pub fn DurableLayout.update(self, first: [u8], second: [u8], value: u64) -> List
   if value == held { return [] }
 
   if current_block(first, second) is some(current)
-      and @block.next_write(current.of(first, second), value) is some(write) {
+      and @block_layout.next_write(current.of(first, second), value) is some(write) {
     spec planned = write
     steps = steps_for(write, current)
     proof stay_works(self, before, steps, planned, current, value)
@@ -239,15 +243,18 @@ pub fn DurableLayout.reset(self, first: [u8], second: [u8]) -> List<Step> fails 
 
   @check_sizes(first, second)
   current = current_block(first, second)
-  if current is some(holder) and not @block.has_at_most_mark(holder.of(first, second)) {
+  if current is some(holder) and not @block_layout.has_at_most_mark(holder.of(first, second)) {
     return @hand_over_and_erase(first, second, holder)
   }
 
   // A block that has already taken over goes last, or the other's value could come back.
   last = current else :second
   var steps = List<Step>()
-  if not @block.is_erased(last.other().of(first, second)) { steps.push(:erase(last.other())) }
-  if not @block.is_erased(last.of(first, second)) { steps.push(:erase(last)) }
+  if not @block_layout.is_erased(last.other().of(first, second)) {
+    steps.push(:erase(last.other()))
+  }
+
+  if not @block_layout.is_erased(last.of(first, second)) { steps.push(:erase(last)) }
   prove before.after(steps[..0]) == before
   prove @is_erased(repeated_byte(0, first.size))
   proof if before.is_sound() { erases_survive(self, before, steps) }
@@ -271,10 +278,10 @@ fn DurableLayout.hand_over_and_erase(
 
   next = current.other()
   generation = generation_after(read_generation(current.of(first, second)))
-  mark = @block.mark_mask(generation)
+  mark = @block_layout.mark_mask(generation)
   spec planned = mark
   var steps: List<Step> = [:set(next, mark), :erase(current), :erase(next)]
-  if not @block.is_erased(next.of(first, second)) { steps.insert(0, :erase(next)) }
+  if not @block_layout.is_erased(next.of(first, second)) { steps.insert(0, :erase(next)) }
   proof hand_over_wipes(self, before, steps, current, planned, generation)
   proof if before.is_sound() {
     hand_over_survives(self, before, steps, current, planned, generation)
@@ -299,20 +306,20 @@ fn DurableLayout.move(self, first: [u8], second: [u8], value: u64) -> List<Step>
   next = @next_block(first, second, value)
   (cells, other) = (next.of(first, second), next.other().of(first, second))
   generation = generation_after(read_generation(other))
-  needs_erase = not @block.can_start(cells, value)
-  write = @block.first_write(if needs_erase { @erased() } else { cells }, value, generation)
+  needs_erase = not @block_layout.can_start(cells, value)
+  write = @block_layout.first_write(if needs_erase { @erased() } else { cells }, value, generation)
   spec planned = write
   var steps = steps_for(write, next)
   if needs_erase { steps.insert(0, :erase(next)) }
 
   // The other block's erase comes next, and it would miss that turn if a move took up its draft.
-  if needs_erase and @block.has_at_most_draft(other) {
-    steps.insert(0, :set(next.other(), @block.cancel_mask()))
+  if needs_erase and @block_layout.has_at_most_draft(other) {
+    steps.insert(0, :set(next.other(), @block_layout.cancel_mask()))
     proof {
-      block.draft_has_no_mark(@block, other)
-      block.draft_is_canceled(@block, other, @block.cancel_mask())
+      block.draft_has_no_mark(@block_layout, other)
+      block.draft_is_canceled(@block_layout, other, @block_layout.cancel_mask())
       move_works(self, before.after_step(steps[0]), steps[1..], planned, next, generation, value)
-      cancel_works(self, before, steps, next.other(), @block.cancel_mask(), value)
+      cancel_works(self, before, steps, next.other(), @block_layout.cancel_mask(), value)
     }
 
     return steps
@@ -351,7 +358,7 @@ fn DurableLayout.next_block(self, first: [u8], second: [u8], value: u64) -> Bloc
   require first.size == @block_bytes(), second.size == first.size
 
   if current_block(first, second) is some(current) { return current.other() }
-  if @block.can_start(first, value) { :first } else { :second }
+  if @block_layout.can_start(first, value) { :first } else { :second }
 }
 
 fn generation_after(generation: Generation?) -> Generation {
@@ -403,12 +410,14 @@ spec fn DurableLayout.is_first_misfit(self, wrong: WrongSize, first: [u8], secon
 }
 
 // A block's cells are all clear. Its spare bits may hold anything.
-pub spec fn DurableLayout.is_erased(self, cells: [u8]) -> Bool { @block.spec_is_erased(cells) }
+pub spec fn DurableLayout.is_erased(self, cells: [u8]) -> Bool {
+  @block_layout.spec_is_erased(cells)
+}
 
 // What `read` returns.
 pub spec fn DurableLayout.value(self, first: [u8], second: [u8]) -> u64 {
   cells = arrangement.newer_block(first, second) else return 0
-  @block.value(cells)
+  @block_layout.value(cells)
 }
 
 // What the two blocks hold.
@@ -441,7 +450,9 @@ spec fn Blocks.with_cells(self, block: Block, cells: [u8]) -> Blocks {
 // Each mask has only cells that are clear when its turn comes.
 internal spec fn DurableLayout.can_follow(self, blocks: Blocks, steps: [Step]) -> Bool {
   every at, step in steps {
-    if step is :set(block, mask) { @block.can_set(blocks.after(steps[..at]).cells(block), mask) }
+    if step is :set(block, mask) {
+      @block_layout.can_set(blocks.after(steps[..at]).cells(block), mask)
+    }
   }
 }
 
@@ -507,11 +518,13 @@ internal spec fn Blocks.can_leave(self, steps: [Step], at: Int, torn: Blocks) ->
 }
 
 // How many writes a change of value counts as, unless it's the first in a block.
-pub spec fn DurableLayout.cost(self, from: u64, to: u64) -> Int { @block.slot.cost(from, to) }
+pub spec fn DurableLayout.cost(self, from: u64, to: u64) -> Int {
+  @block_layout.slot_layout.cost(from, to)
+}
 
 // What `writes_left` returns.
 internal spec fn DurableLayout.reserve(self, blocks: Blocks) -> Int {
-  if blocks.current() is some(current) { return @block.reserve(blocks.cells(current)) }
+  if blocks.current() is some(current) { return @block_layout.reserve(blocks.cells(current)) }
   if @is_erased(blocks.first) or @is_erased(blocks.second) { @writes() } else { 0 }
 }
 
@@ -558,5 +571,9 @@ internal spec fn DurableLayout.erases_in_turn(self, before: Blocks, steps: [Step
 // The block that the next move has to erase, if that's settled.
 internal spec fn DurableLayout.turn(self, blocks: Blocks) -> Block? {
   current = try blocks.current()
-  if @block.spec_has_at_most_draft(blocks.cells(current.other())) { none } else { current.other() }
+  if @block_layout.spec_has_at_most_draft(blocks.cells(current.other())) {
+    none
+  } else {
+    current.other()
+  }
 }

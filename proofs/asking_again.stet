@@ -23,11 +23,11 @@ internal proof fn reset_resumes(
 
 spec fn DurableLayout.are_reset_steps(self, blocks: Blocks, steps: [Step]) -> Bool {
   last = blocks.current() else :second
-  if blocks.current() is not none and not @block.spec_has_at_most_mark(blocks.cells(last)) {
+  if blocks.current() is not none and not @block_layout.spec_has_at_most_mark(blocks.cells(last)) {
     return generation_of(blocks.cells(last)) is some(generation)
       and steps.size >= 3
       and steps[steps.size - 3] is :set(_, mark)
-      and @block.is_one_cell(mark, (generation + 1) % generations)
+      and @block_layout.is_one_cell(mark, (generation + 1) % generations)
       and @hands_over(blocks, steps, last, mark)
   }
 
@@ -56,14 +56,14 @@ proof fn reset_steps_resume(
 
   prove layout.is_erased(repeated_byte(0, before.first.size))
 
-  block.erased_block_has_no_mark(layout.block, before.first)
-  block.erased_block_has_no_mark(layout.block, before.second)
+  block.erased_block_has_no_mark(layout.block_layout, before.first)
+  block.erased_block_has_no_mark(layout.block_layout, before.second)
   if steps[0] is :set(next, mark) {
     generation = ((generation_of(before.cells(next.other())) else 0) + 1) % generations
-    block.erased_block_takes_a_mark(layout.block, before.cells(next), mark, generation)
+    block.erased_block_takes_a_mark(layout.block_layout, before.cells(next), mark, generation)
     bitmap.mask_sets_its_cells(before.cells(next), mark)
-    block.mark_alone_reads_zero(layout.block, before.cells(next), after.cells(next))
-    block.erased_block_has_no_mark(layout.block, after.cells(next))
+    block.mark_alone_reads_zero(layout.block_layout, before.cells(next), after.cells(next))
+    block.erased_block_has_no_mark(layout.block_layout, after.cells(next))
     prove after.current() == next
   } else if steps.size == 4 {
     prove after.current() == before.current() and rest.size == 3
@@ -75,7 +75,8 @@ proof fn reset_steps_resume(
 
 // How many steps a reset takes.
 spec fn DurableLayout.reset_size(self, blocks: Blocks) -> Int {
-  if blocks.current() is some(current) and not @block.spec_has_at_most_mark(blocks.cells(current)) {
+  if blocks.current() is some(current)
+      and not @block_layout.spec_has_at_most_mark(blocks.cells(current)) {
     return 3 + Int(not @is_erased(blocks.cells(current.other())))
   }
 
@@ -100,16 +101,16 @@ proof fn cut_first_step_adds_none(
   prove before.after(steps[..0]) == before
   bitmap.same_bytes(other, torn.cells(target.other()), 0, other.size)
   prove torn.cells(target.other()) == other
-  block.erased_block_has_no_mark(layout.block, cells)
-  block.erased_block_has_no_mark(layout.block, other)
+  block.erased_block_has_no_mark(layout.block_layout, cells)
+  block.erased_block_has_no_mark(layout.block_layout, other)
   if steps[0] is :set(_, mark) {
     generation = ((generation_of(other) else 0) + 1) % generations
-    prove layout.block.is_one_cell(mark, generation)
+    prove layout.block_layout.is_one_cell(mark, generation)
       and layout.is_erased(cells)
       and before.current() == target.other()
     bitmap.mask_sets_its_cells(cells, mark)
     if arrangement.cell(torn.cells(target), generation) {
-      block.mark_alone_reads_zero(layout.block, cells, torn.cells(target))
+      block.mark_alone_reads_zero(layout.block_layout, cells, torn.cells(target))
       prove every bit in 0..generations {
         arrangement.cell(torn.cells(target), bit) == (bit == generation)
       }
@@ -123,8 +124,8 @@ proof fn cut_first_step_adds_none(
       if arrangement.cell(torn.cells(target), bit) { arrangement.cell(cells, bit) }
     }
 
-    if layout.block.spec_has_at_most_mark(cells) {
-      block.mark_alone_reads_zero(layout.block, cells, torn.cells(target))
+    if layout.block_layout.spec_has_at_most_mark(cells) {
+      block.mark_alone_reads_zero(layout.block_layout, cells, torn.cells(target))
     }
 
     prove torn.current() == before.current() or torn.current() is none
@@ -177,12 +178,12 @@ internal proof fn update_resumes(
     // The update is finished, so the blocks already read as the value.
     prove before.after(steps) == after
   } else if before.current() is some(current)
-      and layout.block.next_write(before.cells(current), value) is some(write) {
+      and layout.block_layout.next_write(before.cells(current), value) is some(write) {
     prove are_steps_for(steps, write, current)
     block.next_write_resumes(
-      layout.block,
+      layout.block_layout,
       write,
-      layout.block.next_write(after.cells(current), value),
+      layout.block_layout.next_write(after.cells(current), value),
       before.cells(current),
       value,
     )
@@ -210,16 +211,16 @@ proof fn move_resumes(
   next = layout.next_block(before.first, before.second, value)
   (cells, other) = (before.cells(next), before.cells(next.other()))
   generation = generation_after(read_generation(other))
-  block.draft_has_no_mark(layout.block, other)
-  if layout.block.spec_can_start(cells, value) {
-    write = layout.block.first_write(cells, value, generation)
+  block.draft_has_no_mark(layout.block_layout, other)
+  if layout.block_layout.spec_can_start(cells, value) {
+    write = layout.block_layout.first_write(cells, value, generation)
     prove are_steps_for(steps, write, next)
-    block.first_write_resumes(layout.block, write, write, cells, value, generation)
-    block.draft_has_no_mark(layout.block, after.cells(next))
-    rest = layout.block.first_write(after.cells(next), value, generation)
-    block.first_write_resumes(layout.block, write, rest, cells, value, generation)
-  } else if layout.block.spec_has_at_most_draft(other) {
-    block.draft_is_canceled(layout.block, other, layout.block.cancel_mask())
+    block.first_write_resumes(layout.block_layout, write, write, cells, value, generation)
+    block.draft_has_no_mark(layout.block_layout, after.cells(next))
+    rest = layout.block_layout.first_write(after.cells(next), value, generation)
+    block.first_write_resumes(layout.block_layout, write, rest, cells, value, generation)
+  } else if layout.block_layout.spec_has_at_most_draft(other) {
+    block.draft_is_canceled(layout.block_layout, other, layout.block_layout.cancel_mask())
   } else {
     prove after.cells(next) == layout.erased()
   }

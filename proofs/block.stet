@@ -15,15 +15,15 @@ spec fn BlockLayout.only_sets_slot(self, before: [u8], after: [u8], slot: Slot) 
 spec fn BlockLayout.prepares(self, write: Write, cells: [u8], slot: Slot, value: u64) -> Bool {
   (if write.prepare is some(mask) { @can_set(cells, mask) } else { true })
     and @only_sets_slot(cells, write.prepared(cells), slot)
-    and @slot.value(@slot_in(write.prepared(cells), slot)) == value
+    and @slot_layout.value(@slot_in(write.prepared(cells), slot)) == value
 }
 
 proof fn slot_is_set(layout: BlockLayout, cells: [u8], slot: Slot, mask: [u8], wide: [u8]) {
-  require cells.size == layout.bytes(), mask.size == layout.slot.bytes()
+  require cells.size == layout.bytes(), mask.size == layout.slot_layout.bytes()
   require layout.is_widened(slot, mask, wide)
   require every at in 0..mask.size * 8 {
     if cell(mask, at) {
-      at < layout.slot.cells() and not cell(layout.slot_in(cells, slot), at)
+      at < layout.slot_layout.cells() and not cell(layout.slot_in(cells, slot), at)
     }
   }
 
@@ -51,18 +51,18 @@ proof fn slot_is_prepared(
   require if update is :set(mask) {
     mask.size == seen.size
       and (every at in 0..mask.size * 8 {
-        if cell(mask, at) { at < layout.slot.cells() and not cell(seen, at) }
+        if cell(mask, at) { at < layout.slot_layout.cells() and not cell(seen, at) }
       })
-      and layout.slot.value(with_bits(seen, mask)) == value
+      and layout.slot_layout.value(with_bits(seen, mask)) == value
       and write.prepare is some(wide)
       and layout.is_widened(slot, mask, wide)
   } else {
-    layout.slot.value(seen) == value and write.prepare is none
+    layout.slot_layout.value(seen) == value and write.prepare is none
   }
 
   claim layout.prepares(write, cells, slot, value)
-  claim layout.slot.reserve(layout.slot_in(write.prepared(cells), slot))
-    == layout.slot.reserve(if update is :set(mask) { with_bits(seen, mask) } else { seen })
+  claim layout.slot_layout.reserve(layout.slot_in(write.prepared(cells), slot))
+    == layout.slot_layout.reserve(if update is :set(mask) { with_bits(seen, mask) } else { seen })
 
   if update is :set(mask) and write.prepare is some(wide) {
     slot_is_set(layout, cells, slot, mask, wide)
@@ -122,13 +122,14 @@ proof fn mark_commits(
   require layout.spec_has_at_most_draft(cells), layout.prepares(write, cells, 0, value)
   require write.commit.size == cells.size
   require every at in 0..cells.size * 8 { cell(write.commit, at) == (at == generation) }
-  require layout.slot.reserve(layout.slot_in(write.prepared(cells), 0)) >= layout.slot.writes() - 1
+  require layout.slot_layout.reserve(layout.slot_in(write.prepared(cells), 0))
+    >= layout.slot_layout.writes() - 1
   claim layout.starts(write, cells, value, generation)
 
   (prepared, committed) = (write.prepared(cells), write.committed(cells))
   bitmap.mask_sets_its_cells(prepared, write.commit)
   bitmap.erased_run(cells, generations, layout.header_cells())
-  writeonce.erased_layout(layout.slot, layout.slot_in(cells, 1))
+  writeonce.erased_layout(layout.slot_layout, layout.slot_in(cells, 1))
   one_slot_changed(layout, cells, prepared, 0)
   header_changed(layout, prepared, committed)
   prove every torn: [u8] { layout.is_all_or_nothing(write, cells, torn) } by {
@@ -178,7 +179,7 @@ pub proof fn mark_alone_reads_zero(layout: BlockLayout, before: [u8], cells: [u8
 
   prove layout.spec_has_at_most_mark(cells)
 
-  writeonce.erased_layout(layout.slot, layout.live(cells))
+  writeonce.erased_layout(layout.slot_layout, layout.live(cells))
 }
 
 proof fn tally_commits(layout: BlockLayout, write: Write, cells: [u8], counted: [u8], value: u64) {
@@ -227,33 +228,37 @@ proof fn tally_commits(layout: BlockLayout, write: Write, cells: [u8], counted: 
 
 // Going straight to a value takes the idle slot no more writes than going by the live slot's.
 proof fn catching_up_costs_no_more(layout: BlockLayout, idle: [u8], live: [u8], value: u64) {
-  spec slot = layout.slot
-  spec from = slot.value(idle)
-  spec via = slot.value(live)
+  spec slot_layout = layout.slot_layout
+  spec from = slot_layout.value(idle)
+  spec via = slot_layout.value(live)
 
-  require value <= largest(slot.bits())
+  require value <= largest(slot_layout.bits())
 
-  claim slot.cost(from, value) <= slot.cost(from, via) + slot.cost(via, value)
-  claim slot.cost(from, via) >= 0 and (value == via or slot.cost(via, value) >= 1)
+  claim slot_layout.cost(from, value) <= slot_layout.cost(from, via) + slot_layout.cost(via, value)
+  claim slot_layout.cost(from, via) >= 0 and (value == via or slot_layout.cost(via, value) >= 1)
 
-  writeonce.value_fits(slot, idle)
-  writeonce.value_fits(slot, live)
+  writeonce.value_fits(slot_layout, idle)
+  writeonce.value_fits(slot_layout, live)
 }
 
 // The idle slot has become `written`, so the live one is idle now.
 proof fn slots_take_turns(layout: BlockLayout, idle: [u8], live: [u8], written: [u8]) {
-  spec slot = layout.slot
-  spec value = slot.value(written)
-  spec used = if is_erased(idle, slot.cells()) { 1 } else { slot.cost(slot.value(idle), value) }
-
-  require slot.reserve(written) >= slot.reserve(idle) - used
-
-  claim if value != slot.value(live) {
-    layout.reserve_in_slots(live, written)
-      >= layout.reserve_in_slots(idle, live) - slot.cost(slot.value(live), value)
+  spec slot_layout = layout.slot_layout
+  spec value = slot_layout.value(written)
+  spec used = if is_erased(idle, slot_layout.cells()) {
+    1
+  } else {
+    slot_layout.cost(slot_layout.value(idle), value)
   }
 
-  writeonce.value_fits(slot, written)
+  require slot_layout.reserve(written) >= slot_layout.reserve(idle) - used
+
+  claim if value != slot_layout.value(live) {
+    layout.reserve_in_slots(live, written)
+      >= layout.reserve_in_slots(idle, live) - slot_layout.cost(slot_layout.value(live), value)
+  }
+
+  writeonce.value_fits(slot_layout, written)
   catching_up_costs_no_more(layout, idle, live, value)
 }
 
@@ -268,13 +273,13 @@ pub spec fn BlockLayout.is_first_write(
   generation: Int,
 ) -> Bool {
   @prepares(write, cells, 0, value)
-    and (write.prepare is none) == (@slot.value(@slot_in(cells, 0)) == value)
+    and (write.prepare is none) == (@slot_layout.value(@slot_in(cells, 0)) == value)
     and @is_one_cell(write.commit, generation)
-    and @slot.reserve(@slot_in(write.prepared(cells), 0)) >= @slot.writes() - 1
+    and @slot_layout.reserve(@slot_in(write.prepared(cells), 0)) >= @slot_layout.writes() - 1
 }
 
 pub spec fn BlockLayout.is_next_write(self, answer: Write?, cells: [u8], value: u64) -> Bool {
-  is_prepared = @slot.value(@idle(cells)) == value
+  is_prepared = @slot_layout.value(@idle(cells)) == value
   write = answer else return @clear_tally(cells) == 0 or not is_prepared
   @clear_tally(cells) > 0
     and @prepares(write, cells, 1 - @parity(cells), value)

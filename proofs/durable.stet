@@ -21,7 +21,7 @@ proof fn write_works(
   value: u64,
 ) {
   require are_steps_for(steps, write, target),
-    layout.block.stores(write, before.cells(target), value)
+    layout.block_layout.stores(write, before.cells(target), value)
   claim layout.can_follow(before, steps)
   claim before.after(steps) == before.with_cells(target, write.committed(before.cells(target)))
 
@@ -43,7 +43,7 @@ proof fn cut_write(
   spec after = before.with_cells(target, write.committed(cells))
 
   require are_steps_for(steps, write, target),
-    layout.block.is_all_or_nothing(write, cells, torn.cells(target))
+    layout.block_layout.is_all_or_nothing(write, cells, torn.cells(target))
   require before.is_sound(), after.is_sound(), layout.value_of(after) == value
 
   claim layout.survives_cut(before, steps, at, torn, value)
@@ -54,8 +54,8 @@ proof fn cut_write(
     other = before.cells(target.other())
     bitmap.same_bytes(other, torn.cells(target.other()), 0, other.size)
     prove torn.cells(target.other()) == other
-    prove layout.block.reads_alike(cells, torn.cells(target))
-      or layout.block.reads_alike(write.committed(cells), torn.cells(target))
+    prove layout.block_layout.reads_alike(cells, torn.cells(target))
+      or layout.block_layout.reads_alike(write.committed(cells), torn.cells(target))
   }
 }
 
@@ -70,7 +70,7 @@ proof fn write_survives(
   spec after = before.with_cells(target, write.committed(before.cells(target)))
 
   require are_steps_for(steps, write, target),
-    layout.block.stores(write, before.cells(target), value)
+    layout.block_layout.stores(write, before.cells(target), value)
   require before.is_sound(), after.is_sound(), layout.value_of(after) == value
 
   claim layout.survives_cuts(before, steps, value)
@@ -146,7 +146,7 @@ proof fn stay_works(
   value: u64,
 ) {
   require before.current() == current, are_steps_for(steps, write, current)
-  require layout.block.continues(write, before.cells(current), value)
+  require layout.block_layout.continues(write, before.cells(current), value)
   claim layout.can_follow(before, steps) and layout.value_of(before.after(steps)) == value
   claim if before.is_sound() { layout.survives_cuts(before, steps, value) }
   claim before.after(steps) == before.with_cells(current, write.committed(before.cells(current)))
@@ -170,11 +170,11 @@ proof fn move_works(
     generation == (last + 1) % generations
   }
 
-  require if layout.block.spec_can_start(before.cells(next), value) {
-    layout.block.starts(write, before.cells(next), value, generation)
+  require if layout.block_layout.spec_can_start(before.cells(next), value) {
+    layout.block_layout.starts(write, before.cells(next), value, generation)
       and are_steps_for(steps, write, next)
   } else {
-    layout.block.starts(write, repeated_byte(0, before.first.size), value, generation)
+    layout.block_layout.starts(write, repeated_byte(0, before.first.size), value, generation)
       and steps.size > 0
       and steps[0] == :erase(next)
       and are_steps_for(steps[1..], write, next)
@@ -186,7 +186,7 @@ proof fn move_works(
   claim before.after(steps).cells(next.other()) == before.cells(next.other())
   claim layout.reserve(before.after(steps)) == layout.writes() - 1
 
-  if layout.block.spec_can_start(before.cells(next), value) {
+  if layout.block_layout.spec_can_start(before.cells(next), value) {
     write_works(layout, before, steps, write, next, value)
     if before.is_sound() { write_survives(layout, before, steps, write, next, value) }
   } else {
@@ -214,7 +214,7 @@ proof fn cancel_works(
 
   require steps.size > 0,
     sets(steps[0], target, mask),
-    layout.block.can_set(before.cells(target), mask)
+    layout.block_layout.can_set(before.cells(target), mask)
   require marks_set(before.cells(target)) == 0, marks_set(canceled.cells(target)) == 0
   require layout.can_follow(canceled, steps[1..])
   require if canceled.is_sound() { layout.survives_cuts(canceled, steps[1..], value) }
@@ -273,7 +273,7 @@ proof fn hand_over_wipes(
   generation: Generation,
 ) {
   require layout.takes(before.first, before.second), before.current() == current
-  require layout.block.is_one_cell(mark, generation),
+  require layout.block_layout.is_one_cell(mark, generation),
     layout.hands_over(before, steps, current, mark)
   claim layout.wipes(before, steps)
 
@@ -286,9 +286,9 @@ proof fn hand_over_wipes(
   prove before.after(steps[..at + 1]) == marked
   prove before.after(steps[..at + 2]) == marked.after_step(:erase(current))
   prove layout.is_erased(repeated_byte(0, before.first.size))
-  block.erased_block_takes_a_mark(layout.block, ready.cells(next), mark, generation)
-  block.erased_block_has_no_mark(layout.block, marked.cells(current))
-  block.erased_block_has_no_mark(layout.block, marked.cells(next))
+  block.erased_block_takes_a_mark(layout.block_layout, ready.cells(next), mark, generation)
+  block.erased_block_has_no_mark(layout.block_layout, marked.cells(current))
+  block.erased_block_has_no_mark(layout.block_layout, marked.cells(next))
 }
 
 // The value is the old one until the other block has its mark, and 0 from then on.
@@ -309,28 +309,29 @@ proof fn cut_hand_over(
     layout.is_erased(before.cells(next))
   require generation_of(before.cells(current)) is some(last)
     and generation == (last + 1) % generations
-  require layout.block.is_one_cell(mark, generation), are_hand_over_steps(steps, current, mark)
+  require layout.block_layout.is_one_cell(mark, generation),
+    are_hand_over_steps(steps, current, mark)
 
   claim layout.survives_cut(before, steps, at, torn, 0)
 
   marked = before.after_step(steps[0])
-  block.erased_block_has_no_mark(layout.block, before.cells(next))
-  block.erased_block_takes_a_mark(layout.block, before.cells(next), mark, generation)
+  block.erased_block_has_no_mark(layout.block_layout, before.cells(next))
+  block.erased_block_takes_a_mark(layout.block_layout, before.cells(next), mark, generation)
   bitmap.mask_sets_its_cells(before.cells(next), mark)
-  block.mark_alone_reads_zero(layout.block, before.cells(next), marked.cells(next))
+  block.mark_alone_reads_zero(layout.block_layout, before.cells(next), marked.cells(next))
   prove marked.is_sound() and marked.current() == next and layout.value_of(marked) == 0
   prove before.after(steps[..0]) == before
   prove before.after(steps[..1]) == marked
   if before.can_leave(steps, at, torn) {
     if at == 0 {
       bitmap.same_bytes(before.cells(current), torn.cells(current), 0, mark.size)
-      block.mark_alone_reads_zero(layout.block, before.cells(next), torn.cells(next))
+      block.mark_alone_reads_zero(layout.block_layout, before.cells(next), torn.cells(next))
     } else if at == 1 {
       cut_erase(layout, marked, current, torn)
     } else {
       prove before.after(steps[..2]) == marked.after_step(:erase(current))
       prove marks_set(torn.cells(current)) == 0
-      block.mark_alone_reads_zero(layout.block, before.cells(next), torn.cells(next))
+      block.mark_alone_reads_zero(layout.block_layout, before.cells(next), torn.cells(next))
       prove every bit in 0..generations {
         if arrangement.cell(torn.cells(next), bit) { bit == generation }
       }
@@ -349,7 +350,7 @@ proof fn hand_over_survives(
   require layout.takes(before.first, before.second), before.is_sound(), before.current() == current
   require generation_of(before.cells(current)) is some(last)
     and generation == (last + 1) % generations
-  require layout.block.is_one_cell(mark, generation),
+  require layout.block_layout.is_one_cell(mark, generation),
     layout.hands_over(before, steps, current, mark)
   claim layout.survives_cuts(before, steps, 0)
 
@@ -381,7 +382,7 @@ proof fn unmarked_erases_survive(layout: DurableLayout, before: Blocks, steps: [
 
 // A block that has only a mark reads as 0 through its own erase, once the other has no mark.
 proof fn last_erase_survives(layout: DurableLayout, before: Blocks, steps: [Step], last: Block) {
-  require before.is_sound(), layout.block.spec_has_at_most_mark(before.cells(last))
+  require before.is_sound(), layout.block_layout.spec_has_at_most_mark(before.cells(last))
   require marks_set(before.cells(last.other())) == 0, steps.size == 1, steps[0] == :erase(last)
   claim layout.survives_cuts(before, steps, 0)
 
@@ -391,7 +392,7 @@ proof fn last_erase_survives(layout: DurableLayout, before: Blocks, steps: [Step
     torn = Blocks { first, second }
     if before.can_leave(steps, at, torn) {
       prove before.after(steps[..at]) == before
-      block.mark_alone_reads_zero(layout.block, before.cells(last), torn.cells(last))
+      block.mark_alone_reads_zero(layout.block_layout, before.cells(last), torn.cells(last))
     }
   }
 }
@@ -400,7 +401,7 @@ proof fn last_erase_survives(layout: DurableLayout, before: Blocks, steps: [Step
 proof fn erases_survive(layout: DurableLayout, before: Blocks, steps: [Step]) {
   require before.is_sound(), every step in steps { step is :erase(_) }
   require if before.current() is some(last) {
-    layout.block.spec_has_at_most_mark(before.cells(last))
+    layout.block_layout.spec_has_at_most_mark(before.cells(last))
       and if layout.is_erased(before.cells(last.other())) {
         steps == [:erase(last)]
       } else {
