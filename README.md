@@ -46,7 +46,7 @@ A layout holds a value of 1 to 64 bits, and is sized for 1 to 2^44 writes. The f
 The guarantee is for the worst series of values. That 100-write register took 266 random ones, since an erase is only due when its code finds no room:
 - A register splits its value into digits, each with a row of groups of labeled cells. Every digit that changes needs a group with one or two clear cells whose labels XOR to the change.
 - A counter needs a clear cell in its tally for each step of the rise.
-- In a flag set, each flag that changes needs a clear cell in a tally of its own, or else an unused block of the pool.
+- In a flag set, each flag that changes needs a clear cell in a tally of its own, or else an unused entry of the pool.
 - A counter or a flag set whose starting value is still 0 takes any value.
 
 | Call | What it returns |

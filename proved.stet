@@ -107,13 +107,13 @@ pub proof fn no_other_split_is_smaller(bits: Width, writes: Writes, widths: [Int
   register.best_split(writes, widths)
 }
 
-// No other number of blocks and length of tally is sure of the writes in fewer cells than a flag
+// No other number of entries and length of tally is sure of the writes in fewer cells than a flag
 // set's.
-pub proof fn no_other_pool_is_smaller(flags: Width, writes: Writes, blocks: Size, tally: Size) {
-  require 1 + blocks + tally * max(blocks - (flags - 1), 0) >= writes
-  claim Layout.flag_set(flags, writes).cells() <= flags + blocks * (header_cells(flags) + tally)
+pub proof fn no_other_pool_is_smaller(flags: Width, writes: Writes, entries: Size, tally: Size) {
+  require 1 + entries + tally * max(entries - (flags - 1), 0) >= writes
+  claim Layout.flag_set(flags, writes).cells() <= flags + entries * (header_cells(flags) + tally)
 
-  flag_set.best_pool(flags, writes, blocks, tally)
+  flag_set.best_pool(flags, writes, entries, tally)
 }
 
 // How many writes it counts as to store these values in turn, starting from erased cells.

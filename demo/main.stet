@@ -5,14 +5,14 @@
 import random
 import writeonce { Layout, set_bits }
 
-// Stands in for one erasable block of a device.
-type Block { layout: Layout, cells: List<u8>, changes: Int = 0, erases: Int = 0 }
+// Stands in for the part of a device that holds one value, and is erased as a whole.
+type Memory { layout: Layout, cells: List<u8>, changes: Int = 0, erases: Int = 0 }
 
-fn Block.new(take layout: Layout) -> Block { Block { cells: layout.erased(), layout } }
+fn Memory.new(take layout: Layout) -> Memory { Memory { cells: layout.erased(), layout } }
 
-fn Block.value(self) -> u64 { @layout.read(@cells) }
+fn Memory.value(self) -> u64 { @layout.read(@cells) }
 
-fn Block.store(edit self, value: u64) {
+fn Memory.store(edit self, value: u64) {
   loop {
     match @layout.update(@cells, value) {
       :unchanged => return
@@ -30,7 +30,7 @@ fn Block.store(edit self, value: u64) {
   }
 }
 
-fn Block.picture(self) -> Text {
+fn Memory.picture(self) -> Text {
   var picture = ""
   for at in 0..@layout.cells() {
     picture.push(if (@cells[at / 8] >> (at % 8)) & 1 == 1 { '#' } else { '.' })
@@ -40,7 +40,7 @@ fn Block.picture(self) -> Text {
 }
 
 fn show_cells_filling() {
-  var grind = Block(Layout.register(bits: 4, writes: 5))
+  var grind = Memory(Layout.register(bits: 4, writes: 5))
   Console.print(
     "4 bits in {grind.layout.cells()} cells, for at least {grind.layout.writes()} writes"
   )
@@ -53,9 +53,9 @@ fn show_cells_filling() {
 }
 
 fn count_erases() {
-  var grind = Block(Layout.register(bits: 6, writes: 100))
-  var cups = Block(Layout.counter(bits: 32, writes: 1000))
-  var warnings = Block(Layout.flag_set(flags: 12, writes: 500))
+  var grind = Memory(Layout.register(bits: 6, writes: 100))
+  var cups = Memory(Layout.counter(bits: 32, writes: 1000))
+  var warnings = Memory(Layout.flag_set(flags: 12, writes: 500))
   var rng = random.new(1)
   for _ in 0..10_000 {
     grind.store(u64(rng.below(64)))
@@ -69,9 +69,9 @@ fn count_erases() {
   report("warnings", warnings)
 }
 
-fn report(name: Str, block: Block) {
+fn report(name: Str, memory: Memory) {
   Console.print(
-    "  {name}: {block.changes} changes in {block.cells.size} bytes took {block.erases} erases"
+    "  {name}: {memory.changes} changes in {memory.cells.size} bytes took {memory.erases} erases"
   )
 }
 

@@ -7,7 +7,7 @@ fn three_bytes(cells: u32) -> List<u8> { copy cells.le_bytes()[..3] }
 
 // Stored cells outlive a version of the package, so this mustn't change.
 test "a flag set's cells, worked by hand" {
-  // From the right, two cells for the first write, and four blocks with a header and a tally of
+  // From the right, two cells for the first write, and four entries with a header and a tally of
   // two.
   layout = Layout.flag_set(flags: 2, writes: 11)
   expect layout.cells() == 18 and layout.bytes() == 3 and layout.writes() == 11
@@ -16,7 +16,7 @@ test "a flag set's cells, worked by hand" {
   expect layout.update(three_bytes(0b0010_11), 0b11) == :set(three_bytes(0b0100_00))
   expect layout.update(three_bytes(0b0110_11), 0b00) == :set(three_bytes(0b0001_1000_00))
 
-  // Flag 0 has filled three blocks, and only flag 1 has room.
+  // Flag 0 has filled three entries, and only flag 1 has room.
   worn = three_bytes(0b1101_1101_1101_0110_11)
   expect layout.writes_left(worn) == 0
   expect layout.update(worn, 0b10) == :unchanged
@@ -34,7 +34,7 @@ test "the earliest erase in a small flag set comes just after its guaranteed wri
   expect fewest == layout.writes()
 }
 
-test "a flag set takes its writes when quiet flags waste their blocks" (
+test "a flag set takes its writes when quiet flags waste their entries" (
   flags: Width,
   writes: ManyWrites,
   start: u64,
@@ -65,15 +65,15 @@ test "a flag set carries on from any pattern of bits" (
   }
 }
 
-// Tries every length of tally, adding blocks until the worst order of flips fits.
+// Tries every length of tally, adding entries until the worst order of flips fits.
 fn fewest_cells(flags: Int, header_size: Int, writes: Int) -> Int {
   var fewest = Int.max_value()
   for tally_size in 0..writes {
-    var cells = flags, done = 1, blocks = 0
+    var cells = flags, done = 1, entries = 0
     while done < writes {
-      blocks += 1
+      entries += 1
       cells += header_size + tally_size
-      done += if blocks < flags { 1 } else { 1 + tally_size }
+      done += if entries < flags { 1 } else { 1 + tally_size }
     }
 
     fewest = min(fewest, cells)
@@ -90,7 +90,7 @@ test "no other length of tally takes fewer cells" {
 }
 
 test "a tie between lengths of tally is always broken the same way" {
-  // Four blocks with tallies of one cell win over three with tallies of two.
+  // Four entries with tallies of one cell win over three with tallies of two.
   layout = Layout.flag_set(flags: 2, writes: 8)
   expect layout.cells() == 14
   expect layout.update([0b010_11, 0], 0b00) == :set([0b001_000_00, 0])

@@ -7,7 +7,7 @@ import ./rules { fitted, layout_of }
 
 type ModelWrites = Int where 1 <= it <= 70
 
-// For a register, `runs` are its groups. For a flag set they're its blocks, and for a counter
+// For a register, `runs` are its groups. For a flag set they're its entries, and for a counter
 // there's just the tally.
 data Model { kind: Kind, bits: Int, size: Int, runs: List<Run> }
 
@@ -19,7 +19,7 @@ fn model_of(kind: Kind, bits: Int, writes: Int) -> Model {
   runs = match kind {
     :register => groups_of(bits, writes)
     :counter => [Run { from: bits, to: bits + writes - 1 }]
-    :flag_set => blocks_of(bits, writes)
+    :flag_set => entries_of(bits, writes)
   }
 
   Model { kind, bits, size: runs.last()?.to else bits, runs }
@@ -54,10 +54,10 @@ fn groups_of(bits: Int, writes: Int) -> List<Run> {
   runs
 }
 
-fn blocks_of(flags: Int, writes: Int) -> List<Run> {
+fn entries_of(flags: Int, writes: Int) -> List<Run> {
   width = flags.to_radix(2, 1).size
   choices = List.filled_by(writes, tally => {
-    // In the worst order, all of the flags but one take a block for a single flip.
+    // In the worst order, all of the flags but one take an entry for a single flip.
     var count = 0, done = 1
     while done < writes {
       count += 1
@@ -67,8 +67,8 @@ fn blocks_of(flags: Int, writes: Int) -> List<Run> {
     (count * (width + tally), width + tally, count)
   })
 
-  (_, length, blocks) = choices.sorted()[0]
-  List.filled_by(blocks, at => Run {
+  (_, length, entries) = choices.sorted()[0]
+  List.filled_by(entries, at => Run {
     from: flags + at * length,
     to: flags + (at + 1) * length,
     width,
@@ -140,8 +140,8 @@ fn Model.flip_flags(self, cells: [u8], change: u64) -> List<Int>? {
     }
 
     if free.is_empty() { return none }
-    block = free.remove(0)
-    chosen.extend(ones_of(u64(flag + 1)).map(bit => block.from + bit))
+    entry = free.remove(0)
+    chosen.extend(ones_of(u64(flag + 1)).map(bit => entry.from + bit))
   }
 
   chosen
