@@ -175,7 +175,7 @@ pub fn DurableLayout.reset(self, first: [u8], second: [u8]) -> List<Step> fails 
   if not @block_layout.is_erased(last.of(first, second)) { steps.push(:erase(last)) }
   prove before.after(steps[..0]) == before
   prove @is_erased(repeated_byte(0, first.size))
-  proof if before.is_sound() { erases_survive(self, before, steps) }
+  proof if before.is_sound() { erase_used_blocks_survives(self, before, steps) }
   steps
 }
 

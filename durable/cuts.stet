@@ -35,10 +35,13 @@ internal spec fn DurableLayout.survives_cut(
   torn.is_sound() and (@value_of(torn) == @value_of(before) or @value_of(torn) == value)
 }
 
-// The earlier steps are finished, and step `at` has changed any subset of its bits.
+// The earlier steps are finished, and step `at` is cut.
 internal spec fn Blocks.can_leave(self, steps: [Step], at: Int, torn: Blocks) -> Bool {
-  if not 0 <= at < steps.size { return false }
-  from = @after(steps[..at])
-  to = from.after_step(steps[at])
-  is_partway(from.first, torn.first, to.first) and is_partway(from.second, torn.second, to.second)
+  0 <= at < steps.size and @after(steps[..at]).step_can_leave(steps[at], torn)
+}
+
+// The step has changed any subset of its bits.
+spec fn Blocks.step_can_leave(self, step: Step, torn: Blocks) -> Bool {
+  whole = @after_step(step)
+  is_partway(@first, torn.first, whole.first) and is_partway(@second, torn.second, whole.second)
 }

@@ -93,14 +93,10 @@ proof fn cut_first_step_adds_none(
   require layout.are_reset_steps(before, steps), before.can_leave(steps, 0, torn)
   claim layout.reset_size(torn) <= layout.reset_size(before)
 
-  target = match steps[0] {
-    :set(block, _) | :erase(block) => block
-  }
-
+  target = target_of(steps[0])
   (cells, other) = (before.cells(target), before.cells(target.other()))
   prove before.after(steps[..0]) == before
-  bitmap.same_bytes(other, torn.cells(target.other()), 0, other.size)
-  prove torn.cells(target.other()) == other
+  cut_spares_other_block(before, steps[0], torn)
   block.erased_block_has_no_mark(layout.block_layout, cells)
   block.erased_block_has_no_mark(layout.block_layout, other)
   if steps[0] is :set(_, mark) {

@@ -28,7 +28,23 @@ proof fn write_works(
   prove before.after(steps[..0]) == before
 }
 
-// A cut of a write leaves the other block alone, and its own reads as before the write or after it.
+spec fn target_of(step: Step) -> Block {
+  match step {
+    :set(block, _) | :erase(block) => block
+  }
+}
+
+proof fn cut_spares_other_block(before: Blocks, step: Step, torn: Blocks) {
+  spec other = target_of(step).other()
+
+  require before.step_can_leave(step, torn)
+
+  claim torn.cells(other) == before.cells(other)
+
+  bitmap.same_bytes(before.cells(other), torn.cells(other), 0, before.cells(other).size)
+}
+
+// After a cut of a write, its block reads as it did before the write, or as it would after it.
 proof fn cut_write(
   layout: DurableLayout,
   before: Blocks,
@@ -51,9 +67,7 @@ proof fn cut_write(
   if before.can_leave(steps, at, torn) {
     prove before.after(steps[..0]) == before
     prove before.after(steps[..1]) == before.after_step(steps[0])
-    other = before.cells(target.other())
-    bitmap.same_bytes(other, torn.cells(target.other()), 0, other.size)
-    prove torn.cells(target.other()) == other
+    cut_spares_other_block(before.after(steps[..at]), steps[at], torn)
     prove layout.block_layout.reads_alike(cells, torn.cells(target))
       or layout.block_layout.reads_alike(write.committed(cells), torn.cells(target))
   }
@@ -82,21 +96,21 @@ proof fn write_survives(
   }
 }
 
-// A cut erase leaves the block that wasn't current with the generation that it had, or with none.
-proof fn cut_erase(layout: DurableLayout, before: Blocks, next: Block, torn: Blocks) {
-  spec erased = before.after_step(:erase(next))
+// No read can see a step that leaves its block with no mark, if that block wasn't current. That
+// goes for an erase, and for the cancel of a draft.
+spec fn Blocks.hides(self, step: Step) -> Bool {
+  @current() != target_of(step) and marks_set(@after_step(step).cells(target_of(step))) == 0
+}
 
-  require before.is_sound(), before.current() != next
-  require is_partway(before.first, torn.first, erased.first),
-    is_partway(before.second, torn.second, erased.second)
-
+// The step's block is left with the generation that it had, or with none.
+proof fn cut_hidden_step(layout: DurableLayout, before: Blocks, step: Step, torn: Blocks) {
+  require before.is_sound(), before.hides(step), before.step_can_leave(step, torn)
   claim torn.is_sound() and layout.value_of(torn) == layout.value_of(before)
 
-  other = before.cells(next.other())
-  bitmap.same_bytes(other, torn.cells(next.other()), 0, other.size)
-  prove torn.cells(next.other()) == other
+  target = target_of(step)
+  cut_spares_other_block(before, step, torn)
   prove every at in 0..generations {
-    if arrangement.cell(torn.cells(next), at) { arrangement.cell(before.cells(next), at) }
+    if arrangement.cell(torn.cells(target), at) { arrangement.cell(before.cells(target), at) }
   }
 }
 
@@ -107,31 +121,28 @@ proof fn first_step_comes_first(before: Blocks, steps: [Step], count: Int) {
   if count > 1 { first_step_comes_first(before, steps, count - 1) }
 }
 
-proof fn erase_survives(
+proof fn hidden_step_can_go_first(
   layout: DurableLayout,
   before: Blocks,
   steps: [Step],
-  next: Block,
   value: u64,
 ) {
-  spec erased = before.after_step(:erase(next))
-
-  require before.is_sound(), before.current() != next, steps.size > 0, steps[0] == :erase(next)
-  require layout.survives_cuts(erased, steps[1..], value)
-
+  require before.is_sound(), steps.size > 0, before.hides(steps[0])
+  require layout.survives_cuts(before.after_step(steps[0]), steps[1..], value)
   claim layout.survives_cuts(before, steps, value)
 
-  cut_erase(layout, before, next, erased)
+  after = before.after_step(steps[0])
+  cut_hidden_step(layout, before, steps[0], after)
   prove every at: Size, first: [u8], second: [u8] {
     layout.survives_cut(before, steps, at, Blocks { first, second }, value)
   } by {
     torn = Blocks { first, second }
     if before.can_leave(steps, at, torn) {
       if at == 0 {
-        cut_erase(layout, before, next, torn)
+        cut_hidden_step(layout, before, steps[0], torn)
       } else {
         first_step_comes_first(before, steps, at)
-        prove layout.survives_cut(erased, steps[1..], at - 1, torn, value)
+        prove layout.survives_cut(after, steps[1..], at - 1, torn, value)
       }
     }
   }
@@ -196,7 +207,7 @@ proof fn move_works(
     first_step_comes_first(before, steps, steps.size)
     if before.is_sound() {
       write_survives(layout, erased, steps[1..], write, next, value)
-      erase_survives(layout, before, steps, next, value)
+      hidden_step_can_go_first(layout, before, steps, value)
     }
   }
 }
@@ -224,23 +235,7 @@ proof fn cancel_works(
 
   prove before.after_step(steps[0]) == canceled
 
-  if before.is_sound() {
-    prove every at: Size, first: [u8], second: [u8] {
-      layout.survives_cut(before, steps, at, Blocks { first, second }, value)
-    } by {
-      torn = Blocks { first, second }
-      if before.can_leave(steps, at, torn) {
-        if at == 0 {
-          other = before.cells(target.other())
-          bitmap.same_bytes(other, torn.cells(target.other()), 0, other.size)
-          prove torn.cells(target.other()) == other
-        } else {
-          first_step_comes_first(before, steps, at)
-          prove layout.survives_cut(canceled, steps[1..], at - 1, torn, value)
-        }
-      }
-    }
-  }
+  if before.is_sound() { hidden_step_can_go_first(layout, before, steps, value) }
 }
 
 spec fn are_hand_over_steps(steps: [Step], current: Block, mark: [u8]) -> Bool {
@@ -324,12 +319,13 @@ proof fn cut_hand_over(
   prove before.after(steps[..1]) == marked
   if before.can_leave(steps, at, torn) {
     if at == 0 {
-      bitmap.same_bytes(before.cells(current), torn.cells(current), 0, mark.size)
+      cut_spares_other_block(before, steps[0], torn)
       block.mark_alone_reads_zero(layout.block_layout, before.cells(next), torn.cells(next))
     } else if at == 1 {
-      cut_erase(layout, marked, current, torn)
+      cut_hidden_step(layout, marked, steps[1], torn)
     } else {
       prove before.after(steps[..2]) == marked.after_step(:erase(current))
+      cut_spares_other_block(marked.after_step(:erase(current)), steps[2], torn)
       prove marks_set(torn.cells(current)) == 0
       block.mark_alone_reads_zero(layout.block_layout, before.cells(next), torn.cells(next))
       prove every bit in 0..generations {
@@ -365,23 +361,28 @@ proof fn hand_over_survives(
     cut_hand_over(layout, ready, rest, current, mark, generation, at, Blocks { first, second })
   }
 
-  if needs_erase { erase_survives(layout, before, steps, next, 0) }
+  if needs_erase { hidden_step_can_go_first(layout, before, steps, 0) }
 }
 
 // Blocks with no mark read as 0, and erasing them can't make one.
-proof fn unmarked_erases_survive(layout: DurableLayout, before: Blocks, steps: [Step]) {
+proof fn erasing_unmarked_blocks_survives(layout: DurableLayout, before: Blocks, steps: [Step]) {
   require before.is_sound(), before.current() is none, every step in steps { step is :erase(_) }
   claim layout.survives_cuts(before, steps, 0)
   decreases steps.size
 
   if steps.first() is some(:erase(next)) {
-    unmarked_erases_survive(layout, before.after_step(:erase(next)), steps[1..])
-    erase_survives(layout, before, steps, next, 0)
+    erasing_unmarked_blocks_survives(layout, before.after_step(:erase(next)), steps[1..])
+    hidden_step_can_go_first(layout, before, steps, 0)
   }
 }
 
 // A block that has only a mark reads as 0 through its own erase, once the other has no mark.
-proof fn last_erase_survives(layout: DurableLayout, before: Blocks, steps: [Step], last: Block) {
+proof fn erasing_last_mark_survives(
+  layout: DurableLayout,
+  before: Blocks,
+  steps: [Step],
+  last: Block,
+) {
   require before.is_sound(), layout.block_layout.spec_has_at_most_mark(before.cells(last))
   require marks_set(before.cells(last.other())) == 0, steps.size == 1, steps[0] == :erase(last)
   claim layout.survives_cuts(before, steps, 0)
@@ -398,7 +399,7 @@ proof fn last_erase_survives(layout: DurableLayout, before: Blocks, steps: [Step
 }
 
 // The steps of a reset that has nothing to hand over.
-proof fn erases_survive(layout: DurableLayout, before: Blocks, steps: [Step]) {
+proof fn erase_used_blocks_survives(layout: DurableLayout, before: Blocks, steps: [Step]) {
   require before.is_sound(), every step in steps { step is :erase(_) }
   require if before.current() is some(last) {
     layout.block_layout.spec_has_at_most_mark(before.cells(last))
@@ -412,14 +413,14 @@ proof fn erases_survive(layout: DurableLayout, before: Blocks, steps: [Step]) {
   claim layout.survives_cuts(before, steps, 0)
 
   match before.current() {
-    none => unmarked_erases_survive(layout, before, steps)
+    none => erasing_unmarked_blocks_survives(layout, before, steps)
     some(last) if steps.size == 1 => {
       // The other block is erased already.
-      last_erase_survives(layout, before, steps, last)
+      erasing_last_mark_survives(layout, before, steps, last)
     }
     some(last) => {
-      last_erase_survives(layout, before.after_step(steps[0]), steps[1..], last)
-      erase_survives(layout, before, steps, last.other(), 0)
+      erasing_last_mark_survives(layout, before.after_step(steps[0]), steps[1..], last)
+      hidden_step_can_go_first(layout, before, steps, 0)
     }
   }
 }
