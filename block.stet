@@ -307,6 +307,8 @@ spec fn BlockLayout.reserve_after_catching_up(self, idle: [u8], live: [u8]) -> I
 pub spec fn BlockLayout.spec_is_erased(self, cells: [u8]) -> Bool {
   opaque
 
+  claim if result { @spec_has_at_most_draft(cells) }
+
   cells.size == @bytes()
     and is_erased(cells, @header_cells())
     and is_erased(@slot_in(cells, 0), @slot_layout.cells())
@@ -324,6 +326,8 @@ pub spec fn BlockLayout.spec_has_at_most_mark(self, cells: [u8]) -> Bool {
 
 pub spec fn BlockLayout.spec_has_at_most_draft(self, cells: [u8]) -> Bool {
   opaque
+
+  claim if result { arrangement.marks_set(cells) == 0 }
 
   cells.size == @bytes()
     and is_erased(cells, @header_cells())

@@ -60,7 +60,6 @@ fn DurableLayout.move(self, first: [u8], second: [u8], value: u64) -> List<Step>
   if needs_erase and @block_layout.has_at_most_draft(other) {
     steps.insert(0, :set(next.other(), @block_layout.cancel_mask()))
     proof {
-      block.draft_has_no_mark(@block_layout, other)
       block.draft_is_canceled(@block_layout, other, @block_layout.cancel_mask())
       move_works(self, before.after_step(steps[0]), steps[1..], planned, next, generation, value)
       cancel_works(self, before, steps, next.other(), @block_layout.cancel_mask(), value)

@@ -3,6 +3,13 @@
 
 part of durable
 
+// A list in a running program has at most 2^48 items, but one in a proof has no limit. So a lemma
+// that passes blocks to the real code has to say that a program could hold them, as any caller
+// does.
+spec fn DurableLayout.can_be_called_with(self, blocks: Blocks) -> Bool {
+  @takes(blocks.first, blocks.second) and blocks.first.size <= 1 << 48
+}
+
 internal proof fn reset_resumes(
   layout: DurableLayout,
   before: Blocks,
@@ -10,7 +17,7 @@ internal proof fn reset_resumes(
   steps: [Step],
   rest: [Step],
 ) {
-  require layout.takes(before.first, before.second), before.first.size <= 1 << 48
+  require layout.can_be_called_with(before)
   require steps == layout.reset(before.first, before.second), steps.size > 0
   require after == before.after_step(steps[0]), rest == layout.reset(after.first, after.second)
   claim rest == steps[1..]
@@ -37,7 +44,7 @@ spec fn DurableLayout.are_reset_steps(self, blocks: Blocks, steps: [Step]) -> Bo
 }
 
 proof fn reset_has_its_steps(layout: DurableLayout, blocks: Blocks) {
-  require layout.takes(blocks.first, blocks.second), blocks.first.size <= 1 << 48
+  require layout.can_be_called_with(blocks)
   claim layout.are_reset_steps(blocks, layout.reset(blocks.first, blocks.second))
 }
 
@@ -56,14 +63,11 @@ proof fn reset_steps_resume(
 
   prove layout.is_erased(repeated_byte(0, before.first.size))
 
-  block.erased_block_has_no_mark(layout.block_layout, before.first)
-  block.erased_block_has_no_mark(layout.block_layout, before.second)
   if steps[0] is :set(next, mark) {
     generation = ((generation_of(before.cells(next.other())) else 0) + 1) % generations
     block.erased_block_takes_a_mark(layout.block_layout, before.cells(next), mark, generation)
     bitmap.mask_sets_its_cells(before.cells(next), mark)
     block.mark_alone_reads_zero(layout.block_layout, before.cells(next), after.cells(next))
-    block.erased_block_has_no_mark(layout.block_layout, after.cells(next))
     prove after.current() == next
   } else if steps.size == 4 {
     prove after.current() == before.current() and rest.size == 3
@@ -97,8 +101,6 @@ proof fn cut_first_step_adds_none(
   (cells, other) = (before.cells(target), before.cells(target.other()))
   prove before.after(steps[..0]) == before
   cut_spares_other_block(before, steps[0], torn)
-  block.erased_block_has_no_mark(layout.block_layout, cells)
-  block.erased_block_has_no_mark(layout.block_layout, other)
   if steps[0] is :set(_, mark) {
     generation = ((generation_of(other) else 0) + 1) % generations
     prove layout.block_layout.is_one_cell(mark, generation)
@@ -135,7 +137,7 @@ internal proof fn cut_reset_adds_no_step(
   at: Size,
   torn: Blocks,
 ) {
-  require layout.takes(before.first, before.second), before.first.size <= 1 << 48, before.is_sound()
+  require layout.can_be_called_with(before), before.is_sound()
   require steps == layout.reset(before.first, before.second), before.can_leave(steps, at, torn)
   claim layout.reset(torn.first, torn.second).size <= steps.size - at
   decreases at
@@ -163,7 +165,7 @@ internal proof fn update_resumes(
   steps: [Step],
   rest: [Step],
 ) {
-  require layout.takes(before.first, before.second), before.first.size <= 1 << 48
+  require layout.can_be_called_with(before)
   require value <= largest(layout.bits())
   require steps == layout.update(before.first, before.second, value), steps.size > 0
   require after == before.after_step(steps[0]),
@@ -196,7 +198,7 @@ proof fn move_resumes(
   value: u64,
   steps: [Step],
 ) {
-  require layout.takes(before.first, before.second), before.first.size <= 1 << 48
+  require layout.can_be_called_with(before)
   require value <= largest(layout.bits())
   require steps == layout.move(before.first, before.second, value), steps.size > 1
   require after == before.after_step(steps[0])
@@ -207,12 +209,10 @@ proof fn move_resumes(
   next = layout.next_block(before.first, before.second, value)
   (cells, other) = (before.cells(next), before.cells(next.other()))
   generation = generation_after(read_generation(other))
-  block.draft_has_no_mark(layout.block_layout, other)
   if layout.block_layout.spec_can_start(cells, value) {
     write = layout.block_layout.first_write(cells, value, generation)
     prove are_steps_for(steps, write, next)
     block.first_write_resumes(layout.block_layout, write, write, cells, value, generation)
-    block.draft_has_no_mark(layout.block_layout, after.cells(next))
     rest = layout.block_layout.first_write(after.cells(next), value, generation)
     block.first_write_resumes(layout.block_layout, write, rest, cells, value, generation)
   } else if layout.block_layout.spec_has_at_most_draft(other) {

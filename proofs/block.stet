@@ -120,8 +120,7 @@ proof fn mark_commits(
   generation: Generation,
 ) {
   require layout.spec_has_at_most_draft(cells), layout.prepares(write, cells, 0, value)
-  require write.commit.size == cells.size
-  require every at in 0..cells.size * 8 { cell(write.commit, at) == (at == generation) }
+  require layout.is_one_cell(write.commit, generation)
   require layout.slot_layout.reserve(layout.slot_in(write.prepared(cells), 0))
     >= layout.slot_layout.writes() - 1
   claim layout.starts(write, cells, value, generation)
@@ -147,14 +146,6 @@ pub proof fn erased_block_takes_a_mark(
   claim layout.can_set(cells, mark) and generation_of(with_bits(cells, mark)) == generation
 
   bitmap.mask_sets_its_cells(cells, mark)
-}
-
-pub proof fn erased_block_has_no_mark(layout: BlockLayout, cells: [u8]) {
-  claim if layout.spec_is_erased(cells) { arrangement.marks_set(cells) == 0 }
-}
-
-pub proof fn draft_has_no_mark(layout: BlockLayout, cells: [u8]) {
-  claim if layout.spec_has_at_most_draft(cells) { arrangement.marks_set(cells) == 0 }
 }
 
 pub proof fn draft_is_canceled(layout: BlockLayout, cells: [u8], mask: [u8]) {

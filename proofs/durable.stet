@@ -282,8 +282,6 @@ proof fn hand_over_wipes(
   prove before.after(steps[..at + 2]) == marked.after_step(:erase(current))
   prove layout.is_erased(repeated_byte(0, before.first.size))
   block.erased_block_takes_a_mark(layout.block_layout, ready.cells(next), mark, generation)
-  block.erased_block_has_no_mark(layout.block_layout, marked.cells(current))
-  block.erased_block_has_no_mark(layout.block_layout, marked.cells(next))
 }
 
 // The value is the old one until the other block has its mark, and 0 from then on.
@@ -310,7 +308,6 @@ proof fn cut_hand_over(
   claim layout.survives_cut(before, steps, at, torn, 0)
 
   marked = before.after_step(steps[0])
-  block.erased_block_has_no_mark(layout.block_layout, before.cells(next))
   block.erased_block_takes_a_mark(layout.block_layout, before.cells(next), mark, generation)
   bitmap.mask_sets_its_cells(before.cells(next), mark)
   block.mark_alone_reads_zero(layout.block_layout, before.cells(next), marked.cells(next))
