@@ -149,7 +149,7 @@ pub fn BlockLayout.mark_mask(self, generation: Generation) -> List<u8> {
 
 // A single cell that stops a draft from being taken up, so that its block has to be erased.
 pub fn BlockLayout.cancel_mask(self) -> List<u8> {
-  claim @is_one_cell(result, @slot_start(1) * 8)
+  claim @is_cancel(result)
 
   start = @slot_start(1)
   List.filled_by(@bytes(), at => if at == start { u8(1) } else { 0 })
@@ -161,27 +161,22 @@ pub data Write {
   commit: List<u8>,    // The single cell that makes them count.
 }
 
-// Works out a block's first write, or what's left of it.
-pub fn BlockLayout.first_write(self, cells: [u8], value: u64, generation: Generation) -> Write {
+// The mask that puts a first write's value in slot 0, or none if it's already there. The write's
+// commit is a `mark_mask`.
+pub fn BlockLayout.draft_mask(self, cells: [u8], value: u64) -> List<u8>? {
   require cells.size == @bytes(), value <= largest(@slot_layout.bits())
-  claim succeeds
-    and if @spec_can_start(cells, value) {
-      @starts(result, cells, value, generation)
-        and @is_first_write(result, cells, value, generation)
-    }
+  claim succeeds and if @spec_can_start(cells, value) { @drafts(result, cells, value) }
 
   // The slot either has the value already, or is erased and takes any.
   spec draft = @slot_in(cells, 0)
   proof if is_erased(draft, @slot_layout.cells()) { writeonce.erased_layout(@slot_layout, draft) }
   update = @slot_layout.update(@slot_cells(cells, 0), value)
   prepare: List<u8>? = if update is :set(mask) { @slot_mask(0, mask) } else { none }
-  write = Write { prepare, commit: @mark_mask(generation) }
   proof if @spec_can_start(cells, value) {
-    slot_is_prepared(self, write, cells, 0, update, value)
-    mark_commits(self, write, cells, value, generation)
+    slot_is_prepared(self, prepare, cells, 0, update, value)
   }
 
-  write
+  prepare
 }
 
 // Works out a later write, or returns none if the tally or the idle slot has no room for it. A cut
@@ -214,7 +209,7 @@ pub fn BlockLayout.next_write(self, cells: [u8], value: u64) -> Write? {
   var counted = copy cells
   set_first_clear(edit counted, generations, @header_cells(), 1)
   write = Write { prepare, commit: newly_set(cells, counted) }
-  proof slot_is_prepared(self, write, cells, idle, update, value)
+  proof slot_is_prepared(self, write.prepare, cells, idle, update, value)
   proof tally_commits(self, write, cells, counted, value)
   proof slots_take_turns(self, @idle(cells), @live(cells), @live(write.committed(cells)))
   write
@@ -366,6 +361,11 @@ pub spec fn BlockLayout.is_one_cell(self, mask: [u8], only: Int) -> Bool {
   mask.size == @bytes() and every at in 0..mask.size * 8 { cell(mask, at) == (at == only) }
 }
 
+// The mask has just the first cell of slot 1.
+pub spec fn BlockLayout.is_cancel(self, mask: [u8]) -> Bool {
+  @is_one_cell(mask, @slot_start(1) * 8)
+}
+
 // The write stores the value as a block's first, and gives it a generation.
 pub spec fn BlockLayout.starts(
   self,
@@ -407,9 +407,11 @@ pub spec fn BlockLayout.reads_alike(self, a: [u8], b: [u8]) -> Bool {
   same_mark(a, b) and (generation_of(a) is none or @value(a) == @value(b))
 }
 
-pub spec fn Write.prepared(self, cells: [u8]) -> [u8] {
-  if @prepare is some(mask) { with_bits(cells, mask) } else { cells }
+pub spec fn prepared_by(prepare: List<u8>?, cells: [u8]) -> [u8] {
+  if prepare is some(mask) { with_bits(cells, mask) } else { cells }
 }
+
+pub spec fn Write.prepared(self, cells: [u8]) -> [u8] { prepared_by(@prepare, cells) }
 
 pub spec fn Write.committed(self, cells: [u8]) -> [u8] { with_bits(@prepared(cells), @commit) }
 

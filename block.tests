@@ -15,8 +15,8 @@ test generation_in {
 
 test "the first write goes to slot 0, and the mark commits it" {
   layout = small_counter()
-  expect layout.first_write([0, 0, 0], 5, 2) == Write { prepare: [0, 5, 0], commit: [0b100, 0, 0] }
-  expect layout.first_write([0, 0, 0], 0, 0) == Write { prepare: none, commit: [0b001, 0, 0] }
+  expect layout.draft_mask([0, 0, 0], 5) == [0, 5, 0] and layout.mark_mask(2) == [0b100, 0, 0]
+  expect layout.draft_mask([0, 0, 0], 0) is none and layout.mark_mask(0) == [0b001, 0, 0]
 }
 
 test "a later write goes to the idle slot, and the tally commits it" {

@@ -128,7 +128,7 @@ pub fn DurableLayout.update(self, first: [u8], second: [u8], value: u64) -> List
 
   if current_block(first, second) is some(current)
       and @block_layout.next_write(current.of(first, second), value) is some(write) {
-    spec planned = write
+    spec planned = write  // The steps take the write's masks, but the proof still needs them.
     steps = steps_for(write, current)
     proof stay_works(self, before, steps, planned, current, value)
     return steps
@@ -162,21 +162,10 @@ pub fn DurableLayout.reset(self, first: [u8], second: [u8]) -> List<Step> fails 
   @check_sizes(first, second)
   current = current_block(first, second)
   if current is some(holder) and not @block_layout.has_at_most_mark(holder.of(first, second)) {
-    return @hand_over_and_erase(first, second, holder)
+    @hand_over_and_erase(first, second, holder)
+  } else {
+    @erase_used_blocks(first, second, current)
   }
-
-  // A block that has already taken over goes last, or the other's value could come back.
-  last = current else :second
-  var steps = List<Step>()
-  if not @block_layout.is_erased(last.other().of(first, second)) {
-    steps.push(:erase(last.other()))
-  }
-
-  if not @block_layout.is_erased(last.of(first, second)) { steps.push(:erase(last)) }
-  prove before.after(steps[..0]) == before
-  prove @is_erased(repeated_byte(0, first.size))
-  proof if before.is_sound() { erase_used_blocks_survives(self, before, steps) }
-  steps
 }
 
 // Returns none if neither block has a generation, as before the first update has finished. Only

@@ -81,6 +81,12 @@ internal spec fn Blocks.current(self) -> Block? {
   }
 }
 
+// The current block has more than a mark, so a reset can't just erase it.
+spec fn DurableLayout.needs_hand_over(self, blocks: Blocks) -> Bool {
+  blocks.current() is some(current)
+    and not @block_layout.spec_has_at_most_mark(blocks.cells(current))
+}
+
 // How many writes a change of value counts as, unless it's the first in a block.
 pub spec fn DurableLayout.cost(self, from: u64, to: u64) -> Int {
   @block_layout.slot_layout.cost(from, to)
@@ -92,7 +98,9 @@ internal spec fn DurableLayout.reserve(self, blocks: Blocks) -> Int {
   if @is_erased(blocks.first) or @is_erased(blocks.second) { @writes() } else { 0 }
 }
 
-// An update only takes a fourth step if both blocks are used, and neither has a value.
+// Three steps are enough to erase a block, write a draft and mark it. A fourth cancels a draft in
+// the other block, and only goes with an erase. So both blocks are used, and neither has the value,
+// since a draft has no mark and the current block is never the one to erase.
 spec fn DurableLayout.most_steps(self, blocks: Blocks) -> Int {
   is_used = not @is_erased(blocks.first) and not @is_erased(blocks.second)
   if is_used and blocks.current() is none { 4 } else { 3 }

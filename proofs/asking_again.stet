@@ -30,14 +30,7 @@ internal proof fn reset_resumes(
 
 spec fn DurableLayout.are_reset_steps(self, blocks: Blocks, steps: [Step]) -> Bool {
   last = blocks.current() else :second
-  if blocks.current() is not none and not @block_layout.spec_has_at_most_mark(blocks.cells(last)) {
-    return generation_of(blocks.cells(last)) is some(generation)
-      and steps.size >= 3
-      and steps[steps.size - 3] is :set(_, mark)
-      and @block_layout.is_one_cell(mark, (generation + 1) % generations)
-      and @hands_over(blocks, steps, last, mark)
-  }
-
+  if @needs_hand_over(blocks) { return @hands_over(blocks, steps, last) }
   steps.size == @reset_size(blocks)
     and (@is_erased(blocks.cells(last.other())) or steps[0] == :erase(last.other()))
     and (@is_erased(blocks.cells(last)) or steps[steps.size - 1] == :erase(last))
@@ -64,7 +57,7 @@ proof fn reset_steps_resume(
   prove layout.is_erased(repeated_byte(0, before.first.size))
 
   if steps[0] is :set(next, mark) {
-    generation = ((generation_of(before.cells(next.other())) else 0) + 1) % generations
+    generation = before.next_generation(next)
     block.erased_block_takes_a_mark(layout.block_layout, before.cells(next), mark, generation)
     bitmap.mask_sets_its_cells(before.cells(next), mark)
     block.mark_alone_reads_zero(layout.block_layout, before.cells(next), after.cells(next))
@@ -79,8 +72,7 @@ proof fn reset_steps_resume(
 
 // How many steps a reset takes.
 spec fn DurableLayout.reset_size(self, blocks: Blocks) -> Int {
-  if blocks.current() is some(current)
-      and not @block_layout.spec_has_at_most_mark(blocks.cells(current)) {
+  if blocks.current() is some(current) and @needs_hand_over(blocks) {
     return 3 + Int(not @is_erased(blocks.cells(current.other())))
   }
 
@@ -102,7 +94,7 @@ proof fn cut_first_step_adds_none(
   prove before.after(steps[..0]) == before
   cut_spares_other_block(before, steps[0], torn)
   if steps[0] is :set(_, mark) {
-    generation = ((generation_of(other) else 0) + 1) % generations
+    generation = before.next_generation(target)
     prove layout.block_layout.is_one_cell(mark, generation)
       and layout.is_erased(cells)
       and before.current() == target.other()
@@ -206,20 +198,79 @@ proof fn move_resumes(
   claim if before.current() is some(current) { after.cells(current) == before.cells(current) }
   claim layout.move(after.first, after.second, value) == steps[1..]
 
-  next = layout.next_block(before.first, before.second, value)
-  (cells, other) = (before.cells(next), before.cells(next.other()))
-  generation = generation_after(read_generation(other))
-  if layout.block_layout.spec_can_start(cells, value) {
-    write = layout.block_layout.first_write(cells, value, generation)
-    prove are_steps_for(steps, write, next)
-    block.first_write_resumes(layout.block_layout, write, write, cells, value, generation)
-    rest = layout.block_layout.first_write(after.cells(next), value, generation)
-    block.first_write_resumes(layout.block_layout, write, rest, cells, value, generation)
-  } else if layout.block_layout.spec_has_at_most_draft(other) {
-    block.draft_is_canceled(layout.block_layout, other, layout.block_layout.cancel_mask())
+  next = layout.spec_next_block(before, value)
+  draft = layout.block_layout.draft_mask(layout.cells_to_start(before, next, value), value)
+  move_has_its_steps(layout, before, value)
+  move_keeps_its_course(layout, before, after, steps, next, draft, value)
+
+  again = layout.block_layout.draft_mask(layout.cells_to_start(after, next, value), value)
+  rest = layout.move(after.first, after.second, value)
+  move_has_its_steps(layout, after, value)
+  same_takeover(layout, after, steps[1..], rest, next, again, value)
+}
+
+spec fn DurableLayout.spec_next_block(self, blocks: Blocks, value: u64) -> Block {
+  if blocks.current() is some(current) { return current.other() }
+  if @block_layout.spec_can_start(blocks.first, value) { :first } else { :second }
+}
+
+proof fn move_has_its_steps(layout: DurableLayout, blocks: Blocks, value: u64) {
+  require layout.can_be_called_with(blocks), value <= largest(layout.bits())
+
+  spec next = layout.spec_next_block(blocks, value)
+  spec draft = layout.block_layout.draft_mask(layout.cells_to_start(blocks, next, value), value)
+  claim layout.moves(blocks, layout.move(blocks.first, blocks.second, value), next, draft, value)
+}
+
+// After a move's first step, the others are a takeover by the same block. If that step was the
+// draft, they have none.
+proof fn move_keeps_its_course(
+  layout: DurableLayout,
+  before: Blocks,
+  after: Blocks,
+  steps: [Step],
+  next: Block,
+  draft: List<u8>?,
+  value: u64,
+) {
+  require layout.takes(before.first, before.second), next == layout.spec_next_block(before, value)
+  require layout.moves(before, steps, next, draft, value), steps.size > 1
+  require after == before.after_step(steps[0])
+  claim after.current() == before.current() and layout.spec_next_block(after, value) == next
+  claim if before.current() is some(current) { after.cells(current) == before.cells(current) }
+  claim not layout.needs_cancel(after, next, value)
+  claim if layout.block_layout.spec_can_start(before.cells(next), value) {
+    layout.takes_over_with(after, steps[1..], next, none, value)
   } else {
-    prove after.cells(next) == layout.erased()
+    layout.takes_over_with(after, steps[1..], next, draft, value)
+      and layout.cells_to_start(after, next, value) == layout.cells_to_start(before, next, value)
   }
 
-  prove layout.next_block(after.first, after.second, value) == next
+  if layout.block_layout.spec_can_start(before.cells(next), value) {
+    block.draft_resumes(layout.block_layout, draft, before.cells(next), value)
+  } else if layout.needs_cancel(before, next, value) {
+    block.draft_is_canceled(layout.block_layout, before.cells(next.other()), mask_of(steps[0]))
+  } else {
+    prove layout.is_erased(after.cells(next))
+  }
+}
+
+// The blocks and the draft settle all of a takeover's steps.
+proof fn same_takeover(
+  layout: DurableLayout,
+  blocks: Blocks,
+  a: [Step],
+  b: [Step],
+  next: Block,
+  draft: List<u8>?,
+  value: u64,
+) {
+  require layout.takes_over_with(blocks, a, next, draft, value)
+  require layout.takes_over_with(blocks, b, next, draft, value)
+  claim a == b
+
+  (mark, again) = (mask_of(a[a.size - 1]), mask_of(b[b.size - 1]))
+  bitmap.same_bytes(mark, again, 0, mark.size)
+  prove mark == again and a.size == b.size
+  prove every at in 0..a.size { a[at] == b[at] }
 }

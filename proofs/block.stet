@@ -11,11 +11,17 @@ spec fn BlockLayout.only_sets_slot(self, before: [u8], after: [u8], slot: Slot) 
   only_sets(before, after, @slot_start(slot) * 8, @slot_end(slot) * 8)
 }
 
-// The write's first mask puts the value in one slot, and changes nothing else.
-spec fn BlockLayout.prepares(self, write: Write, cells: [u8], slot: Slot, value: u64) -> Bool {
-  (if write.prepare is some(mask) { @can_set(cells, mask) } else { true })
-    and @only_sets_slot(cells, write.prepared(cells), slot)
-    and @slot_layout.value(@slot_in(write.prepared(cells), slot)) == value
+// The mask, if there is one, puts the value in one slot, and changes nothing else.
+spec fn BlockLayout.prepares(
+  self,
+  prepare: List<u8>?,
+  cells: [u8],
+  slot: Slot,
+  value: u64,
+) -> Bool {
+  (if prepare is some(mask) { @can_set(cells, mask) } else { true })
+    and @only_sets_slot(cells, prepared_by(prepare, cells), slot)
+    and @slot_layout.value(@slot_in(prepared_by(prepare, cells), slot)) == value
 }
 
 proof fn slot_is_set(layout: BlockLayout, cells: [u8], slot: Slot, mask: [u8], wide: [u8]) {
@@ -39,7 +45,7 @@ proof fn slot_is_set(layout: BlockLayout, cells: [u8], slot: Slot, mask: [u8], w
 
 proof fn slot_is_prepared(
   layout: BlockLayout,
-  write: Write,
+  prepare: List<u8>?,
   cells: [u8],
   slot: Slot,
   update: Update,
@@ -54,19 +60,17 @@ proof fn slot_is_prepared(
         if cell(mask, at) { at < layout.slot_layout.cells() and not cell(seen, at) }
       })
       and layout.slot_layout.value(with_bits(seen, mask)) == value
-      and write.prepare is some(wide)
+      and prepare is some(wide)
       and layout.is_widened(slot, mask, wide)
   } else {
-    layout.slot_layout.value(seen) == value and write.prepare is none
+    layout.slot_layout.value(seen) == value and prepare is none
   }
 
-  claim layout.prepares(write, cells, slot, value)
-  claim layout.slot_layout.reserve(layout.slot_in(write.prepared(cells), slot))
+  claim layout.prepares(prepare, cells, slot, value)
+  claim layout.slot_layout.reserve(layout.slot_in(prepared_by(prepare, cells), slot))
     == layout.slot_layout.reserve(if update is :set(mask) { with_bits(seen, mask) } else { seen })
 
-  if update is :set(mask) and write.prepare is some(wide) {
-    slot_is_set(layout, cells, slot, mask, wide)
-  }
+  if update is :set(mask) and prepare is some(wide) { slot_is_set(layout, cells, slot, mask, wide) }
 }
 
 proof fn one_slot_changed(layout: BlockLayout, before: [u8], after: [u8], slot: Slot) {
@@ -112,17 +116,15 @@ proof fn one_cell_decides(
   }
 }
 
-proof fn mark_commits(
+pub proof fn mark_commits(
   layout: BlockLayout,
   write: Write,
   cells: [u8],
   value: u64,
   generation: Generation,
 ) {
-  require layout.spec_has_at_most_draft(cells), layout.prepares(write, cells, 0, value)
+  require layout.spec_has_at_most_draft(cells), layout.drafts(write.prepare, cells, value)
   require layout.is_one_cell(write.commit, generation)
-  require layout.slot_layout.reserve(layout.slot_in(write.prepared(cells), 0))
-    >= layout.slot_layout.writes() - 1
   claim layout.starts(write, cells, value, generation)
 
   (prepared, committed) = (write.prepared(cells), write.committed(cells))
@@ -149,7 +151,7 @@ pub proof fn erased_block_takes_a_mark(
 }
 
 pub proof fn draft_is_canceled(layout: BlockLayout, cells: [u8], mask: [u8]) {
-  require layout.spec_has_at_most_draft(cells), mask == layout.cancel_mask()
+  require layout.spec_has_at_most_draft(cells), layout.is_cancel(mask)
   claim layout.can_set(cells, mask) and not layout.spec_has_at_most_draft(with_bits(cells, mask))
   claim arrangement.marks_set(with_bits(cells, mask)) == 0
 
@@ -176,7 +178,7 @@ pub proof fn mark_alone_reads_zero(layout: BlockLayout, before: [u8], cells: [u8
 proof fn tally_commits(layout: BlockLayout, write: Write, cells: [u8], counted: [u8], value: u64) {
   spec idle = 1 - layout.parity(cells)
 
-  require cells.size == layout.bytes(), layout.prepares(write, cells, idle, value)
+  require cells.size == layout.bytes(), layout.prepares(write.prepare, cells, idle, value)
   require only_sets(cells, counted, generations, layout.header_cells())
   require layout.clear_tally(counted) == layout.clear_tally(cells) - 1
   require every at in generations..layout.header_cells() {
@@ -256,50 +258,29 @@ proof fn slots_take_turns(layout: BlockLayout, idle: [u8], live: [u8], written: 
 // What asking again relies on: a write only has a mask for a slot that lacks the value, and its
 // commit doesn't depend on that slot.
 
-pub spec fn BlockLayout.is_first_write(
-  self,
-  write: Write,
-  cells: [u8],
-  value: u64,
-  generation: Int,
-) -> Bool {
-  @prepares(write, cells, 0, value)
-    and (write.prepare is none) == (@slot_layout.value(@slot_in(cells, 0)) == value)
-    and @is_one_cell(write.commit, generation)
-    and @slot_layout.reserve(@slot_in(write.prepared(cells), 0)) >= @slot_layout.writes() - 1
+pub spec fn BlockLayout.drafts(self, prepare: List<u8>?, cells: [u8], value: u64) -> Bool {
+  @prepares(prepare, cells, 0, value)
+    and (prepare is none) == (@slot_layout.value(@slot_in(cells, 0)) == value)
+    and @slot_layout.reserve(@slot_in(prepared_by(prepare, cells), 0)) >= @slot_layout.writes() - 1
 }
 
 pub spec fn BlockLayout.is_next_write(self, answer: Write?, cells: [u8], value: u64) -> Bool {
   is_prepared = @slot_layout.value(@idle(cells)) == value
   write = answer else return @clear_tally(cells) == 0 or not is_prepared
   @clear_tally(cells) > 0
-    and @prepares(write, cells, 1 - @parity(cells), value)
+    and @prepares(write.prepare, cells, 1 - @parity(cells), value)
     and (write.prepare is none) == is_prepared
     and @is_one_cell(write.commit, bitmap.first_clear(cells, generations, @header_cells()))
 }
 
-pub proof fn first_write_resumes(
-  layout: BlockLayout,
-  write: Write,
-  rest: Write,
-  cells: [u8],
-  value: u64,
-  generation: Int,
-) {
-  spec prepared = write.prepared(cells)
+pub proof fn draft_resumes(layout: BlockLayout, prepare: List<u8>?, cells: [u8], value: u64) {
+  spec prepared = prepared_by(prepare, cells)
 
-  require layout.spec_can_start(cells, value),
-    layout.is_first_write(write, cells, value, generation)
+  require layout.spec_can_start(cells, value), layout.drafts(prepare, cells, value)
 
-  claim layout.spec_can_start(prepared, value)
-  claim if layout.is_first_write(rest, prepared, value, generation) {
-    rest.prepare is none and rest.commit == write.commit
-  }
+  claim layout.spec_can_start(prepared, value) and layout.drafts(none, prepared, value)
 
   one_slot_changed(layout, cells, prepared, 0)
-  if layout.is_one_cell(rest.commit, generation) {
-    bitmap.same_bytes(write.commit, rest.commit, 0, cells.size)
-  }
 }
 
 pub proof fn next_write_resumes(

@@ -1,5 +1,15 @@
 part of durable
 
+spec fn target_of(step: Step) -> Block {
+  match step {
+    :set(block, _) | :erase(block) => block
+  }
+}
+
+spec fn mask_of(step: Step) -> List<u8> {
+  if step is :set(_, mask) { mask } else { [] }
+}
+
 spec fn sets(step: Step, block: Block, mask: [u8]) -> Bool {
   step is :set(target, bits) and target == block and bits == mask
 }
@@ -26,12 +36,6 @@ proof fn write_works(
   claim before.after(steps) == before.with_cells(target, write.committed(before.cells(target)))
 
   prove before.after(steps[..0]) == before
-}
-
-spec fn target_of(step: Step) -> Block {
-  match step {
-    :set(block, _) | :erase(block) => block
-  }
 }
 
 proof fn cut_spares_other_block(before: Blocks, step: Step, torn: Blocks) {
@@ -167,109 +171,145 @@ proof fn stay_works(
   if before.is_sound() { write_survives(layout, before, steps, write, current, value) }
 }
 
-proof fn move_works(
+// The generation that makes a block the newer of the two.
+spec fn Blocks.next_generation(self, block: Block) -> Generation {
+  if generation_of(@cells(block.other())) is some(last) { (last + 1) % generations } else { 0 }
+}
+
+// The steps are an erase if one is needed, the draft if there is one, and the next generation's
+// mark.
+spec fn DurableLayout.takes_over(
+  self,
+  before: Blocks,
+  steps: [Step],
+  next: Block,
+  needs_erase: Bool,
+  draft: List<u8>?,
+) -> Bool {
+  steps.last() is some(:set(_, mark))
+    and @block_layout.is_one_cell(mark, before.next_generation(next))
+    and (not needs_erase or steps[0] == :erase(next))
+    and are_steps_for(steps[Int(needs_erase)..], Write { prepare: draft, commit: mark }, next)
+}
+
+// What a block holds when its draft is written, which is after its erase if it needs one.
+spec fn DurableLayout.cells_to_start(self, before: Blocks, next: Block, value: u64) -> [u8] {
+  cells = before.cells(next)
+  if @block_layout.spec_can_start(cells, value) { cells } else { repeated_byte(0, @block_bytes()) }
+}
+
+// The steps have a block take over with the value, and erase it only if it can't start without.
+spec fn DurableLayout.takes_over_with(
+  self,
+  before: Blocks,
+  steps: [Step],
+  next: Block,
+  draft: List<u8>?,
+  value: u64,
+) -> Bool {
+  needs_erase = not @block_layout.spec_can_start(before.cells(next), value)
+  cells = @cells_to_start(before, next, value)
+  @takes_over(before, steps, next, needs_erase, draft) and @block_layout.drafts(draft, cells, value)
+}
+
+proof fn takeover_works(
   layout: DurableLayout,
   before: Blocks,
   steps: [Step],
-  write: Write,
   next: Block,
-  generation: Int,
+  draft: List<u8>?,
   value: u64,
 ) {
   require layout.takes(before.first, before.second), before.current() != next
-  require if generation_of(before.cells(next.other())) is some(last) {
-    generation == (last + 1) % generations
-  }
-
-  require if layout.block_layout.spec_can_start(before.cells(next), value) {
-    layout.block_layout.starts(write, before.cells(next), value, generation)
-      and are_steps_for(steps, write, next)
-  } else {
-    layout.block_layout.starts(write, repeated_byte(0, before.first.size), value, generation)
-      and steps.size > 0
-      and steps[0] == :erase(next)
-      and are_steps_for(steps[1..], write, next)
-  }
-
+  require layout.takes_over_with(before, steps, next, draft, value)
   claim layout.can_follow(before, steps) and layout.value_of(before.after(steps)) == value
   claim if before.is_sound() { layout.survives_cuts(before, steps, value) }
   claim before.after(steps).current() == next
   claim before.after(steps).cells(next.other()) == before.cells(next.other())
   claim layout.reserve(before.after(steps)) == layout.writes() - 1
 
-  if layout.block_layout.spec_can_start(before.cells(next), value) {
-    write_works(layout, before, steps, write, next, value)
-    if before.is_sound() { write_survives(layout, before, steps, write, next, value) }
-  } else {
-    erased = before.after_step(steps[0])
-    write_works(layout, erased, steps[1..], write, next, value)
-
-    first_step_comes_first(before, steps, steps.size)
-    if before.is_sound() {
-      write_survives(layout, erased, steps[1..], write, next, value)
-      hidden_step_can_go_first(layout, before, steps, value)
-    }
+  needs_erase = not layout.block_layout.spec_can_start(before.cells(next), value)
+  ready = if needs_erase { before.after_step(:erase(next)) } else { before }
+  rest = if needs_erase { steps[1..] } else { steps }
+  write = Write { prepare: draft, commit: mask_of(steps[steps.size - 1]) }
+  block.mark_commits(
+    layout.block_layout,
+    write,
+    ready.cells(next),
+    value,
+    before.next_generation(next),
+  )
+  write_works(layout, ready, rest, write, next, value)
+  if needs_erase { first_step_comes_first(before, steps, steps.size) }
+  if before.is_sound() {
+    write_survives(layout, ready, rest, write, next, value)
+    if needs_erase { hidden_step_can_go_first(layout, before, steps, value) }
   }
 }
 
-// Nothing reads a block with no mark, so any steps can follow a mask that leaves it with none.
-proof fn cancel_works(
-  layout: DurableLayout,
-  before: Blocks,
-  steps: [Step],
-  target: Block,
-  mask: [u8],
-  value: u64,
-) {
-  spec canceled = before.with_cells(target, with_bits(before.cells(target), mask))
-
-  require steps.size > 0,
-    sets(steps[0], target, mask),
-    layout.block_layout.can_set(before.cells(target), mask)
-  require marks_set(before.cells(target)) == 0, marks_set(canceled.cells(target)) == 0
-  require layout.can_follow(canceled, steps[1..])
-  require if canceled.is_sound() { layout.survives_cuts(canceled, steps[1..], value) }
-
-  claim layout.can_follow(before, steps) and before.after(steps) == canceled.after(steps[1..])
-  claim if before.is_sound() { layout.survives_cuts(before, steps, value) }
-
-  prove before.after_step(steps[0]) == canceled
-
-  if before.is_sound() { hidden_step_can_go_first(layout, before, steps, value) }
+spec fn DurableLayout.needs_cancel(self, before: Blocks, next: Block, value: u64) -> Bool {
+  not @block_layout.spec_can_start(before.cells(next), value)
+    and @block_layout.spec_has_at_most_draft(before.cells(next.other()))
 }
 
-spec fn are_hand_over_steps(steps: [Step], current: Block, mark: [u8]) -> Bool {
-  steps.size == 3
-    and sets(steps[0], current.other(), mark)
-    and steps[1] == :erase(current)
-    and steps[2] == :erase(current.other())
-}
-
-// The other block is erased first, if it needs to be.
-spec fn DurableLayout.hands_over(
+// The steps are a cancel if one is needed, and then a takeover.
+spec fn DurableLayout.moves(
   self,
   before: Blocks,
   steps: [Step],
-  current: Block,
-  mark: [u8],
+  next: Block,
+  draft: List<u8>?,
+  value: u64,
 ) -> Bool {
-  if @is_erased(before.cells(current.other())) { return are_hand_over_steps(steps, current, mark) }
-  steps.size > 0
-    and steps[0] == :erase(current.other())
-    and are_hand_over_steps(steps[1..], current, mark)
+  if not @needs_cancel(before, next, value) {
+    return @takes_over_with(before, steps, next, draft, value)
+  }
+
+  steps.first() is some(:set(target, mask))
+    and target == next.other()
+    and @block_layout.is_cancel(mask)
+    and @takes_over_with(before, steps[1..], next, draft, value)
 }
 
-proof fn hand_over_wipes(
+proof fn move_works(
   layout: DurableLayout,
   before: Blocks,
   steps: [Step],
-  current: Block,
-  mark: [u8],
-  generation: Generation,
+  next: Block,
+  draft: List<u8>?,
+  value: u64,
 ) {
+  require layout.takes(before.first, before.second), before.current() != next
+  require layout.moves(before, steps, next, draft, value)
+
+  spec after = before.after(steps)
+  claim layout.can_follow(before, steps) and layout.value_of(after) == value
+  claim if before.is_sound() { layout.survives_cuts(before, steps, value) }
+  claim after.current() == next and layout.reserve(after) == layout.writes() - 1
+  claim layout.erases_in_turn(before, steps)
+
+  if layout.needs_cancel(before, next, value) {
+    block.draft_is_canceled(layout.block_layout, before.cells(next.other()), mask_of(steps[0]))
+    takeover_works(layout, before.after_step(steps[0]), steps[1..], next, draft, value)
+    first_step_comes_first(before, steps, steps.size)
+    if before.is_sound() { hidden_step_can_go_first(layout, before, steps, value) }
+  } else {
+    takeover_works(layout, before, steps, next, draft, value)
+  }
+}
+
+// The other block takes over with no draft, and then both are erased.
+spec fn DurableLayout.hands_over(self, before: Blocks, steps: [Step], current: Block) -> Bool {
+  next = current.other()
+  steps.size >= 3
+    and @takes_over(before, steps[..steps.size - 2], next, not @is_erased(before.cells(next)), none)
+    and steps[steps.size - 2] == :erase(current)
+    and steps[steps.size - 1] == :erase(next)
+}
+
+proof fn hand_over_wipes(layout: DurableLayout, before: Blocks, steps: [Step], current: Block) {
   require layout.takes(before.first, before.second), before.current() == current
-  require layout.block_layout.is_one_cell(mark, generation),
-    layout.hands_over(before, steps, current, mark)
+  require layout.hands_over(before, steps, current)
   claim layout.wipes(before, steps)
 
   next = current.other()
@@ -281,7 +321,12 @@ proof fn hand_over_wipes(
   prove before.after(steps[..at + 1]) == marked
   prove before.after(steps[..at + 2]) == marked.after_step(:erase(current))
   prove layout.is_erased(repeated_byte(0, before.first.size))
-  block.erased_block_takes_a_mark(layout.block_layout, ready.cells(next), mark, generation)
+  block.erased_block_takes_a_mark(
+    layout.block_layout,
+    ready.cells(next),
+    mask_of(steps[at]),
+    before.next_generation(next),
+  )
 }
 
 // The value is the old one until the other block has its mark, and 0 from then on.
@@ -290,23 +335,17 @@ proof fn cut_hand_over(
   before: Blocks,
   steps: [Step],
   current: Block,
-  mark: [u8],
-  generation: Generation,
   at: Int,
   torn: Blocks,
 ) {
   spec next = current.other()
 
-  require layout.takes(before.first, before.second),
-    before.is_sound(),
-    layout.is_erased(before.cells(next))
-  require generation_of(before.cells(current)) is some(last)
-    and generation == (last + 1) % generations
-  require layout.block_layout.is_one_cell(mark, generation),
-    are_hand_over_steps(steps, current, mark)
+  require layout.takes(before.first, before.second), before.is_sound(), before.current() == current
+  require layout.is_erased(before.cells(next)), layout.hands_over(before, steps, current)
 
   claim layout.survives_cut(before, steps, at, torn, 0)
 
+  (mark, generation) = (mask_of(steps[0]), before.next_generation(next))
   marked = before.after_step(steps[0])
   block.erased_block_takes_a_mark(layout.block_layout, before.cells(next), mark, generation)
   bitmap.mask_sets_its_cells(before.cells(next), mark)
@@ -332,19 +371,9 @@ proof fn cut_hand_over(
   }
 }
 
-proof fn hand_over_survives(
-  layout: DurableLayout,
-  before: Blocks,
-  steps: [Step],
-  current: Block,
-  mark: [u8],
-  generation: Generation,
-) {
+proof fn hand_over_survives(layout: DurableLayout, before: Blocks, steps: [Step], current: Block) {
   require layout.takes(before.first, before.second), before.is_sound(), before.current() == current
-  require generation_of(before.cells(current)) is some(last)
-    and generation == (last + 1) % generations
-  require layout.block_layout.is_one_cell(mark, generation),
-    layout.hands_over(before, steps, current, mark)
+  require layout.hands_over(before, steps, current)
   claim layout.survives_cuts(before, steps, 0)
 
   next = current.other()
@@ -355,7 +384,7 @@ proof fn hand_over_survives(
   prove every at: Size, first: [u8], second: [u8] {
     layout.survives_cut(ready, rest, at, Blocks { first, second }, 0)
   } by {
-    cut_hand_over(layout, ready, rest, current, mark, generation, at, Blocks { first, second })
+    cut_hand_over(layout, ready, rest, current, at, Blocks { first, second })
   }
 
   if needs_erase { hidden_step_can_go_first(layout, before, steps, 0) }
