@@ -271,6 +271,4 @@ proof fn same_takeover(
 
   (mark, again) = (mask_of(a[a.size - 1]), mask_of(b[b.size - 1]))
   bitmap.same_bytes(mark, again, 0, mark.size)
-  prove mark == again and a.size == b.size
-  prove every at in 0..a.size { a[at] == b[at] }
 }

@@ -111,11 +111,7 @@ proof fn cut_hidden_step(layout: DurableLayout, before: Blocks, step: Step, torn
   require before.is_sound(), before.hides(step), before.step_can_leave(step, torn)
   claim torn.is_sound() and layout.value_of(torn) == layout.value_of(before)
 
-  target = target_of(step)
   cut_spares_other_block(before, step, torn)
-  prove every at in 0..generations {
-    if arrangement.cell(torn.cells(target), at) { arrangement.cell(before.cells(target), at) }
-  }
 }
 
 proof fn first_step_comes_first(before: Blocks, steps: [Step], count: Int) {
@@ -143,6 +139,7 @@ proof fn hidden_step_can_go_first(
     torn = Blocks { first, second }
     if before.can_leave(steps, at, torn) {
       if at == 0 {
+        // A cut of the hidden step leaves the old value.
         cut_hidden_step(layout, before, steps[0], torn)
       } else {
         first_step_comes_first(before, steps, at)
