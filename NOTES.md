@@ -25,7 +25,7 @@ For durable layouts, where a change is either an update or a reset:
 17. Sizing by bytes gives the same layout as asking for the largest number of writes that fits.
 
 ## Other rules
-- Cell n is bit n % 8 of byte n / 8, counting from the lowest. The spare bits are in an ordinary layout's last byte, and in the last byte of each of a durable block's three parts.
+- Cell n is bit n % 8 of byte n / 8, counting from the lowest. The spare bits are in an ordinary layout's last byte, and in the last byte of a durable block's header and of each of its two slots.
 - An update is all or nothing. If part of a value doesn't fit, no bits are returned.
 - A durable update takes four steps only if neither block has a value, and it has to erase the second while the first holds an unfinished write. It begins by setting one cell of the first. That cancels the write, which could otherwise cost the first block its turn at being erased (rule 11).
 - A durable layout's `writes_left` counts one block, even while the other is erased.

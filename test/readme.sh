@@ -1,5 +1,6 @@
 #!/bin/sh
-# Runs each of README.md's examples as it's written, in a new project that adds this package.
+# Runs each of README.md's examples as it's written, in a new project that adds this package, and
+# compares what it prints with the output that's shown.
 set -eu
 
 package=$(pwd)
@@ -9,29 +10,15 @@ cd "$project"
 cp "$package/package.stet" .
 stet add "$package" local/writeonce
 
-run_example() {
-  awk -v wanted="$1" '/^```/ { fences++; next } fences == 2 * wanted - 1' "$package/README.md" >main.stet
-  stet run main.stet >printed
+# Prints README.md's nth fenced block of a language.
+fenced() {
+  awk -v fence='```'"$1" -v wanted="$2" '
+    /^```/ { inside = $0 == fence && ++count == wanted; next }
+    inside' "$package/README.md"
 }
 
-run_example 1
-diff - printed <<END
-200, with 9 writes left
-17, with 8 writes left
-17, with 8 writes left
-255, with 7 writes left
-0, with 6 writes left
-END
-
-run_example 2
-diff - printed <<END
-boot 1, with 999 writes left
-boot 2, with 998 writes left
-boot 3, with 997 writes left
-END
-
-run_example 3
-diff - printed <<END
-erased after writing 0: false
-erased after a reset: true
-END
+for example in 1 2; do
+  fenced stet "$example" >main.stet
+  stet run main.stet >printed
+  fenced text "$example" | diff - printed
+done
