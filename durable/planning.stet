@@ -81,9 +81,9 @@ fn DurableLayout.erase_used_blocks(self, first: [u8], second: [u8], current: Blo
   require first.size == @block_bytes(), second.size == first.size
 
   spec before = Blocks { first, second }
-  proved require before.current() == current, not @needs_hand_over(before)
+  proved require before.current() == current
   claim result.size <= 2 and @wipes(before, result)
-  claim if before.is_sound() { @survives_cuts(before, result, 0) }
+  claim if before.is_sound() and not @needs_hand_over(before) { @survives_cuts(before, result, 0) }
 
   last = current else :second
   earlier = last.other()
@@ -93,7 +93,9 @@ fn DurableLayout.erase_used_blocks(self, first: [u8], second: [u8], current: Blo
   proof {
     prove before.after(steps[..0]) == before
     prove @is_erased(repeated_byte(0, first.size))
-    if before.is_sound() { erase_used_blocks_survives(self, before, steps) }
+    if before.is_sound() and not @needs_hand_over(before) {
+      erase_used_blocks_survives(self, before, steps)
+    }
   }
 
   steps
