@@ -5,6 +5,9 @@
 
 part of durable
 
+// In a small layout, it saves time to make room for this many steps at the start.
+const longest_plan = 4
+
 // The steps that start the next block with a value.
 fn DurableLayout.move(self, first: [u8], second: [u8], value: u64) -> List<Step> {
   require first.size == @block_bytes(), second.size == first.size, value <= largest(@bits())
@@ -30,6 +33,7 @@ fn DurableLayout.move(self, first: [u8], second: [u8], value: u64) -> List<Step>
   needs_cancel = needs_erase and @block_layout.has_at_most_draft(other)
 
   var steps = List<Step>()
+  steps.reserve(longest_plan)
   if needs_cancel { steps.push(:set(next.other(), @block_layout.cancel_mask())) }
   @add_takeover(edit steps, first, second, next, needs_erase, draft)
   proof move_works(self, before, steps, next, planned, value)
@@ -64,6 +68,7 @@ fn DurableLayout.hand_over_and_erase(
   next = current.other()
   needs_erase = not @block_layout.is_erased(next.of(first, second))
   var steps = List<Step>()
+  steps.reserve(longest_plan)
   @add_takeover(edit steps, first, second, next, needs_erase, draft: none)
   steps.push(:erase(current))
   steps.push(:erase(next))
