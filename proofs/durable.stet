@@ -131,6 +131,7 @@ proof fn hidden_step_can_go_first(
   require layout.survives_cuts(before.after_step(steps[0]), steps[1..], value)
   claim layout.survives_cuts(before, steps, value)
 
+  // A finished step is one of its own cuts, so the other steps start from the old value.
   after = before.after_step(steps[0])
   cut_hidden_step(layout, before, steps[0], after)
   prove every at: Size, first: [u8], second: [u8] {
